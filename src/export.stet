@@ -1,0 +1,108 @@
+// Reads an export: a CSV file whose first column has times, and whose other columns are series.
+import csv
+import ./series { BadSeries, Kind, Sample, Series, Value }
+import ./times
+
+// The message is for the person who gave the file.
+pub data BadExport { message: Text }
+
+// The columns whose kinds the user has named.
+pub data Kinds { counters: List<Text> = [], gauges: List<Text> = [] }
+
+const missing_marks = ["", "-", "nan", "null", "na", "n/a"]
+
+// Returns a series for each column, at least one of which has a sample.
+pub fn read(text: Str, kinds: Kinds = Kinds {}) -> List<Series> {
+  var rows = csv.reader(text, csv.guess_separator(text))
+  if not next_row(edit rows) { fail BadExport { message: "the file is empty" } }
+  names = series_names(rows.row)
+  for name in kinds.counters + kinds.gauges {
+    if not names.has(name) { fail BadExport { message: "no series is named \"{name}\"" } }
+  }
+
+  var columns = List.filled(names.size, List<Sample>())
+  while next_row(edit rows) {
+    add_row(edit columns, names, rows.row) catch e {
+      fail BadExport { message: "line {rows.line}: {e.message}" }
+    }
+  }
+
+  if columns.all(samples => samples.is_empty()) {
+    fail BadExport { message: "the file has no measurements" }
+  }
+
+  var all = List<Series>()
+  for i, name in names {
+    all.push(to_series(name, kinds.of(name), replace(edit columns[i], [])))
+  }
+
+  all
+}
+
+fn next_row(edit rows: csv.Reader) -> Bool {
+  rows.next() catch e { fail BadExport { message: "{e}" } }
+}
+
+fn series_names(header: [Text]) -> List<Text> {
+  if header.size < 2 or times.parse(header[0].trim()) is not none {
+    fail BadExport { message: "the first line must name the columns, as in time,temperature" }
+  }
+
+  var names = List<Text>()
+  for cell in header[1..] {
+    name = cell.trim()
+    if name.is_empty() {
+      fail BadExport { message: "column {names.size + 2} has no name" }
+    }
+
+    if names.has(name) {
+      fail BadExport { message: "two columns are named \"{name}\"" }
+    }
+
+    names.push(name)
+  }
+
+  names
+}
+
+fn add_row(edit columns: List<List<Sample>>, names: [Text], row: [Text]) {
+  require columns.size == names.size
+
+  if row.all(cell => cell.is_blank()) { return }
+  if row.size != names.size + 1 {
+    fail BadExport { message: "expected {names.size + 1} cells, but found {row.size}" }
+  }
+
+  at = times.parse(row[0].trim()) else fail BadExport { message: "\"{row[0]}\" isn't a time" }
+  for i, name in names {
+    if parse_value(name, row[i + 1].trim()) is some(value) { columns[i].push(Sample { at, value }) }
+  }
+}
+
+// Returns none for a cell that says that nothing was measured.
+fn parse_value(name: Str, cell: Str) -> Value? {
+  number = cell.to_float() else {
+    if missing_marks.any(mark => cell.equals_no_case_ascii(mark)) { return none }
+    fail BadExport { message: "{name}: \"{cell}\" isn't a number" }
+  }
+
+  Value.of(number) else fail BadExport { message: "{name}: {cell} is beyond ±1e50" }
+}
+
+// A name may be followed by Prometheus's labels, as in requests_total{code="200"}.
+fn Kinds.of(self, name: Str) -> Kind {
+  if @gauges.has(name) { return :gauge }
+  (metric, _) = name.cut('{')
+  if @counters.has(name) or metric.ends_with("_total") { :counter } else { :gauge }
+}
+
+fn to_series(name: Str, kind: Kind, take samples: List<Sample>) -> Series {
+  Series.new(name, kind, samples) catch e {
+    message = match e {
+      :two_values(at) => "{name} has two different values at {times.in_full(at)}"
+      :negative_count(at) => "{name} is negative at {times.in_full(at)}, so it can't be a counter"
+    }
+
+    fail BadExport { message }
+  }
+}

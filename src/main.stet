@@ -1,0 +1,63 @@
+// stackplot FILE
+//
+// Plots the series in a CSV export, until the user quits.
+import cli
+import io
+import screen_io { ScreenIo }
+import system
+import terminal
+import extra/term_ui as ui
+import ./export
+import ./series { Series }
+import ./view
+
+// Plots the measurements in FILE, a CSV file with a column of times and a column for each series.
+data Options {
+  file: cli.File,
+  counters: List<Text>,  // treat this series as a counter, as if its name ended in _total
+  gauges: List<Text>,    // treat this series as a gauge, whatever its name
+} where not counters.any(name => gauges.has(name)), "a series can't be both a counter and a gauge"
+
+Options is cli.Cli {
+  file as "FILE", counters as "-c --counter NAME", gauges as "-g --gauge NAME"
+}
+
+// How long the program has to finish after a signal such as SIGTERM.
+const time_to_stop = 5s
+
+fn load(options: Options) -> List<Series> {
+  kinds = export.Kinds { counters: options.counters, gauges: options.gauges }
+  export.read(io.read_text(options.file.path()), kinds)
+}
+
+// Takes over the terminal, runs the view until it ends, and then puts the terminal back.
+fn run_on_screen(all: [Series]) -> ui.Ending {
+  (ending, received) = terminal.full_screen(time_to_stop, screen => with ScreenIo = screen.io() {
+    ui.run_without_undo(ui.Options {}, (edit provider) => with ui.View = edit provider {
+      view.show(all)
+    })
+  })
+
+  // If a signal stopped the program, it exits by that signal once main has returned.
+  if received is some(signal) { Signals.exit_with_signal(signal) }
+  ending
+}
+
+fn main() -> u8 {
+  options = cli.read<Options>("stackplot") catch e { return cli.report(e) }
+  all = load(options) catch e {
+    return match e {
+      io.Error(reason) => io.report(1, "stackplot: {reason}")
+      export.BadExport(bad) => io.report(1, "stackplot: {system.unquoted_line(bad.message)}")
+    }
+  }
+
+  ending = run_on_screen(all) catch e {
+    return io.report(1, "stackplot: can't use the terminal: {e}")
+  }
+
+  match ending {
+    :quit => 0
+    :interrupted => 130  // as a shell reports Ctrl-C
+  }
+}

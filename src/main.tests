@@ -1,0 +1,60 @@
+// These tests run the real main on a fake terminal. Time is simulated, so waiting takes no time.
+import sockets { FakeSignals }
+import system { FakeDisk, FakeEnv, FakeLog, FakeStdin, FakeStdout }
+import unix { FakeTerminal }
+
+fn disk_with_export() -> FakeDisk {
+  var disk = FakeDisk.new()
+  disk.files["export.csv"] = copy "time,heat,hits\n0,20,100\n60,21,160\n120,23,30\n".bytes
+  disk
+}
+
+with Env = FakeEnv { vars: Map(), arguments: ["export.csv"] },
+  Fs, Disk = disk_with_export(),
+  Log = FakeLog.new(),
+  Signals = FakeSignals.new(),
+  Stdin = FakeStdin { input: [], stays_open: true },
+  Stdout, Console = FakeStdout.new(),
+  Terminal = FakeTerminal.new()
+
+test "q quits, and the terminal is put back" {
+  // If the q were lost, the program would rightly keep running.
+  run_as_written()
+  Stdin.after(2s, "q")
+  expect main() == 0 and Terminal.mode is :normal
+  expect Stdout.out.contains("heat")
+}
+
+test "Ctrl-C isn't a success" {
+  run_as_written()
+  Stdin.after(1s, "\x03")
+  expect main() == 130
+}
+
+test "the terminal is put back after SIGTERM" {
+  run_as_written()  // If the signal were lost, the program would rightly keep running.
+  Signals.after(1s, :term)
+  _ = main()
+  expect Terminal.mode is :normal and Signals.exit_signal == :term
+}
+
+test "it says so if there's no terminal" {
+  Terminal.attached = false
+  expect main() == 1 and Log.lines.any(line => line.contains("can't use the terminal"))
+}
+
+test "a bad file is reported before the screen opens" {
+  Fs.files["export.csv"] = copy "time,heat\n0,warm\n".bytes
+  expect main() == 1 and Stdout.out.is_empty()
+  expect Log.lines == [`stackplot: line 2: heat: "warm" isn't a number`]
+}
+
+test "a missing file is reported" {
+  Env.arguments = ["other.csv"]
+  expect main() == 1 and Log.lines.any(line => line.contains("no such file"))
+}
+
+test "a series can't be named as both kinds" {
+  Env.arguments = ["export.csv", "--counter", "hits", "--gauge", "hits"]
+  expect main() == 2
+}

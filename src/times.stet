@@ -1,0 +1,32 @@
+// Reads and writes times. They're all shown in UTC.
+import time
+import zone
+
+// As seconds, this would be in the year 5138. As milliseconds, it's in 1973.
+const first_unix_ms = 1e11
+
+// Reads an ISO 8601 time, which is in UTC unless it has an offset, or a Unix time in seconds or
+// milliseconds.
+pub fn parse(text: Str) -> Moment? {
+  at = try if text.to_float() is some(number) { from_unix(number) } else { from_iso(text) }
+  if time.min_millis <= at.ms() <= time.max_millis { at } else { none }
+}
+
+fn from_unix(number: F64) -> Moment? {
+  micros_per_unit = if number.abs() < first_unix_ms { 1_000_000 } else { 1000 }
+
+  // The fraction is scaled by itself, since the whole product may not fit a float exactly.
+  whole = try (try number.floor().to_int()).checked_mul(micros_per_unit)
+  fraction = try ((number - number.floor()) * F64(micros_per_unit)).round().to_int()
+  Moment.checked_from_micros(try whole.checked_add(fraction))
+}
+
+fn from_iso(text: Str) -> Moment? {
+  if time.parse(text) is some(at) { return at }
+  var parsed = try zone.parse_iso8601(text)
+  if parsed.offset is none { parsed.offset = 0 }
+  parsed.moment()
+}
+
+// Writes a time exactly, in a form that `parse` reads back.
+pub fn in_full(at: Moment) -> Text { zone.format("%Y-%m-%d %H:%M:%S%.f", at) }

@@ -1,0 +1,26 @@
+fn reads_as(text: Str) -> Text {
+  if parse(text) is some(at) { in_full(at) } else { "refused" }
+}
+
+test "an ISO time is in UTC unless it has an offset" {
+  expect reads_as("2026-03-04T05:06:07Z") == "2026-03-04 05:06:07"
+  expect reads_as("2026-03-04T05:06:07.25+02:00") == "2026-03-04 03:06:07.250"
+  expect reads_as("2026-03-04 05:06:07.000123") == "2026-03-04 05:06:07.000123"
+  expect reads_as("2026-03-04 05:06") == "2026-03-04 05:06:00"
+  expect reads_as("2026-03-04") == "2026-03-04 00:00:00"
+}
+
+test "a number is a Unix time, in milliseconds if it's too large for seconds" {
+  expect reads_as("1772600767") == "2026-03-04 05:06:07"
+  expect reads_as("1772600767.000123") == "2026-03-04 05:06:07.000123"
+  expect reads_as("1772600767250") == "2026-03-04 05:06:07.250"
+  expect reads_as("-0.5") == "1969-12-31 23:59:59.500"
+}
+
+test "anything else is refused" {
+  expect parse(each("", "noon", "2026-02-30", "1772600767000000", "1e300", "-99999999999")) is none
+}
+
+test "a time that's written reads back the same" (at: Moment) {
+  if time.min_millis <= at.ms() <= time.max_millis { expect parse(in_full(at)) == at }
+}

@@ -1,4 +1,8 @@
-// A series: the original samples of one measurement, in order of time.
+// A series: the original samples of one measurement, and the line that they make. The plot and the
+// readings both get that line from `segment`, so the rules about resets and gaps are only here.
+
+// An interval is a gap if it's longer than this many times the usual spacing.
+const gap_factor = 5
 
 // The range leaves room for sums, differences and rates, so none of them overflows.
 pub type Value = F64 where -1e50 <= it <= 1e50
@@ -11,6 +15,7 @@ pub type Series {
   pub readonly name: Text,
   pub readonly kind: Kind,
   pub readonly samples: List<Sample>,
+  pub readonly usual_spacing: Duration,  // 0 if there are fewer than two samples
 }
   claim is_in_order(@samples)
   claim if @kind is :counter {
@@ -32,7 +37,8 @@ pub fn Series.new(name: Str, kind: Kind, take samples: List<Sample>) -> Series {
   }
 
   samples.sort_by(sample => sample.at)
-  Series { name, kind, samples: without_repeats(samples) }
+  kept = without_repeats(samples)
+  Series { name, kind, usual_spacing: median_spacing(kept), samples: kept }
 }
 
 fn without_repeats(sorted: [Sample]) -> List<Sample> {
@@ -47,4 +53,90 @@ fn without_repeats(sorted: [Sample]) -> List<Sample> {
   }
 
   kept
+}
+
+// Of two middle intervals this takes the shorter, so that one gap can't become the usual spacing.
+fn median_spacing(samples: [Sample]) -> Duration {
+  if samples.size < 2 { return 0s }
+  var intervals = List.filled_by(samples.size - 1, i => samples[i + 1].at - samples[i].at)
+  intervals.sort()
+  intervals[(intervals.size - 1) / 2]
+}
+
+// Interval i is the time from sample i to the next sample.
+pub fn Series.is_gap(self, interval: Size) -> Bool {
+  require interval + 1 < @samples.size
+
+  @samples[interval + 1].at - @samples[interval].at > @usual_spacing * gap_factor
+}
+
+pub fn Series.is_reset(self, interval: Size) -> Bool {
+  require interval + 1 < @samples.size
+
+  @kind is :counter and @samples[interval + 1].value < @samples[interval].value
+}
+
+// How much a counter rose in an interval. If it was reset, it has climbed again from zero.
+pub fn Series.increase(self, interval: Size) -> F64 {
+  require @kind is :counter, interval + 1 < @samples.size
+
+  after: F64 = @samples[interval + 1].value
+  if @is_reset(interval) { after } else { after - @samples[interval].value }
+}
+
+// A straight piece of a series' line, which goes from the height `first` to the height `last`.
+pub data Segment { start: Moment, end: Moment, first: F64, last: F64 }
+
+// Returns the line over an interval, or none if it's a gap. A gauge's line joins the two samples.
+// A counter's is level, at its rate per second.
+pub fn Series.segment(self, interval: Size) -> Segment? {
+  require interval + 1 < @samples.size
+
+  if @is_gap(interval) { return none }
+  before = @samples[interval]
+  after = @samples[interval + 1]
+  match @kind {
+    :gauge => Segment { start: before.at, end: after.at, first: before.value, last: after.value }
+    :counter => {
+      rate = @increase(interval) / seconds(after.at - before.at)
+      Segment { start: before.at, end: after.at, first: rate, last: rate }
+    }
+  }
+}
+
+pub fn seconds(length: Duration) -> F64 { F64(length.micros()) / 1e6 }
+
+// At either end, this is exactly that end's height.
+pub fn Segment.height_at(self, at: Moment) -> F64 {
+  require @start <= at <= @end
+
+  if at == @start { return @first }
+  if at == @end { return @last }
+  height = @first + (@last - @first) * (seconds(at - @start) / seconds(@end - @start))
+
+  // Rounding mustn't take the line past its ends.
+  height.clamp(min(@first, @last), max(@first, @last))
+}
+
+// Returns the part of this segment that's between two moments, which may be a single point.
+pub fn Segment.within(self, from: Moment, to: Moment) -> Segment? {
+  start = max(@start, from)
+  end = min(@end, to)
+  if start > end { return none }
+  Segment { start, end, first: @height_at(start), last: @height_at(end) }
+}
+
+// The number of samples that are earlier than `at`.
+pub fn Series.count_before(self, at: Moment) -> Size {
+  @samples.partition_point(sample => sample.at < at)
+}
+
+// The number of samples that are no later than `at`.
+pub fn Series.count_through(self, at: Moment) -> Size {
+  @samples.partition_point(sample => sample.at <= at)
+}
+
+// Returns the range of the intervals that reach into the time from `from` to `to`, or touch it.
+pub fn Series.intervals_touching(self, from: Moment, to: Moment) -> (Size, Size) {
+  (max(@count_before(from) - 1, 0), max(min(@count_through(to), @samples.size - 1), 0))
 }

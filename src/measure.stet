@@ -1,0 +1,140 @@
+// The readings between two moments. They're worked out from a series' original samples, and nothing
+// here knows about the zoom or the screen.
+import ./series { Segment, Series, seconds }
+
+// A height is a gauge's value, or a counter's rate.
+pub data Point { at: Moment, height: F64 }
+
+// A reading is none if there's no data to give it.
+pub data Readings {
+  change: F64?,       // for a counter, how much it counted
+  peak: Point?,       // the earliest, if there's a tie
+  average: F64?,      // weighted by time, over the part that has a line
+  covered: Duration,  // how long that part is
+  resets: Size,
+}
+
+// The moments may be in either order.
+pub fn between(one: Series, a: Moment, b: Moment) -> Readings {
+  (from, to) = (min(a, b), max(a, b))
+  (change, resets) = match one.kind {
+    :gauge => (gauge_change(one, from, to), 0)
+    :counter => counted(one, from, to)
+  }
+
+  peak = match one.kind {
+    :gauge => gauge_peak(one, from, to)
+    :counter => peak_rate(one, from, to)
+  }
+
+  (area, covered) = area_under(one, from, to)
+  average = if covered > 0s { area / seconds(covered) } else { none }
+  Readings { change, peak, average, covered, resets }
+}
+
+// Returns none in a gap, and outside the samples. At a counter's sample, it's the rate that the
+// sample reports, which is the one before it, or else the one after it.
+pub fn height_at(one: Series, at: Moment) -> F64? {
+  if one.kind is :gauge and one.samples.get(one.count_before(at)) is some(next) and next.at == at {
+    return next.value
+  }
+
+  (first, stop) = one.intervals_touching(at, at)
+  for interval in first..stop {
+    if one.segment(interval)?.within(at, at) is some(point) { return point.first }
+  }
+
+  none
+}
+
+// The line over an interval, if it spends any time between `from` and `to`.
+fn line_between(one: Series, interval: Size, from: Moment, to: Moment) -> Segment? {
+  require interval + 1 < one.samples.size
+
+  part = try (try one.segment(interval)).within(from, to)
+  if part.start < part.end { part } else { none }
+}
+
+// Returns the area under the line, and for how long there is a line.
+fn area_under(one: Series, from: Moment, to: Moment) -> (F64, Duration) {
+  var area = 0.0, covered = 0s
+  (first, stop) = one.intervals_touching(from, to)
+  for interval in first..stop {
+    part = line_between(one, interval, from, to) else continue
+    area += (part.first + part.last) / 2.0 * seconds(part.end - part.start)
+    covered += part.end - part.start
+  }
+
+  (area, covered)
+}
+
+// Returns the first and the last point at which a gauge is known. They're at `from` and `to`,
+// except that one which has no data gives way to the nearest sample between them.
+fn known_ends(gauge: Series, from: Moment, to: Moment) -> (Point, Point)? {
+  require from <= to
+
+  inside = gauge.samples[gauge.count_before(from)..gauge.count_through(to)]
+  first = point_at(gauge, from) else inside.first().map(s => Point { at: s.at, height: s.value })
+  last = point_at(gauge, to) else inside.last().map(s => Point { at: s.at, height: s.value })
+  (try first, try last)
+}
+
+fn point_at(one: Series, at: Moment) -> Point? { Point { at, height: try height_at(one, at) } }
+
+fn gauge_change(gauge: Series, from: Moment, to: Moment) -> F64? {
+  require from <= to
+
+  (first, last) = try known_ends(gauge, from, to)
+  if first.at < last.at { last.height - first.height } else { none }
+}
+
+fn gauge_peak(gauge: Series, from: Moment, to: Moment) -> Point? {
+  require from <= to
+
+  (first, last) = try known_ends(gauge, from, to)
+  var peak = first
+  for i in gauge.count_before(from)..gauge.count_through(to) {
+    sample = gauge.samples[i]
+    if sample.value > peak.height { peak = Point { at: sample.at, height: sample.value } }
+  }
+
+  if last.height > peak.height { last } else { peak }
+}
+
+fn peak_rate(counter: Series, from: Moment, to: Moment) -> Point? {
+  var peak: Point? = none
+  (first, stop) = counter.intervals_touching(from, to)
+  for interval in first..stop {
+    part = line_between(counter, interval, from, to) else continue
+    if peak is some(highest) and highest.height >= part.last { continue }
+    peak = Point { at: part.end, height: part.last }
+  }
+
+  peak
+}
+
+// Returns how much a counter counted, and how often it was reset.
+fn counted(counter: Series, from: Moment, to: Moment) -> (F64?, Size) {
+  require counter.kind is :counter
+
+  var total: F64? = none, resets = 0
+  (first, stop) = counter.intervals_touching(from, to)
+  for interval in first..stop {
+    share = share_between(counter, interval, from, to) else continue
+    total = (total else 0.0) + counter.increase(interval) * share
+    if counter.is_reset(interval) { resets += 1 }
+  }
+
+  (total, resets)
+}
+
+// Returns how much of an interval's increase falls between `from` and `to`. A counter keeps
+// counting through a gap, but nobody knows when, so a gap only counts if all of it is between them.
+fn share_between(counter: Series, interval: Size, from: Moment, to: Moment) -> F64? {
+  require interval + 1 < counter.samples.size
+
+  (start, end) = (counter.samples[interval].at, counter.samples[interval + 1].at)
+  if from <= start and end <= to { return 1.0 }
+  part = try line_between(counter, interval, from, to)
+  seconds(part.end - part.start) / seconds(end - start)
+}

@@ -1,0 +1,119 @@
+import ./fixtures { Step, generated, second, series_of }
+import ./series { Kind }
+
+fn readings(one: Series, a: Int, b: Int) -> Readings { between(one, second(a), second(b)) }
+
+fn point(at: Int, height: F64) -> Point { Point { at: second(at), height } }
+
+const no_data = Readings { change: none, peak: none, average: none, covered: 0s, resets: 0 }
+
+// This has a gap from 20 to 100, and from 110 to the lone sample at 200.
+fn heat() -> Series {
+  series_of(:gauge, [(0, 10.0), (10, 30.0), (20, 20.0), (100, 4.0), (110, 6.0), (200, 50.0)])
+}
+
+// This is reset between 10 and 20, and has a gap from 30 to 130.
+fn hits() -> Series {
+  series_of(:counter, [(0, 500.0), (10, 600.0), (20, 20.0), (30, 80.0), (130, 5080.0)])
+}
+
+test "an average is weighted by time, and not by samples" {
+  uneven = series_of(:gauge, [(0, 0.0), (10, 0.0), (20, 12.0), (60, 12.0)])
+  expect readings(uneven, 0, 60).average == 9.0
+}
+
+test "a cursor between two samples reads the line between them" {
+  expect readings(heat(), 5, 15)
+    == Readings { change: 5.0, peak: point(10, 30.0), average: 26.25, covered: 10s, resets: 0 }
+  expect readings(heat(), 2, 4).peak == point(4, 18.0)
+}
+
+test "a gap is left out of an average" {
+  expect readings(heat(), 10, 110)
+    == Readings { change: -24.0, peak: point(10, 30.0), average: 15.0, covered: 20s, resets: 0 }
+}
+
+test "a cursor in a gap measures from the nearest sample inside" {
+  expect height_at(heat(), second(50)) is none
+  expect readings(heat(), 50, 150)
+    == Readings { change: 2.0, peak: point(110, 6.0), average: 5.0, covered: 10s, resets: 0 }
+}
+
+test "where there's no data, there are no readings" {
+  expect readings(each(heat(), hits()), 40, 90) == no_data
+  expect readings(each(heat(), hits()), -9, -1) == no_data
+  expect readings(series_of(each(Kind.all), []), 0, 9) == no_data
+}
+
+test "a lone sample, or a single moment, has only a peak" {
+  expect readings(heat(), 150, 250) == Readings { ..no_data, peak: point(200, 50.0) }
+  expect readings(heat(), 5, 5) == Readings { ..no_data, peak: point(5, 20.0) }
+}
+
+test "a counter's change carries on through a reset" {
+  expect readings(hits(), 0, 30)
+    == Readings { change: 180.0, peak: point(10, 10.0), average: 6.0, covered: 30s, resets: 1 }
+  expect readings(hits(), 5, 25).change == 100.0
+}
+
+test "the rate just outside a cursor isn't the peak" {
+  expect readings(hits(), 10, 20).peak == point(20, 2.0)
+}
+
+test "what was counted in a gap is in the change if all of the gap is, but never in a rate" {
+  expect readings(hits(), 20, 130)
+    == Readings { change: 5060.0, peak: point(30, 6.0), average: 6.0, covered: 10s, resets: 0 }
+  expect readings(hits(), 20, 129).change == 60.0
+}
+
+// The model goes through the time one second at a time, and calls none of the code above.
+data Model { change: F64?, peak: F64?, average: F64?, covered: Int }
+
+fn model(kind: Kind, samples: [(Int, F64)], from: Int, to: Int) -> Model {
+  waits = List.filled_by(max(samples.size - 1, 0), i => samples[i + 1].0 - samples[i].0).sorted()
+  var heights = List<(Int, F64)>(), means = List<F64>(), counts = List<F64>()
+  for i, (start, before) in samples {
+    if kind is :gauge and from <= start <= to { heights.push((start, before)) }
+    (end, after) = samples.get(i + 1) else break
+    rise = if kind is :counter and after < before { after } else { after - before }
+    if end - start > 5 * waits[(waits.size - 1) / 2] {
+      if from <= start and end <= to { counts.push(rise) }
+      continue
+    }
+
+    slope = rise / F64(end - start)
+    for at in max(start, from)..=min(end, to) {
+      height = if kind is :gauge { before + slope * F64(at - start) } else { slope }
+      lasts = at < min(end, to)
+      if kind is :gauge or lasts { heights.push((at, height)) }
+      if lasts {
+        means.push(if kind is :gauge { height + slope / 2.0 } else { height })
+        counts.push(slope)
+      }
+    }
+  }
+
+  change = match kind {
+    :counter if not counts.is_empty() => counts.sum()
+    :gauge if heights is [first, .., last] and first.0 < last.0 => last.1 - first.1
+    else => none
+  }
+
+  average = if means.is_empty() { none } else { means.sum() / F64(means.size) }
+  Model { change, peak: heights.max_by(pair => pair.1)?.1, average, covered: means.size }
+}
+
+fn is_close(a: F64?, b: F64?) -> Bool {
+  if a is some(x) and b is some(y) { (x - y).abs() < 1e-9 } else { a == b }
+}
+
+test "the readings match a plain model's" (kind: Kind, steps: List<Step>, a: u8, b: u8) {
+  one = generated(kind, steps)
+  samples = one.samples.map(sample => (sample.at.seconds(), F64(sample.value)))
+  expected = model(kind, samples, min(a, b), max(a, b))
+  actual = readings(one, a, b)
+  expect is_close(actual.change, expected.change)
+  expect is_close(actual.peak?.height, expected.peak)
+  expect is_close(actual.average, expected.average)
+  expect actual.covered == 1s * expected.covered
+}

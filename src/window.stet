@@ -1,0 +1,75 @@
+// The span of time that's on the screen, and how it's divided into columns.
+
+pub const min_span = 1ms
+
+// `earliest` and `latest` are as far as it can go. All four moments are included.
+pub type Window {
+  pub readonly earliest: Moment,
+  pub readonly latest: Moment,
+  pub readonly start: Moment,
+  pub readonly end: Moment,
+}
+  claim @earliest <= @start and @start < @end and @end <= @latest
+
+// Starts by showing everything. A single moment is given some room.
+pub fn Window.new(earliest: Moment, last: Moment) -> Window {
+  latest = max(last, earliest + min_span)
+  if latest <= earliest {
+    panic("a time is before the year 10000, so there's room after it")
+  }
+
+  Window { earliest, latest, start: earliest, end: latest }
+}
+
+pub fn Window.span(self) -> Duration { @end - @start }
+
+pub fn Window.middle(self) -> Moment { @start + @span() / 2 }
+
+pub fn Window.has(self, at: Moment) -> Bool { @start <= at <= @end }
+
+// Returns the window that's as near to this start and span as the limits allow.
+fn Window.placed(self, start: Moment, span: Duration) -> Window {
+  length = min(max(span, min_span), @latest - @earliest)
+  from = min(max(start, @earliest), @latest - length)
+  Window { ..self, start: from, end: from + length }
+}
+
+pub fn Window.panned(self, by: Duration) -> Window { @placed(@start + by, @span()) }
+
+// Changes the span, and keeps `anchor` at the same place on the screen if the limits allow.
+pub fn Window.zoomed(self, span: Duration, anchor: Moment) -> Window {
+  require @has(anchor)
+
+  length = max(span, min_span)
+  @placed(anchor - share(length, (anchor - @start).micros(), @span().micros()), length)
+}
+
+pub fn Window.showing(self, from: Moment, to: Moment) -> Window { @placed(from, to - from) }
+
+// Pans just far enough to show `at`.
+pub fn Window.revealing(self, at: Moment) -> Window {
+  if at < @start { @panned(at - @start) } else if at > @end { @panned(at - @end) } else { self }
+}
+
+// Returns `part` out of `whole` of a length, rounded up.
+fn share(length: Duration, part: Int, whole: Int) -> Duration {
+  require 0 <= part <= whole, whole > 0
+
+  1us * Int((i128(length.micros()) * part + whole - 1) / whole)
+}
+
+// Returns the column that a moment is in, when the window is divided into `count` of them.
+pub fn Window.column_of(self, at: Moment, count: Size) -> Size {
+  require @has(at), count > 0
+
+  Int(i128((at - @start).micros()) * count / (@span().micros() + 1))
+}
+
+// Returns the first and the last moment of a column. If there are more columns than microseconds,
+// one may have no moment, and then the last is before the first.
+pub fn Window.column_span(self, column: Size, count: Size) -> (Moment, Moment) {
+  require column < count
+
+  length = @span() + 1us
+  (@start + share(length, column, count), @start + share(length, column + 1, count) - 1us)
+}

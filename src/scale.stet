@@ -1,0 +1,127 @@
+// A plot's vertical scale. A label can only be drawn in the middle of a row, so the scale is chosen
+// to put round numbers exactly there.
+
+pub type Rows = Size where it >= 2
+
+// A label is a multiple of the step, which is `digit` times ten to the power `exponent`.
+data Step { digit: Int, exponent: Int, rows: Int }
+
+// The middle of the bottom row is `bottom` rows above zero.
+pub type Scale { pub readonly rows: Rows, step: Step, bottom: Int }
+
+const round_digits = [1, 2, 5]
+
+// Floats are too coarse to plot a range that's less than this share of its values, or values that
+// are smaller than `negligible`.
+const finest_range = 1e-12
+const negligible = 1e-280
+
+// Labels of this size are easier to read as they are than with a suffix.
+const short_label = 5
+
+// Returns the scale that shows the range from `low` to `high` largest, with at least two labels.
+pub fn Scale.new(low: F64, high: F64, rows: Rows) -> Scale {
+  require low <= high
+
+  (from, to) = with_some_range(low, high)
+  exponent = ((to - from) / F64(rows)).log10().floor().to_int() else panic("the range is finite")
+  fewest_rows = rows.ceil_div(6)
+  var candidates = List<Scale>()
+  for power in exponent..exponent + 4 {
+    for digit in round_digits {
+      for step_rows in fewest_rows..=3 * fewest_rows {
+        step = Step { digit, exponent: power, rows: step_rows }
+        if fit(from, to, rows, step) is some(scale) { candidates.push(scale) }
+      }
+    }
+  }
+
+  candidates.min_by(scale => scale.step.per_row()) else panic("the largest step always fits")
+}
+
+// A level line is given a range around it.
+fn with_some_range(low: F64, high: F64) -> (F64, F64) {
+  size = max(low.abs(), high.abs())
+  if size < negligible { return (0.0, 1.0) }
+  if high - low < size * finest_range {
+    (low - size / 20.0, high + size / 20.0)
+  } else {
+    (low, high)
+  }
+}
+
+fn Step.per_row(self) -> F64 { F64.from_decimal(@digit, @exponent) / F64(@rows) }
+
+fn Step.nearest_row(self, height: F64) -> Int {
+  (height / @per_row() + 0.5).floor().to_int() else panic("a step is never that fine")
+}
+
+fn fit(low: F64, high: F64, rows: Rows, step: Step) -> Scale? {
+  (first, last) = (step.nearest_row(low), step.nearest_row(high))
+  spare = rows - (last - first + 1)
+  if spare < 0 { return none }
+
+  // The range is centered, but what's never negative isn't given a negative label.
+  bottom = if low >= 0.0 { max(first - spare / 2, 0) } else { first - spare / 2 }
+  scale = Scale { rows, step, bottom }
+  if scale.labeled_rows().size >= 2 { scale } else { none }
+}
+
+fn Scale.labeled_rows(self) -> List<Int> {
+  List.filled_by(@rows, row => row).filter(row => (@bottom + row) % @step.rows == 0)
+}
+
+// Returns how many rows a height is above the bottom edge of the plot.
+pub fn Scale.position(self, height: F64) -> F64 { height / @step.per_row() + 0.5 - F64(@bottom) }
+
+// `row` counts up from the bottom.
+pub data Label { row: Int, text: Text }
+
+pub fn Scale.labels(self) -> List<Label> {
+  plain = @labels_in_units_of(0)
+  scaled = @labels_in_units_of(@magnitude().floor_div(3) * 3)
+  if width(plain) <= max(width(scaled), short_label) { plain } else { scaled }
+}
+
+pub fn width(labels: [Label]) -> Size { labels.map(label => label.text.size).max() else 0 }
+
+// The power of ten of the largest label's first digit.
+fn Scale.magnitude(self) -> Int {
+  largest = @labeled_rows().map(row => @multiple_at(row).abs()).max() else panic("it has labels")
+  "{largest}".size - 1 + @step.exponent
+}
+
+// A row's label is this many times ten to the power of the step's exponent.
+fn Scale.multiple_at(self, row: Int) -> Int { (@bottom + row) / @step.rows * @step.digit }
+
+fn Scale.labels_in_units_of(self, power: Int) -> List<Label> {
+  @labeled_rows().map(row => {
+    multiple = @multiple_at(row)
+    text = if multiple == 0 {
+      "0"
+    } else {
+      decimal(multiple, @step.exponent - power) + suffix(power)
+    }
+
+    Label { row, text }
+  })
+}
+
+// Writes `digits` times ten to the power `exponent`, exactly.
+fn decimal(digits: Int, exponent: Int) -> Text {
+  if exponent >= 0 { return "{digits}{"0".repeat(exponent)}" }
+  padded = digits.abs().zero_pad(1 - exponent)
+  point = padded.size + exponent
+  "{if digits < 0 { "-" } else { "" }}{padded[..point]}.{padded[point..]}"
+}
+
+fn suffix(power: Int) -> Text {
+  match power {
+    0 => ""
+    3 => "k"
+    6 => "M"
+    9 => "G"
+    12 => "T"
+    else => "e{power}"
+  }
+}

@@ -1,0 +1,58 @@
+import ./series { Value }
+
+fn label_text(low: F64, high: F64, rows: Rows) -> Text {
+  Scale.new(low, high, rows).labels().map(label => label.text).join(" ")
+}
+
+test "labels are round numbers" {
+  expect label_text(18.2, 25.9, 4) == "20 25"
+  expect label_text(-3.0, 12.0, 12) == "-5 0 5 10"
+  expect label_text(0.0, 0.37, 9) == "0 0.1 0.2 0.3 0.4"
+}
+
+test "long labels are shortened" {
+  expect label_text(0.0, 3e6, 4) == "0 1M 2M 3M"
+  expect label_text(0.0, 3e-9, 4) == "0 1e-9 2e-9 3e-9"
+  expect label_text(0.0, 3e40, 4) == "0 10e39 20e39 30e39"
+}
+
+test "a small range on a large value keeps its digits" {
+  expect label_text(101_325.0, 101_328.0, 4) == "101325 101326 101327 101328"
+}
+
+test "a level line has a scale" {
+  expect label_text(0.0, 0.0, 3) == "0 0.5 1.0"
+  expect label_text(20.0, 20.0, 3) == "19 20 21"
+}
+
+fn label_value(text: Str) -> F64 {
+  text.replace("k", "e3").replace("M", "e6").replace("G", "e9").replace("T", "e12").to_float()
+    else panic("a label is a number")
+}
+
+fn check_scale(low: F64, high: F64, rows: Rows) {
+  scale = Scale.new(low, high, rows)
+  expect 0.0 <= scale.position(low) and scale.position(high) < F64(rows)
+  expect scale.labels().size >= 2
+  for label in scale.labels() {
+    expect (scale.position(label_value(label.text)) - F64(label.row) - 0.5).abs() < 0.05
+    if low >= 0.0 { expect not label.text.starts_with("-") }
+  }
+}
+
+type ScreenRows = Int where 2 <= it <= 100
+
+test "any range fits, and each label is true of its row" (a: Value, b: Value, rows: ScreenRows) {
+  check_scale(min(a, b), max(a, b), rows)
+}
+
+test "so does a range at the limits of a float" {
+  low = each(0.0, 5e-324, -1e-279, 1e-279, 0.1, -7.0, 1e15, -1e50, 1e56)
+  check_scale(low, low + low.abs() * each(0.0, 2e-16, 2e-12, 1.0, 2.0), each(2, 3, 7, 60))
+}
+
+test "a range fills a good part of the height" (a: i16, b: i16, rows: ScreenRows) {
+  if a == b or rows < 4 { return }
+  scale = Scale.new(F64(min(a, b)), F64(max(a, b)), rows)
+  expect (scale.position(F64(a)) - scale.position(F64(b))).abs() >= F64(rows) * 0.3
+}

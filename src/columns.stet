@@ -1,0 +1,68 @@
+// Sums up a series for each column of a plot. A column keeps the whole range that the line covers
+// in its time, so a spike shows however far out the plot is zoomed.
+import ./series { Series }
+import ./window { Window }
+
+// The heights that an unbroken stretch of the line covers.
+pub data Stroke { low: F64, high: F64 }
+
+// The two sides of a gap are separate strokes, even if they're in one column.
+pub data Column { strokes: List<Stroke> = [], lacks_data: Bool = false, has_reset: Bool = false }
+
+pub fn across(one: Series, window: Window, count: Size) -> List<Column> {
+  List.filled_by(count, column => {
+    (from, to) = window.column_span(column, count)
+    if from <= to { between(one, from, to) } else { between(one, to, to) }
+  })
+}
+
+fn between(one: Series, from: Moment, to: Moment) -> Column {
+  require from <= to
+
+  [earliest, ..] = one.samples else return Column { lacks_data: true }
+  var column = Column {
+    lacks_data: from < earliest.at or to > one.samples[one.samples.size - 1].at,
+  }
+
+  var stroke = dot(one, 0, from, to)
+  (first, stop) = one.intervals_touching(from, to)
+  for interval in first..stop {
+    (start, end) = (one.samples[interval].at, one.samples[interval + 1].at)
+    if one.is_reset(interval) and end <= to { column.has_reset = true }
+    if one.segment(interval)?.within(from, to) is some(part) {
+      stroke = extended(stroke, part.first, part.last)
+    } else {
+      if stroke is some(finished) { column.strokes.push(finished) }
+      stroke = dot(one, interval + 1, from, to)
+      if start < to and from < end { column.lacks_data = true }
+    }
+  }
+
+  if stroke is some(finished) { column.strokes.push(finished) }
+  column
+}
+
+// A gauge's sample is drawn even if no line reaches it. A counter's has no rate by itself.
+fn dot(one: Series, index: Size, from: Moment, to: Moment) -> Stroke? {
+  require index < one.samples.size
+
+  sample = one.samples[index]
+  if one.kind is :counter or not (from <= sample.at <= to) { return none }
+  Stroke { low: sample.value, high: sample.value }
+}
+
+fn extended(stroke: Stroke?, a: F64, b: F64) -> Stroke {
+  (low, high) = if a < b { (a, b) } else { (b, a) }
+  before = stroke else return Stroke { low, high }
+  Stroke { low: min(before.low, low), high: max(before.high, high) }
+}
+
+// Returns the lowest and the highest height that's drawn, or none if nothing is.
+pub fn range(columns: [Column]) -> Stroke? {
+  var whole: Stroke? = none
+  for column in columns {
+    for stroke in column.strokes { whole = extended(whole, stroke.low, stroke.high) }
+  }
+
+  whole
+}

@@ -1,0 +1,38 @@
+import ./fixtures { second, series_of }
+
+// Draws the seconds from 0 to 40, with a dot for each.
+fn picture(one: Series) -> Text {
+  plot = Plot.new(one, Window.new(second(0), second(40)), 20, 3)
+  var frame = Frame.new((plot.margin() + 20, 4))
+  plot.draw(edit frame, plot.margin(), 0, :usual, [0, 10])
+  frame.text().trim_end()
+}
+
+test "a gauge is a line that stops at a gap" {
+  heat = series_of(:gauge, [(0, 10.0), (4, 30.0), (8, 20.0), (12, 20.0), (36, 10.0), (40, 30.0)])
+  expect picture(heat) == """
+    30 ┤ ⣰⢄                ⣰
+    20 ┤⣰⠃ ⠑⠒⠒            ⣰⠃
+    10 ┤⠃                ⠐⠃
+       └┬─────░░░░░░░░░░░░──
+    """
+}
+
+test "a counter is steps of its rate, from zero, and its reset is marked" {
+  hits = series_of(:counter, [(0, 500.0), (10, 520.0), (20, 560.0), (30, 20.0), (40, 20.0)])
+  expect picture(hits) == """
+    4 ┤    ⢰⠒⠒⠒⠒⢲
+    2 ┤⠒⠒⠒⠒⠚    ⠘⠒⠒⠒⠒⢲
+    0 ┤              ⠘⠒⠒⠒⠒⠒
+      └┬─────────┬───↺─────
+    """
+}
+
+test "a plot with nothing in it says so" {
+  expect picture(series_of(:gauge, [(90, 1.0)])) == """
+     │
+     │      no data
+     │
+     └░░░░░░░░░░░░░░░░░░░░
+    """
+}

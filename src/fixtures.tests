@@ -4,9 +4,9 @@ import ./series { Kind, Sample, Series }
 pub fn second(n: Int) -> Moment { Moment.from_seconds(n) }
 
 // Makes a series from pairs of a second and a value.
-pub fn series_of(kind: Kind, pairs: [(Int, F64)]) -> Series {
+pub fn series_of(kind: Kind, pairs: [(Int, F64)], name: Str = "series") -> Series {
   samples = pairs.map(((at, value)) => Sample { at: second(at), value })
-  Series.new(kind.name, kind, samples) catch _ { panic("the test's samples aren't valid") }
+  Series.new(name, kind, samples) catch _ { panic("the test's samples aren't valid") }
 }
 
 // A step of a generated series. Its waits are uneven enough to make gaps, and since its values go

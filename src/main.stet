@@ -7,6 +7,7 @@ import screen_io { ScreenIo }
 import system
 import terminal
 import extra/term_ui as ui
+import ./app { App }
 import ./export
 import ./series { Series }
 import ./view
@@ -31,10 +32,12 @@ fn load(options: Options) -> List<Series> {
 }
 
 // Takes over the terminal, runs the view until it ends, and then puts the terminal back.
-fn run_on_screen(all: [Series]) -> ui.Ending {
+fn run_on_screen(edit app: App) -> ui.Ending {
+  // With the mouse off, the terminal lets the user select a reading and copy it.
+  options = ui.Options { uses_mouse: false }
   (ending, received) = terminal.full_screen(time_to_stop, screen => with ScreenIo = screen.io() {
-    ui.run_without_undo(ui.Options {}, (edit provider) => with ui.View = edit provider {
-      view.show(all)
+    ui.run(edit app, options, (edit draft, edit provider) => with ui.View = edit provider {
+      view.show(edit draft)
     })
   })
 
@@ -52,7 +55,8 @@ fn main() -> u8 {
     }
   }
 
-  ending = run_on_screen(all) catch e {
+  var app = App.new(all)
+  ending = run_on_screen(edit app) catch e {
     return io.report(1, "stackplot: can't use the terminal: {e}")
   }
 

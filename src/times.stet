@@ -30,3 +30,11 @@ fn from_iso(text: Str) -> Moment? {
 
 // Writes a time exactly, in a form that `parse` reads back.
 pub fn in_full(at: Moment) -> Text { zone.format("%Y-%m-%d %H:%M:%S%.f", at) }
+
+// Writes a span of time, without the digits that are too small to matter or a repeated date.
+pub fn rough_range(from: Moment, to: Moment) -> Text {
+  clock = if to - from >= 1h { "%R" } else if to - from >= 1m { "%T" } else { "%T%.3f" }
+  full = "%F {clock}"
+  is_one_day = time.date(from) == time.date(to)
+  "{zone.format(full, from)} – {zone.format(if is_one_day { clock } else { full }, to)}"
+}

@@ -24,3 +24,10 @@ test "anything else is refused" {
 test "a time that's written reads back the same" (at: Moment) {
   if time.min_millis <= at.ms() <= time.max_millis { expect parse(in_full(at)) == at }
 }
+
+test "a range has the digits that suit its length" {
+  from = Moment.from_ms(1_772_600_767_250)
+  expect rough_range(from, from + 48h) == "2026-03-04 05:06 – 2026-03-06 05:06"
+  expect rough_range(from, from + 5m) == "2026-03-04 05:06:07 – 05:11:07"
+  expect rough_range(from, from + 2s) == "2026-03-04 05:06:07.250 – 05:06:09.250"
+}

@@ -1,0 +1,81 @@
+// A Session runs the view with no terminal.
+import ./fixtures { series_of }
+import ./series { Series }
+
+const right = "\x1b[C"
+const down = "\x1b[B"
+const end = "\x1b[F"
+
+// Two hours, by the minute. The heat has a gap from 01:00 to 01:20, and hits are reset at 00:45.
+fn two_hours() -> List<Series> {
+  minutes = List.filled_by(121, minute => minute)
+  heat = minutes
+    .filter(minute => not (60 < minute < 80))
+    .map(minute => (minute * 60, 20.0 + F64(minute % 40) / 4.0))
+  hits = minutes.map(minute => (minute * 60, F64((minute % 45 + 1) * (minute % 45 + 1) * 30)))
+  [series_of(:gauge, heat, "heat"), series_of(:counter, hits, "hits_total")]
+}
+
+fn render(edit app: App, size: (Int, Int), keys: Str) -> Text {
+  var session = ui.Session.new(size)
+  session.send_keys(keys)
+  session.render((edit provider) => with ui.View = edit provider { show(edit app) }).text()
+}
+
+// Returns the text on the screen after these keys are typed.
+fn screen_after(keys: Str, size: (Int, Int) = (80, 20)) -> Text {
+  var app = App.new(two_hours())
+  render(edit app, size, keys)
+}
+
+fn heading_after(keys: Str) -> Text { screen_after(keys).lines()[0] }
+
+test "the series are stacked on one time axis" {
+  expect screen_after("", (80, 15)) == """
+    1970-01-01 00:00 – 02:00 UTC
+     heat
+       30 ┤                    ⣀⣀⡤⢤                                            ⢀⣀⣠⠤⡄
+          │            ⣀⣀⡤⠤⠖⠒⠋⠉⠁  ⢸⡀           ⡀                       ⢀⣀⣠⠤⠴⠒⠚⠉⠉   ⢹
+          │    ⣀⣀⡤⠤⠖⠒⠋⠉⠁           ⡇   ⣀⣀⡤⠤⠖⠒⠋⠉⠁               ⢀⣀⣠⠤⠴⠒⠚⠉⠉           ⢸
+       20 ┤⠒⠒⠋⠉⠁                   ⠓⠒⠋⠉⠁                   ⠐⠒⠚⠉⠉                   ⠘
+          └┬────────┬────────┬────────┬────────░░░░░░░░░░░░░─────┬────────┬────────┬
+     hits_total /s
+       50 ┤                        ⢀⣀⣀                         ⣀⣀⡀
+          │              ⢀⣀⣀⡤⠤⠖⠒⠚⠉⠉⠉ ⢸              ⢀⣀⣀⡤⠤⠴⠒⠒⠋⠉⠉⠁ ⡇              ⣀⣀⣠⠤
+          │    ⣀⣀⣠⠤⠤⠴⠒⠒⠋⠉⠉           ⢸    ⢀⣀⣀⡤⠤⠤⠖⠒⠚⠉⠉            ⡇    ⣀⣀⡤⠤⠤⠖⠒⠚⠉⠉⠁
+        0 ┤⠒⠚⠉⠉⠁                     ⠘⠒⠒⠋⠉⠉                      ⠓⠒⠚⠉⠉⠁
+          └┬────────┬────────┬────────↺────────┬────────┬────────↺────────┬────────┬
+         Jan 1    00:15    00:30    00:45    01:00    01:15    01:30    01:45
+    ←→ pan  +- zoom  ↑↓ series  q quit
+    """
+}
+
+test "keys pan and zoom" {
+  expect heading_after("+") == "1970-01-01 00:30 – 01:30 UTC"
+  expect heading_after("++{right}l") == "1970-01-01 00:52:30 – 01:22:30 UTC"
+  expect heading_after("+{end}") == "1970-01-01 01:00 – 02:00 UTC"
+  expect screen_after(each("+++0", "+-", "-", right)) == screen_after("")
+}
+
+test "Enter gives the selected series the whole screen" {
+  screen = screen_after("{down}\r")
+  expect screen.contains("hits_total /s") and not screen.contains("heat")
+  expect screen.contains("series 2 of 2")
+}
+
+test "series that don't fit are reached by selecting them" {
+  var app = App.new(List.filled_by(7, i => series_of(:gauge, [(0, 1.0), (9, 2.0)], "n{i + 1}")))
+  expect render(edit app, (80, 26), "").contains("series 1–3 of 7")
+  expect render(edit app, (80, 26), "jjj").contains("series 4–6 of 7")
+  last_page = render(edit app, (80, 26), "jjjjjj")
+  expect last_page.contains("series 5–7 of 7") and last_page.contains("n7")
+}
+
+test "long labels widen the margin" {
+  var app = App.new([series_of(:gauge, [(0, 500_000_000_001.0), (9, 500_000_000_004.0)])])
+  expect render(edit app, (40, 12), "").contains("500000000002 ┤")
+}
+
+test "a terminal that's too small says so" {
+  expect screen_after("", each((39, 24), (80, 6))).contains("too small")
+}

@@ -1,30 +1,57 @@
 // What the user is looking at, and what she can do. This knows nothing about the screen's size.
 import ./series { Series }
+import ./time_axis
 import ./window { Window }
 
-pub type Direction = back | forward
+pub table Direction | sign: Int {
+  back              | -1
+  forward           | 1
+}
 
-pub type Action =
+pub table Cursor | label: Str {
+  a              | "A"
+  b              | "B"
+}
+
+pub type Action = view(ViewAction) | cursor(CursorAction)
+
+// These change what's on the screen, and never what's measured.
+pub type ViewAction =
   | pan(Direction)
   | page(Direction)
   | go_to_end(Direction)
   | zoom_in
   | zoom_out
   | show_all
+  | show_cursors
   | select(Direction)
   | toggle_alone
 
-// The series are shared, since the interface copies the App for each key.
+pub type CursorAction =
+  | pick(Cursor)
+  | pick_other
+  | step(Direction)
+  | leap(Direction)
+  | to_sample(Direction)
+  | to_middle
+  | to_edges
+
+// The series are shared, since the interface copies the App for each key. A cursor is a moment and
+// not a column, so it means the same at every zoom.
 pub type App {
   pub readonly series: Frozen<List<Series>>,
   pub readonly window: Window,
   pub readonly selected: Size = 0,
   pub readonly is_alone: Bool = false,  // whether the selected series has the screen to itself
+  pub readonly a: Moment,
+  pub readonly b: Moment,
+  pub readonly active: Cursor = :a,  // the one that the keys move
 }
   claim @selected < @series.value.size
 
-// A pan moves by the window's span over this.
 const pans_per_window = 8
+const most_steps_per_window = 120
+const steps_per_leap = 10
 
 // At least one of the series must have a sample.
 pub fn App.new(take all: List<Series>) -> App {
@@ -32,25 +59,97 @@ pub fn App.new(take all: List<Series>) -> App {
 
   earliest = all.filter_map(one => one.samples.first()?.at).min() else panic("there's a sample")
   latest = all.filter_map(one => one.samples.last()?.at).max() else panic("there's a sample")
-  App { series: Frozen.of(all), window: Window.new(earliest, latest) }
+  window = Window.new(earliest, latest)
+  third = window.span() / 3
+  a = (window.start + third).round_down(cursor_step(window))
+  b = (window.end - third).round_up(cursor_step(window))
+  App { series: Frozen.of(all), window, a, b }
 }
 
-fn Direction.sign(self) -> Int {
-  if self is :back { -1 } else { 1 }
+// A cursor stops at multiples of this, so it lands on round times.
+fn cursor_step(window: Window) -> Duration {
+  time_axis.round_length(window.span() / most_steps_per_window)
 }
+
+pub fn App.moment_of(self, cursor: Cursor) -> Moment {
+  match cursor {
+    :a => @a
+    :b => @b
+  }
+}
+
+pub fn App.selected_series(self) -> read Series { @series.value[@selected] }
 
 pub fn App.apply(edit self, action: Action) {
+  match action {
+    :view(change) => @change_view(change)
+    :cursor(change) => @change_cursor(change)
+  }
+}
+
+fn App.change_view(edit self, action: ViewAction) {
   span = @window.span()
   match action {
-    :pan(direction) => @window = @window.panned(span / pans_per_window * direction.sign())
-    :page(direction) => @window = @window.panned(span * direction.sign())
+    :pan(direction) => @window = @window.panned(span / pans_per_window * direction.sign)
+    :page(direction) => @window = @window.panned(span * direction.sign)
     :go_to_end(:back) => @window = @window.revealing(@window.earliest)
     :go_to_end(:forward) => @window = @window.revealing(@window.latest)
-    :zoom_in => @window = @window.zoomed(span / 2, @window.middle())
-    :zoom_out => @window = @window.zoomed(span * 2, @window.middle())
+    :zoom_in => @window = @window.zoomed(span / 2, @zoom_anchor())
+    :zoom_out => @window = @window.zoomed(span * 2, @zoom_anchor())
     :show_all => @window = @window.showing(@window.earliest, @window.latest)
-    :select(direction) =>
-      @selected = (@selected + direction.sign()).clamp(0, @series.value.size - 1)
+    :show_cursors => {
+      border = (@b - @a).abs() / 10
+      @window = @window.showing(min(@a, @b) - border, max(@a, @b) + border)
+    }
+    :select(direction) => @selected = (@selected + direction.sign).clamp(0, @series.value.size - 1)
     :toggle_alone => @is_alone = not @is_alone
   }
+}
+
+fn App.zoom_anchor(self) -> Moment {
+  at = @moment_of(@active)
+  if @window.has(at) { at } else { @window.middle() }
+}
+
+fn App.change_cursor(edit self, action: CursorAction) {
+  at = @moment_of(@active)
+  step = cursor_step(@window)
+  match action {
+    :pick(cursor) => @active = cursor
+    :pick_other => @active = if @active is :a { :b } else { :a }
+    :step(direction) => @move_cursor(stepped(at, step, direction, 1))
+    :leap(direction) => @move_cursor(stepped(at, step, direction, steps_per_leap))
+    :to_sample(direction) => @move_cursor(next_sample(@selected_series(), at, direction) else at)
+    :to_middle => @move_cursor(@window.middle().round_down(step))
+    :to_edges => (@a, @b) = (@window.start, @window.end)
+  }
+}
+
+fn stepped(at: Moment, step: Duration, direction: Direction, count: Int) -> Moment {
+  require step > 0s
+
+  match direction {
+    :back => at.round_up(step) - step * count
+    :forward => at.round_down(step) + step * count
+  }
+}
+
+fn next_sample(one: Series, at: Moment, direction: Direction) -> Moment? {
+  index = match direction {
+    :back => one.count_before(at) - 1
+    :forward => one.count_through(at)
+  }
+
+  one.samples.get(index)?.at
+}
+
+// Moves the active cursor, which stops at the ends of the data. The window follows it.
+pub fn App.move_cursor(edit self, to: Moment) {
+  at = min(max(to, @window.earliest), @window.latest)
+  match @active {
+    :a => @a = at
+    :b => @b = at
+  }
+
+  @window = @window.revealing(at)
 }

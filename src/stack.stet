@@ -1,6 +1,6 @@
 // Draws the series one above another, on a shared time axis.
 import extra/tui { Color, Frame, Style }
-import ./app { App }
+import ./app { App, Cursor }
 import ./plot { Plot }
 import ./series { Series }
 import ./time_axis { Tick }
@@ -9,9 +9,10 @@ import ./window { Window }
 
 const colors: List<Color> = [:cyan, :green, :magenta, :blue]
 
-// A panel is a title, a plot and a baseline. The stack also has a heading and the time labels.
+// A panel is a title, a plot and a baseline. The stack also has a heading, and rows for the
+// labels of the times and of the cursors.
 const rows_around_plot = 2
-const rows_around_panels = 2
+const rows_around_panels = 3
 const readable_panel_rows = 6
 const min_rows = rows_around_panels + rows_around_plot + 2
 const min_columns = 40
@@ -38,10 +39,12 @@ pub fn draw(edit frame: Frame, app: App) {
   for i, panel in panels {
     color = colors[panel.index % colors.size]
     draw_title(edit frame, app, panel, color)
+    draw_cursors(edit frame, app, panel, left)
     plots[i].draw(edit frame, left, panel.top + 1, color, tick_columns)
   }
 
   draw_time_labels(edit frame, app.window, ticks, left)
+  draw_cursor_labels(edit frame, app, left)
 }
 
 // Shares the rows among the series. If they don't all fit, it shows the selected one's page.
@@ -51,7 +54,7 @@ fn arrange(app: App, rows: Size) -> List<Panel> {
   first = min(app.selected / count * count, total - count)
   List.filled_by(count, i => {
     (top, bottom) = (rows * i / count, rows * (i + 1) / count)
-    Panel { index: first + i, top: 1 + top, rows: bottom - top }
+    Panel { index: first + i, top: 2 + top, rows: bottom - top }
   })
 }
 
@@ -99,5 +102,46 @@ fn draw_time_labels(edit frame: Frame, window: Window, ticks: [Tick], left: Size
     if start + tick.label.size <= frame.columns {
       frame.put(start, frame.rows - 1, tick.label, Style {})
     }
+  }
+}
+
+pub fn cursor_style(app: App, cursor: Cursor) -> Style {
+  if cursor == app.active { Style { color: :yellow, bold: true } } else { Style {} }
+}
+
+// The active cursor is last, so that it's drawn on top.
+fn cursors_in_order(app: App) -> [Cursor; 2] {
+  if app.active is :a { [:b, :a] } else { [:a, :b] }
+}
+
+fn draw_cursors(edit frame: Frame, app: App, panel: Panel, left: Size) {
+  for cursor in cursors_in_order(app) {
+    at = app.moment_of(cursor)
+    if not app.window.has(at) { continue }
+    column = left + app.window.column_of(at, frame.columns - left)
+    for row in panel.top + 1..panel.top + panel.rows - 1 {
+      frame.put(
+        column,
+        row,
+        if cursor == app.active { "┃" } else { "│" },
+        cursor_style(app, cursor),
+      )
+    }
+  }
+}
+
+// A cursor that's off the screen has an arrow at the edge that it's beyond.
+fn draw_cursor_labels(edit frame: Frame, app: App, left: Size) {
+  for cursor in cursors_in_order(app) {
+    at = app.moment_of(cursor)
+    (column, label) = if at < app.window.start {
+      (2 * Int(cursor), "◂{cursor.label}")
+    } else if at > app.window.end {
+      (frame.columns - 4 + 2 * Int(cursor), "{cursor.label}▸")
+    } else {
+      (left + app.window.column_of(at, frame.columns - left), "{cursor.label}")
+    }
+
+    frame.put(column, 1, label, Style { ..cursor_style(app, cursor), reverse: true })
   }
 }

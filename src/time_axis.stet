@@ -60,6 +60,11 @@ const first_monday = Moment.epoch() + day * 4
 // The fewest columns between two labels.
 const label_gap = 4
 
+// Returns the shortest round length of time that's at least this long.
+pub fn round_length(at_least: Duration) -> Duration {
+  round_lengths.first_where(length => length >= at_least) else at_least.round_up(day)
+}
+
 // Returns the closest ticks whose labels have room, on an axis that's `columns` wide.
 pub fn ticks(window: Window, columns: Size) -> List<Tick> {
   for step in round_lengths {

@@ -4,21 +4,33 @@ import extra/tui { Key, Style }
 import ./app { Action, App }
 import ./stack
 
-const hints = "←→ pan  +- zoom  ↑↓ series  q quit"
+const hints = "←→ pan  +- zoom  ,.<> move cursor  Tab other cursor  ↑↓ series  q quit"
 
 table action_for(key: Key) -> Action? {
-  :left or :char('h')      => :pan(:back)
-  :right or :char('l')     => :pan(:forward)
-  :page_up                 => :page(:back)
-  :page_down               => :page(:forward)
-  :home                    => :go_to_end(:back)
-  :end                     => :go_to_end(:forward)
-  :char('+') or :char('=') => :zoom_in
-  :char('-')               => :zoom_out
-  :char('0')               => :show_all
-  :up or :char('k')        => :select(:back)
-  :down or :char('j')      => :select(:forward)
-  :enter                   => :toggle_alone
+  :left or :char('h')      => :view(:pan(:back))
+  :right or :char('l')     => :view(:pan(:forward))
+  :page_up                 => :view(:page(:back))
+  :page_down               => :view(:page(:forward))
+  :home                    => :view(:go_to_end(:back))
+  :end                     => :view(:go_to_end(:forward))
+  :char('+') or :char('=') => :view(:zoom_in)
+  :char('-')               => :view(:zoom_out)
+  :char('0')               => :view(:show_all)
+  :up or :char('k')        => :view(:select(:back))
+  :down or :char('j')      => :view(:select(:forward))
+  :enter                   => :view(:toggle_alone)
+  :char('z')               => :view(:show_cursors)
+  :char('a')               => :cursor(:pick(:a))
+  :char('b')               => :cursor(:pick(:b))
+  :tab                     => :cursor(:pick_other)
+  :char(',')               => :cursor(:step(:back))
+  :char('.')               => :cursor(:step(:forward))
+  :char('<')               => :cursor(:leap(:back))
+  :char('>')               => :cursor(:leap(:forward))
+  :char('[')               => :cursor(:to_sample(:back))
+  :char(']')               => :cursor(:to_sample(:forward))
+  :char('m')               => :cursor(:to_middle)
+  :char('e')               => :cursor(:to_edges)
   else                     => none
 }
 

@@ -31,28 +31,29 @@ fn screen_after(keys: Str, size: (Int, Int) = (80, 20)) -> Text {
 fn heading_after(keys: Str) -> Text { screen_after(keys).lines()[0] }
 
 test "the series are stacked on one time axis" {
-  expect screen_after("", (80, 15)) == """
+  expect screen_after("", (80, 16)) == """
     1970-01-01 00:00 – 02:00 UTC
+                                   A                       B
      heat
-       30 ┤                    ⣀⣀⡤⢤                                            ⢀⣀⣠⠤⡄
-          │            ⣀⣀⡤⠤⠖⠒⠋⠉⠁  ⢸⡀           ⡀                       ⢀⣀⣠⠤⠴⠒⠚⠉⠉   ⢹
-          │    ⣀⣀⡤⠤⠖⠒⠋⠉⠁           ⡇   ⣀⣀⡤⠤⠖⠒⠋⠉⠁               ⢀⣀⣠⠤⠴⠒⠚⠉⠉           ⢸
+       30 ┤                    ⣀⣀⡤⢤┃                       │                   ⢀⣀⣠⠤⡄
+          │            ⣀⣀⡤⠤⠖⠒⠋⠉⠁  ⢸⡀           ⡀           │           ⢀⣀⣠⠤⠴⠒⠚⠉⠉   ⢹
+          │    ⣀⣀⡤⠤⠖⠒⠋⠉⠁           ⡇   ⣀⣀⡤⠤⠖⠒⠋⠉⠁           │   ⢀⣀⣠⠤⠴⠒⠚⠉⠉           ⢸
        20 ┤⠒⠒⠋⠉⠁                   ⠓⠒⠋⠉⠁                   ⠐⠒⠚⠉⠉                   ⠘
           └┬────────┬────────┬────────┬────────░░░░░░░░░░░░░─────┬────────┬────────┬
      hits_total /s
-       50 ┤                        ⢀⣀⣀                         ⣀⣀⡀
+       50 ┤                        ⢀⣀⣀                     │   ⣀⣀⡀
           │              ⢀⣀⣀⡤⠤⠖⠒⠚⠉⠉⠉ ⢸              ⢀⣀⣀⡤⠤⠴⠒⠒⠋⠉⠉⠁ ⡇              ⣀⣀⣠⠤
-          │    ⣀⣀⣠⠤⠤⠴⠒⠒⠋⠉⠉           ⢸    ⢀⣀⣀⡤⠤⠤⠖⠒⠚⠉⠉            ⡇    ⣀⣀⡤⠤⠤⠖⠒⠚⠉⠉⠁
-        0 ┤⠒⠚⠉⠉⠁                     ⠘⠒⠒⠋⠉⠉                      ⠓⠒⠚⠉⠉⠁
+          │    ⣀⣀⣠⠤⠤⠴⠒⠒⠋⠉⠉         ┃ ⢸    ⢀⣀⣀⡤⠤⠤⠖⠒⠚⠉⠉      │     ⡇    ⣀⣀⡤⠤⠤⠖⠒⠚⠉⠉⠁
+        0 ┤⠒⠚⠉⠉⠁                   ┃ ⠘⠒⠒⠋⠉⠉                │     ⠓⠒⠚⠉⠉⠁
           └┬────────┬────────┬────────↺────────┬────────┬────────↺────────┬────────┬
          Jan 1    00:15    00:30    00:45    01:00    01:15    01:30    01:45
-    ←→ pan  +- zoom  ↑↓ series  q quit
+    ←→ pan  +- zoom  ,.<> move cursor  Tab other cursor  ↑↓ series  q quit
     """
 }
 
 test "keys pan and zoom" {
-  expect heading_after("+") == "1970-01-01 00:30 – 01:30 UTC"
-  expect heading_after("++{right}l") == "1970-01-01 00:52:30 – 01:22:30 UTC"
+  expect heading_after("+") == "1970-01-01 00:20 – 01:20 UTC"
+  expect heading_after("++{right}l") == "1970-01-01 00:37:30 – 01:07:30 UTC"
   expect heading_after("+{end}") == "1970-01-01 01:00 – 02:00 UTC"
   expect screen_after(each("+++0", "+-", "-", right)) == screen_after("")
 }
@@ -77,5 +78,10 @@ test "long labels widen the margin" {
 }
 
 test "a terminal that's too small says so" {
-  expect screen_after("", each((39, 24), (80, 6))).contains("too small")
+  expect screen_after("", each((39, 24), (80, 7))).contains("too small")
+}
+
+test "a cursor that's off the screen is pointed to" {
+  expect screen_after("++++").lines()[1].trim_end().ends_with("B▸")
+  expect screen_after("\t++++").lines()[1].starts_with("◂A")
 }

@@ -1,4 +1,5 @@
 // What the user is looking at, and what she can do. This knows nothing about the screen's size.
+import ./measure { Readings }
 import ./series { Series }
 import ./time_axis
 import ./window { Window }
@@ -79,6 +80,12 @@ pub fn App.moment_of(self, cursor: Cursor) -> Moment {
 }
 
 pub fn App.selected_series(self) -> read Series { @series.value[@selected] }
+
+pub fn App.readings(self, index: Size) -> Readings {
+  require index < @series.value.size
+
+  measure.between(@series.value[index], @a, @b)
+}
 
 pub fn App.apply(edit self, action: Action) {
   match action {

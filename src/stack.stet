@@ -1,21 +1,26 @@
 // Draws the series one above another, on a shared time axis.
 import extra/tui { Color, Frame, Style }
 import ./app { App, Cursor }
+import ./measure { Readings }
+import ./numbers
 import ./plot { Plot }
-import ./series { Series }
+import ./readout
 import ./time_axis { Tick }
 import ./times
 import ./window { Window }
 
 const colors: List<Color> = [:cyan, :green, :magenta, :blue]
 
-// A panel is a title, a plot and a baseline. The stack also has a heading, and rows for the
-// labels of the times and of the cursors.
+// A panel is a title, a plot and a baseline. Above the panels are the heading and the cursors'
+// labels. Below them are the time labels, the cursors' times and the selected series' details.
 const rows_around_plot = 2
-const rows_around_panels = 3
+const rows_above_panels = 2
+const rows_below_panels = 3
+const rows_around_panels = rows_above_panels + rows_below_panels
 const readable_panel_rows = 6
 const min_rows = rows_around_panels + rows_around_plot + 2
 const min_columns = 40
+const min_title_columns = 14
 
 // Most labels fit in this, so the plots seldom shift sideways as their scales change.
 const usual_margin = 7
@@ -38,13 +43,16 @@ pub fn draw(edit frame: Frame, app: App) {
   draw_heading(edit frame, app, panels)
   for i, panel in panels {
     color = colors[panel.index % colors.size]
-    draw_title(edit frame, app, panel, color)
+    readings = app.readings(panel.index)
+    draw_title(edit frame, app, panel, readings, color)
+    if panel.index == app.selected { draw_details(edit frame, app, readings, color) }
     draw_cursors(edit frame, app, panel, left)
     plots[i].draw(edit frame, left, panel.top + 1, color, tick_columns)
   }
 
   draw_time_labels(edit frame, app.window, ticks, left)
   draw_cursor_labels(edit frame, app, left)
+  draw_cursor_times(edit frame, app)
 }
 
 // Shares the rows among the series. If they don't all fit, it shows the selected one's page.
@@ -54,7 +62,7 @@ fn arrange(app: App, rows: Size) -> List<Panel> {
   first = min(app.selected / count * count, total - count)
   List.filled_by(count, i => {
     (top, bottom) = (rows * i / count, rows * (i + 1) / count)
-    Panel { index: first + i, top: 2 + top, rows: bottom - top }
+    Panel { index: first + i, top: rows_above_panels + top, rows: bottom - top }
   })
 }
 
@@ -85,14 +93,22 @@ fn draw_heading(edit frame: Frame, app: App, panels: [Panel]) {
   frame.put(0, 0, tui.truncate(parts.join("   "), frame.columns), Style { bold: true })
 }
 
-fn draw_title(edit frame: Frame, app: App, panel: Panel, color: Color) {
+// The readings are on the right, and a long name is shortened to make room for them.
+fn draw_title(edit frame: Frame, app: App, panel: Panel, readings: Readings, color: Color) {
+  one = app.series.value[panel.index]
+  summary = readout.fit(readout.summary(one, readings), frame.columns - min_title_columns)
+  summary_start = frame.columns - tui.display_width(summary)
+  frame.put(summary_start, panel.top, summary, Style { color })
+
+  unit = if one.kind is :counter { " /s" } else { "" }
+  name = tui.truncate(one.name, summary_start - unit.size - 3)
   style = Style { color, bold: true, reverse: panel.index == app.selected }
-  frame.put(0, panel.top, title(app.series.value[panel.index], frame.columns), style)
+  frame.put(0, panel.top, " {name}{unit} ", style)
 }
 
-fn title(one: Series, width: Size) -> Text {
-  unit = if one.kind is :counter { " /s" } else { "" }
-  " {tui.truncate(one.name, max(width - unit.size - 2, 1))}{unit} "
+fn draw_details(edit frame: Frame, app: App, readings: Readings, color: Color) {
+  details = readout.details(app.selected_series(), readings, app.a, app.b)
+  frame.put(0, frame.rows - 1, readout.fit(details, frame.columns), Style { color })
 }
 
 // A label is centered on its tick, and left out if the edge of the screen would cut it.
@@ -100,12 +116,12 @@ fn draw_time_labels(edit frame: Frame, window: Window, ticks: [Tick], left: Size
   for tick in ticks {
     start = left + window.column_of(tick.at, frame.columns - left) - tick.label.size / 2
     if start + tick.label.size <= frame.columns {
-      frame.put(start, frame.rows - 1, tick.label, Style {})
+      frame.put(start, frame.rows - rows_below_panels, tick.label, Style {})
     }
   }
 }
 
-pub fn cursor_style(app: App, cursor: Cursor) -> Style {
+fn cursor_style(app: App, cursor: Cursor) -> Style {
   if cursor == app.active { Style { color: :yellow, bold: true } } else { Style {} }
 }
 
@@ -143,5 +159,20 @@ fn draw_cursor_labels(edit frame: Frame, app: App, left: Size) {
     }
 
     frame.put(column, 1, label, Style { ..cursor_style(app, cursor), reverse: true })
+  }
+}
+
+fn draw_cursor_times(edit frame: Frame, app: App) {
+  var items = Cursor.all.map(cursor => {
+    ("{cursor.label} {times.in_full(app.moment_of(cursor))}", cursor_style(app, cursor))
+  })
+
+  items.push(("{numbers.duration((app.b - app.a).abs())} apart", Style {}))
+
+  var column = 0
+  for (text, style) in items {
+    if column + text.size > frame.columns { break }
+    frame.put(column, frame.rows - 2, text, style)
+    column += text.size + 2
   }
 }

@@ -31,22 +31,24 @@ fn screen_after(keys: Str, size: (Int, Int) = (80, 20)) -> Text {
 fn heading_after(keys: Str) -> Text { screen_after(keys).lines()[0] }
 
 test "the series are stacked on one time axis" {
-  expect screen_after("", (80, 16)) == """
+  expect screen_after("", (80, 18)) == """
     1970-01-01 00:00 – 02:00 UTC
                                    A                       B
-     heat
+     heat                                                change 0  peak 25  avg 22.5
        30 ┤                    ⣀⣀⡤⢤┃                       │                   ⢀⣀⣠⠤⡄
           │            ⣀⣀⡤⠤⠖⠒⠋⠉⠁  ⢸⡀           ⡀           │           ⢀⣀⣠⠤⠴⠒⠚⠉⠉   ⢹
           │    ⣀⣀⡤⠤⠖⠒⠋⠉⠁           ⡇   ⣀⣀⡤⠤⠖⠒⠋⠉⠁           │   ⢀⣀⣠⠤⠴⠒⠚⠉⠉           ⢸
        20 ┤⠒⠒⠋⠉⠁                   ⠓⠒⠋⠉⠁                   ⠐⠒⠚⠉⠉                   ⠘
           └┬────────┬────────┬────────┬────────░░░░░░░░░░░░░─────┬────────┬────────┬
-     hits_total /s
+     hits_total /s                           change +49,200  peak 44.5/s  avg 20.5/s
        50 ┤                        ⢀⣀⣀                     │   ⣀⣀⡀
           │              ⢀⣀⣀⡤⠤⠖⠒⠚⠉⠉⠉ ⢸              ⢀⣀⣀⡤⠤⠴⠒⠒⠋⠉⠉⠁ ⡇              ⣀⣀⣠⠤
           │    ⣀⣀⣠⠤⠤⠴⠒⠒⠋⠉⠉         ┃ ⢸    ⢀⣀⣀⡤⠤⠤⠖⠒⠚⠉⠉      │     ⡇    ⣀⣀⡤⠤⠤⠖⠒⠚⠉⠉⠁
         0 ┤⠒⠚⠉⠉⠁                   ┃ ⠘⠒⠒⠋⠉⠉                │     ⠓⠒⠚⠉⠉⠁
           └┬────────┬────────┬────────↺────────┬────────┬────────↺────────┬────────┬
          Jan 1    00:15    00:30    00:45    01:00    01:15    01:30    01:45
+    A 1970-01-01 00:40:00  B 1970-01-01 01:20:00  40m apart
+    A 20  B 20  50% covered  peak at 1970-01-01 01:00:00  sampled every 1m
     ←→ pan  +- zoom  ,.<> move cursor  Tab other cursor  ↑↓ series  q quit
     """
 }
@@ -66,22 +68,42 @@ test "Enter gives the selected series the whole screen" {
 
 test "series that don't fit are reached by selecting them" {
   var app = App.new(List.filled_by(7, i => series_of(:gauge, [(0, 1.0), (9, 2.0)], "n{i + 1}")))
-  expect render(edit app, (80, 26), "").contains("series 1–3 of 7")
-  expect render(edit app, (80, 26), "jjj").contains("series 4–6 of 7")
-  last_page = render(edit app, (80, 26), "jjjjjj")
+  expect render(edit app, (80, 24), "").contains("series 1–3 of 7")
+  expect render(edit app, (80, 24), "jjj").contains("series 4–6 of 7")
+  last_page = render(edit app, (80, 24), "jjjjjj")
   expect last_page.contains("series 5–7 of 7") and last_page.contains("n7")
 }
 
 test "long labels widen the margin" {
   var app = App.new([series_of(:gauge, [(0, 500_000_000_001.0), (9, 500_000_000_004.0)])])
-  expect render(edit app, (40, 12), "").contains("500000000002 ┤")
+  expect render(edit app, (40, 14), "").contains("500000000002 ┤")
 }
 
 test "a terminal that's too small says so" {
-  expect screen_after("", each((39, 24), (80, 7))).contains("too small")
+  expect screen_after("", each((39, 24), (80, 9))).contains("too small")
 }
 
 test "a cursor that's off the screen is pointed to" {
   expect screen_after("++++").lines()[1].trim_end().ends_with("B▸")
   expect screen_after("\t++++").lines()[1].starts_with("◂A")
+}
+
+// The rows that have readings, or the cursors' times.
+fn readings_on(screen: Str) -> List<Text> {
+  screen.lines()
+    .filter(line => line.contains("change") or line.starts_with("A "))
+    .map(line => Text(line))
+}
+
+test "the readings are identical at every zoom and height" (moves: List<u8>, looks: List<u8>) {
+  var app = App.new(two_hours())
+  before = render(edit app, (100, 24), keys_from(moves, ",.<>[]\t+"))
+  later = render(edit app, (100, 40), keys_from(looks, "++-hl0z"))
+  expect readings_on(before).size == 4 and readings_on(later) == readings_on(before)
+}
+
+fn keys_from(choices: [u8], keys: Str) -> Text {
+  var typed = ""
+  for choice in choices { typed.push_char(Char(keys[choice % keys.size])) }
+  typed
 }

@@ -32,11 +32,11 @@ fn load(options: Options) -> List<Series> {
 }
 
 // Takes over the terminal, runs the view until it ends, and then puts the terminal back.
-fn run_on_screen(edit app: App) -> ui.Ending {
+fn run_on_screen(edit state: view.State) -> ui.Ending {
   // With the mouse off, the terminal lets the user select a reading and copy it.
   options = ui.Options { uses_mouse: false }
   (ending, received) = terminal.full_screen(time_to_stop, screen => with ScreenIo = screen.io() {
-    ui.run(edit app, options, (edit draft, edit provider) => with ui.View = edit provider {
+    ui.run(edit state, options, (edit draft, edit provider) => with ui.View = edit provider {
       view.show(edit draft)
     })
   })
@@ -55,8 +55,8 @@ fn main() -> u8 {
     }
   }
 
-  var app = App.new(all)
-  ending = run_on_screen(edit app) catch e {
+  var state = view.State { app: App.new(all) }
+  ending = run_on_screen(edit state) catch e {
     return io.report(1, "stackplot: can't use the terminal: {e}")
   }
 

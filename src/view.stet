@@ -2,9 +2,33 @@
 import extra/term_ui as ui
 import extra/tui { Key, Style }
 import ./app { Action, App }
+import ./plot
 import ./stack
+import ./times
 
-const hints = "←→ pan  +- zoom  ,.<> move cursor  Tab other cursor  ↑↓ series  q quit"
+pub data State { app: App, dialog: Dialog = :closed }
+
+pub type Dialog = closed | help | time(TimeEntry)
+pub data TimeEntry { typed: Text, was_refused: Bool = false }
+
+const hints = "? help  q quit  ←→ pan  +- zoom  ↑↓ series  ,.<> move cursor  Tab other cursor"
+
+const key_help: List<(Text, Text)> = [
+  ("← →  h l", "pan"),
+  ("PgUp PgDn", "pan by a screen"),
+  ("Home End", "go to the start or the end"),
+  ("+ -", "zoom around the active cursor"),
+  ("0  z", "show everything, or zoom to the cursors"),
+  ("↑ ↓  k j", "select a series"),
+  ("Enter", "show it alone, or show them all again"),
+  ("Tab  a b", "choose the active cursor"),
+  (", .  < >", "move it by a step, or by ten"),
+  ("[ ]", "move it to the previous or the next sample"),
+  ("m  t", "move it to the middle, or to a time you type"),
+  ("e", "put the cursors at the edges of the screen"),
+  (plot.gap_mark, "marks missing data"),
+  (plot.reset_mark, "marks a counter's reset"),
+]
 
 table action_for(key: Key) -> Action? {
   :left or :char('h')      => :view(:pan(:back))
@@ -36,14 +60,69 @@ table action_for(key: Key) -> Action? {
 
 // This runs several times for each key, so whatever reads the samples is inside a canvas, which is
 // only drawn once.
-pub fn show(edit app: App) {
-  ui.canvas((edit frame) => stack.draw(edit frame, app))
+pub fn show(edit state: State) {
+  ui.canvas((edit frame) => stack.draw(edit frame, state.app))
   ui.label(hints, style: Style { dim: true })
 
   if ui.is_pressed(:char('q')) { ui.quit() }
+  if ui.is_pressed(:char('?')) { state.dialog = :help }
+  if ui.is_pressed(:char('t')) {
+    state.dialog = :time(TimeEntry { typed: times.in_full(state.app.moment_of(state.app.active)) })
+  }
+
   ui.on_event(event => {
     :key(key, :plain) = event else return false
-    app.apply(action_for(key) else return false)
+    state.app.apply(action_for(key) else return false)
     true
   })
+
+  is_done = match edit state.dialog {
+    :closed => false
+    :help => help_dialog()
+    :time(entry) => time_dialog(edit state.app, edit entry)
+  }
+
+  if is_done { state.dialog = :closed }
+}
+
+// Returns true when the user closes it.
+fn help_dialog() -> Bool {
+  var is_done = false
+  ui.dialog("help", "Keys (Esc closes this)", width: :fixed(62), () => {
+    for (keys, meaning) in key_help {
+      ui.row(() => {
+        ui.label(keys, style: Style { bold: true }, width: :fixed(12))
+        ui.label(meaning)
+      })
+    }
+
+    if ui.is_pressed(:escape) or ui.is_pressed(:char('?')) or ui.is_pressed(:char('q')) {
+      is_done = true
+    }
+  })
+
+  is_done
+}
+
+// Returns true when the user has moved the cursor, or given up.
+fn time_dialog(edit app: App, edit entry: TimeEntry) -> Bool {
+  var is_done = false
+  ui.dialog("time", "Move cursor {app.active.label} to (UTC)", () => {
+    if ui.text_input("time", edit entry.typed) {
+      if times.parse(entry.typed.trim()) is some(at) {
+        app.move_cursor(at)
+        is_done = true
+      } else {
+        entry.was_refused = true
+      }
+    }
+
+    if entry.was_refused {
+      ui.label("Write it like 2026-03-04 12:30.", style: Style { color: :red })
+    }
+
+    if ui.is_pressed(:escape) { is_done = true }
+  })
+
+  is_done
 }

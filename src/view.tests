@@ -5,6 +5,8 @@ import ./series { Series }
 const right = "\x1b[C"
 const down = "\x1b[B"
 const end = "\x1b[F"
+const escape = "\x1b"
+const erase_line = "\x15"
 
 // Two hours, by the minute. The heat has a gap from 01:00 to 01:20, and hits are reset at 00:45.
 fn two_hours() -> List<Series> {
@@ -17,9 +19,11 @@ fn two_hours() -> List<Series> {
 }
 
 fn render(edit app: App, size: (Int, Int), keys: Str) -> Text {
-  var session = ui.Session.new(size)
-  session.send_keys(keys)
-  session.render((edit provider) => with ui.View = edit provider { show(edit app) }).text()
+  var state = State { app }, session = ui.Session.new(size)
+  session.send_keys(keys, uses_alt: false)
+  frame = session.render((edit provider) => with ui.View = edit provider { show(edit state) })
+  app = state.app
+  frame.text()
 }
 
 // Returns the text on the screen after these keys are typed.
@@ -49,7 +53,7 @@ test "the series are stacked on one time axis" {
          Jan 1    00:15    00:30    00:45    01:00    01:15    01:30    01:45
     A 1970-01-01 00:40:00  B 1970-01-01 01:20:00  40m apart
     A 20  B 20  50% covered  peak at 1970-01-01 01:00:00  sampled every 1m
-    ←→ pan  +- zoom  ,.<> move cursor  Tab other cursor  ↑↓ series  q quit
+    ? help  q quit  ←→ pan  +- zoom  ↑↓ series  ,.<> move cursor  Tab other cursor
     """
 }
 
@@ -106,4 +110,21 @@ fn keys_from(choices: [u8], keys: Str) -> Text {
   var typed = ""
   for choice in choices { typed.push_char(Char(keys[choice % keys.size])) }
   typed
+}
+
+test "a cursor can be moved to a time that's typed" {
+  expect screen_after("bt{erase_line}1970-01-01 00:50:30.5\r")
+    .contains("B 1970-01-01 00:50:30.500  10m 30.5s apart")
+  expect screen_after("t\x7f7\r").contains("A 1970-01-01 00:40:07")
+  expect screen_after("t{erase_line}2026-01-01\r").contains("A 1970-01-01 02:00:00")
+}
+
+test "a time that can't be read moves nothing" {
+  expect screen_after("t{erase_line}q+.\r").contains("Write it like")
+  expect screen_after("t{erase_line}q+.\r{escape}") == screen_after("")
+}
+
+test "? opens the help, and closes it" {
+  expect screen_after("?").contains("zoom around the active cursor")
+  expect screen_after("?+{each("?", "q", escape)}") == screen_after("")
 }

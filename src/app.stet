@@ -47,8 +47,10 @@ pub type App {
   pub readonly a: Moment,
   pub readonly b: Moment,
   pub readonly active: Cursor = :a,  // the one that the keys move
+  // each series' readings, if they've been asked for since a cursor moved
+  measured: List<Readings?>,
 }
-  claim @selected < @series.value.size
+  claim @selected < @series.value.size and @measured.size == @series.value.size
 
 const pans_per_window = 8
 const most_steps_per_window = 120
@@ -64,7 +66,7 @@ pub fn App.new(take all: List<Series>) -> App {
   third = window.span() / 3
   a = (window.start + third).round_down(cursor_step(window))
   b = (window.end - third).round_up(cursor_step(window))
-  App { series: Frozen.of(all), window, a, b }
+  App { measured: List.filled(all.size, none), series: Frozen.of(all), window, a, b }
 }
 
 // A cursor stops at multiples of this, so it lands on round times.
@@ -81,10 +83,13 @@ pub fn App.moment_of(self, cursor: Cursor) -> Moment {
 
 pub fn App.selected_series(self) -> read Series { @series.value[@selected] }
 
-pub fn App.readings(self, index: Size) -> Readings {
+pub fn App.readings(edit self, index: Size) -> Readings {
   require index < @series.value.size
 
-  measure.between(@series.value[index], @a, @b)
+  if @measured[index] is some(known) { return known }
+  readings = measure.between(@series.value[index], @a, @b)
+  @measured[index] = readings
+  readings
 }
 
 pub fn App.apply(edit self, action: Action) {
@@ -128,7 +133,7 @@ fn App.change_cursor(edit self, action: CursorAction) {
     :leap(direction) => @move_cursor(stepped(at, step, direction, steps_per_leap))
     :to_sample(direction) => @move_cursor(next_sample(@selected_series(), at, direction) else at)
     :to_middle => @move_cursor(@window.middle().round_down(step))
-    :to_edges => (@a, @b) = (@window.start, @window.end)
+    :to_edges => @set_cursors(@window.start, @window.end)
   }
 }
 
@@ -154,9 +159,14 @@ fn next_sample(one: Series, at: Moment, direction: Direction) -> Moment? {
 pub fn App.move_cursor(edit self, to: Moment) {
   at = min(max(to, @window.earliest), @window.latest)
   match @active {
-    :a => @a = at
-    :b => @b = at
+    :a => @set_cursors(at, @b)
+    :b => @set_cursors(@a, at)
   }
 
   @window = @window.revealing(at)
+}
+
+fn App.set_cursors(edit self, a: Moment, b: Moment) {
+  (@a, @b) = (a, b)
+  @measured = List.filled(@measured.size, none)
 }

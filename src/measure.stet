@@ -1,6 +1,6 @@
 // The readings between two moments. They're worked out from a series' original samples, and nothing
 // here knows about the zoom or the screen.
-import ./series { Segment, Series, seconds }
+import ./series { Segment, Series, micros }
 
 // A height is a gauge's value, or a counter's rate.
 pub data Point { at: Moment, height: F64 }
@@ -28,7 +28,7 @@ pub fn between(one: Series, a: Moment, b: Moment) -> Readings {
   }
 
   (area, covered) = area_under(one, from, to)
-  average = if covered > 0s { area / seconds(covered) } else { none }
+  average = if covered > 0s { area / micros(covered) } else { none }
   Readings { change, peak, average, covered, resets }
 }
 
@@ -61,7 +61,7 @@ fn area_under(one: Series, from: Moment, to: Moment) -> (F64, Duration) {
   (first, stop) = one.intervals_touching(from, to)
   for interval in first..stop {
     part = line_between(one, interval, from, to) else continue
-    area += (part.first + part.last) / 2.0 * seconds(part.end - part.start)
+    area += (part.first + part.last) / 2.0 * micros(part.end - part.start)
     covered += part.end - part.start
   }
 
@@ -136,5 +136,5 @@ fn share_between(counter: Series, interval: Size, from: Moment, to: Moment) -> F
   (start, end) = (counter.samples[interval].at, counter.samples[interval + 1].at)
   if from <= start and end <= to { return 1.0 }
   part = try line_between(counter, interval, from, to)
-  seconds(part.end - part.start) / seconds(end - start)
+  micros(part.end - part.start) / micros(end - start)
 }

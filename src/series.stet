@@ -98,13 +98,13 @@ pub fn Series.segment(self, interval: Size) -> Segment? {
   match @kind {
     :gauge => Segment { start: before.at, end: after.at, first: before.value, last: after.value }
     :counter => {
-      rate = @increase(interval) / seconds(after.at - before.at)
+      rate = @increase(interval) * micros(1s) / micros(after.at - before.at)
       Segment { start: before.at, end: after.at, first: rate, last: rate }
     }
   }
 }
 
-pub fn seconds(length: Duration) -> F64 { F64(length.micros()) / 1e6 }
+pub fn micros(length: Duration) -> F64 { F64(length.micros()) }
 
 // At either end, this is exactly that end's height.
 pub fn Segment.height_at(self, at: Moment) -> F64 {
@@ -112,7 +112,7 @@ pub fn Segment.height_at(self, at: Moment) -> F64 {
 
   if at == @start { return @first }
   if at == @end { return @last }
-  height = @first + (@last - @first) * (seconds(at - @start) / seconds(@end - @start))
+  height = @first + (@last - @first) * (micros(at - @start) / micros(@end - @start))
 
   // Rounding mustn't take the line past its ends.
   height.clamp(min(@first, @last), max(@first, @last))
@@ -120,6 +120,7 @@ pub fn Segment.height_at(self, at: Moment) -> F64 {
 
 // Returns the part of this segment that's between two moments, which may be a single point.
 pub fn Segment.within(self, from: Moment, to: Moment) -> Segment? {
+  if from <= @start and @end <= to { return self }
   start = max(@start, from)
   end = min(@end, to)
   if start > end { return none }

@@ -28,14 +28,20 @@ const usual_margin = 7
 // `index` is the series' position, and `top` is the row of its title.
 data Panel { index: Size, top: Int, rows: Int }
 
-pub fn draw(edit frame: Frame, app: App) {
+// The plots for these panels, whose lines begin at the column `left`. Making them reads every
+// sample in the window, so they're kept from one frame to the next.
+pub type Plots { window: Window, panels: List<Panel>, columns: Size, left: Size, plots: List<Plot> }
+
+pub fn draw(edit frame: Frame, edit app: App, edit last_plots: Frozen<Plots>?) {
   if frame.columns < min_columns or frame.rows < min_rows {
     frame.put(0, 0, "The terminal is too small.", Style {})
     return
   }
 
   panels = arrange(app, frame.rows - rows_around_panels)
-  (left, plots) = make_plots(app, panels, frame.columns)
+  current = plots_for(app, panels, frame.columns, last_plots)
+  last_plots = current
+  left = current.left
   width = frame.columns - left
   ticks = time_axis.ticks(app.window, width)
   tick_columns = ticks.map(tick => app.window.column_of(tick.at, width))
@@ -47,7 +53,7 @@ pub fn draw(edit frame: Frame, app: App) {
     draw_title(edit frame, app, panel, readings, color)
     if panel.index == app.selected { draw_details(edit frame, app, readings, color) }
     draw_cursors(edit frame, app, panel, left)
-    plots[i].draw(edit frame, left, panel.top + 1, color, tick_columns)
+    current.plots[i].draw(edit frame, left, panel.top + 1, color, tick_columns)
   }
 
   draw_time_labels(edit frame, app.window, ticks, left)
@@ -66,8 +72,15 @@ fn arrange(app: App, rows: Size) -> List<Panel> {
   })
 }
 
-// Returns the column where the lines begin, and a plot for each panel.
-fn make_plots(app: App, panels: [Panel], columns: Size) -> (Size, List<Plot>) {
+fn plots_for(app: App, panels: [Panel], columns: Size, last: Frozen<Plots>?) -> Frozen<Plots> {
+  if last is some(kept)
+      and kept.window == app.window
+      and kept.panels == panels
+      and kept.columns == columns {
+    return kept
+  }
+
+  // The margin depends on the scales, so the plots are made again if their labels don't fit.
   var left = usual_margin
   loop {
     plots = panels.map(panel => {
@@ -76,7 +89,10 @@ fn make_plots(app: App, panels: [Panel], columns: Size) -> (Size, List<Plot>) {
     })
 
     needed = plots.map(each_plot => each_plot.margin()).max() else panic("there's a panel")
-    if needed <= left { return (left, plots) }
+    if needed <= left {
+      return Frozen.of(Plots { window: app.window, panels, columns, left, plots })
+    }
+
     left = needed
   }
 }

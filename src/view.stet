@@ -6,7 +6,7 @@ import ./plot
 import ./stack
 import ./times
 
-pub data State { app: App, dialog: Dialog = :closed }
+pub data State { app: App, dialog: Dialog = :closed, plots: Frozen<stack.Plots>? = none }
 
 pub type Dialog = closed | help | time(TimeEntry)
 pub data TimeEntry { typed: Text, was_refused: Bool = false }
@@ -58,10 +58,9 @@ table action_for(key: Key) -> Action? {
   else                     => none
 }
 
-// This runs several times for each key, so whatever reads the samples is inside a canvas, which is
-// only drawn once.
+// This runs several times for each key, so the plots and the readings are kept until they change.
 pub fn show(edit state: State) {
-  ui.canvas((edit frame) => stack.draw(edit frame, state.app))
+  ui.canvas((edit frame) => stack.draw(edit frame, edit state.app, edit state.plots))
   ui.label(hints, style: Style { dim: true })
 
   if ui.is_pressed(:char('q')) { ui.quit() }

@@ -1,5 +1,6 @@
 // A Session runs the view with no terminal.
 import ./fixtures { series_of }
+import ./measure
 import ./series { Series }
 
 const right = "\x1b[C"
@@ -127,4 +128,18 @@ test "a time that can't be read moves nothing" {
 test "? opens the help, and closes it" {
   expect screen_after("?").contains("zoom around the active cursor")
   expect screen_after("?+{each("?", "q", escape)}") == screen_after("")
+}
+
+test "what's kept between frames is never out of date" (steps: List<(u8, u8, u8)>) {
+  var state = State { app: App.new(two_hours()) }, session = ui.Session.new((80, 24))
+  for (key, columns, rows) in steps.first_items(20) {
+    size = (if key % 5 == 0 { Int(columns) } else { 80 }, if key % 7 == 0 { rows % 50 } else { 24 })
+    session.resize(size)
+    session.send_keys(keys_from([key], ",.<>[]mez0+-hljk\t\r"))
+    frame = session.render((edit provider) => with ui.View = edit provider { show(edit state) })
+    expect frame.text() == render(edit state.app, size, "")
+    for i, one in two_hours() {
+      expect state.app.readings(i) == measure.between(one, state.app.a, state.app.b)
+    }
+  }
 }

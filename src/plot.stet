@@ -33,9 +33,16 @@ fn Plot.labels(self) -> List<Label> { @scale?.labels() else [] }
 // How many columns are needed to the left of the line.
 pub fn Plot.margin(self) -> Size { scale.width(@labels()) + 2 }
 
-// `left` and `top` are the first cell for the line, and `ticks` are counted from `left`. A cell
-// with no dots is left as it is.
-pub fn Plot.draw(self, edit frame: Frame, left: Int, top: Int, color: Color, ticks: [Size]) {
+// `left` and `top` are the first cell for the line. The positions in `ticks`, and those that
+// `color_at` is given, are counted from `left`. A cell with no dots is left as it is.
+pub fn Plot.draw(
+  self,
+  edit frame: Frame,
+  left: Int,
+  top: Int,
+  ticks: [Size],
+  color_at: fn(Size) -> Color,
+) {
   @draw_scale(edit frame, left, top)
   @draw_baseline(edit frame, left, top + @rows, ticks)
   fitted = @scale else {
@@ -47,7 +54,7 @@ pub fn Plot.draw(self, edit frame: Frame, left: Int, top: Int, color: Color, tic
     for row, dots in dots_of(@columns[2 * x..2 * x + 2], fitted) {
       if dots == 0 { continue }
       braille = Char.of(blank_braille + dots) else panic("every pattern of dots is a character")
-      frame.put(left + x, top + @rows - 1 - row, "{braille}", Style { color })
+      frame.put(left + x, top + @rows - 1 - row, "{braille}", Style { color: color_at(x) })
     }
   }
 }

@@ -4,7 +4,7 @@ import ./fixtures { second, series_of }
 fn picture(one: Series) -> Text {
   plot = Plot.new(one, Window.new(second(0), second(40)), 20, 3)
   var frame = Frame.new((plot.margin() + 20, 4))
-  plot.draw(edit frame, plot.margin(), 0, :usual, [0, 10])
+  plot.draw(edit frame, plot.margin(), 0, [0, 10], _ => :usual)
   frame.text().trim_end()
 }
 

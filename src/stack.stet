@@ -53,7 +53,12 @@ pub fn draw(edit frame: Frame, edit app: App, edit last_plots: Frozen<Plots>?) {
     draw_title(edit frame, app, panel, readings, color)
     if panel.index == app.selected { draw_details(edit frame, app, readings, color) }
     draw_cursors(edit frame, app, panel, left)
-    current.plots[i].draw(edit frame, left, panel.top + 1, color, tick_columns)
+    current.plots[i].draw(edit frame, left, panel.top + 1, tick_columns, x => {
+      // Where the line covers a cursor, it takes the cursor's color.
+      cursor =
+        cursors_in_order(app).last_where(each_cursor => column_of(app, each_cursor, width) == x)
+      if cursor is some(covered) { cursor_style(app, covered).color } else { color }
+    })
   }
 
   draw_time_labels(edit frame, app.window, ticks, left)
@@ -146,11 +151,15 @@ fn cursors_in_order(app: App) -> [Cursor; 2] {
   if app.active is :a { [:b, :a] } else { [:a, :b] }
 }
 
+// Returns none if the cursor is off the screen.
+fn column_of(app: App, cursor: Cursor, width: Size) -> Size? {
+  at = app.moment_of(cursor)
+  if app.window.has(at) { app.window.column_of(at, width) } else { none }
+}
+
 fn draw_cursors(edit frame: Frame, app: App, panel: Panel, left: Size) {
   for cursor in cursors_in_order(app) {
-    at = app.moment_of(cursor)
-    if not app.window.has(at) { continue }
-    column = left + app.window.column_of(at, frame.columns - left)
+    column = left + (column_of(app, cursor, frame.columns - left) else continue)
     for row in panel.top + 1..panel.top + panel.rows - 1 {
       frame.put(
         column,
@@ -162,16 +171,18 @@ fn draw_cursors(edit frame: Frame, app: App, panel: Panel, left: Size) {
   }
 }
 
-// A cursor that's off the screen has an arrow at the edge that it's beyond.
+// A cursor that's off the screen has an arrow at the edge that it's beyond. If both are in one
+// column, the other's label is to the left of the active one's.
 fn draw_cursor_labels(edit frame: Frame, app: App, left: Size) {
+  width = frame.columns - left
+  is_shared = column_of(app, :a, width) == column_of(app, :b, width)
   for cursor in cursors_in_order(app) {
-    at = app.moment_of(cursor)
-    (column, label) = if at < app.window.start {
+    (column, label) = if column_of(app, cursor, width) is some(x) {
+      (left + x - if is_shared and cursor != app.active { 1 } else { 0 }, "{cursor.label}")
+    } else if app.moment_of(cursor) < app.window.start {
       (2 * Int(cursor), "◂{cursor.label}")
-    } else if at > app.window.end {
-      (frame.columns - 4 + 2 * Int(cursor), "{cursor.label}▸")
     } else {
-      (left + app.window.column_of(at, frame.columns - left), "{cursor.label}")
+      (frame.columns - 4 + 2 * Int(cursor), "{cursor.label}▸")
     }
 
     frame.put(column, 1, label, Style { ..cursor_style(app, cursor), reverse: true })

@@ -143,3 +143,13 @@ test "what's kept between frames is never out of date" (steps: List<(u8, u8, u8)
     }
   }
 }
+
+test "cursors in one column both have labels" {
+  expect screen_after("mbm").lines()[1].trim() == "AB"
+}
+
+test "where the line covers the active cursor, it has the cursor's color" {
+  var state = State { app: App.new(two_hours()) }, session = ui.Session.new((80, 18))
+  frame = session.render((edit provider) => with ui.View = edit provider { show(edit state) })
+  expect frame.runs()[4].filter(run => run.style.color == :yellow).map(run => run.text) == ["⡀"]
+}

@@ -20,10 +20,11 @@ fn between(one: Series, from: Moment, to: Moment) -> Column {
   require from <= to
 
   [earliest, ..] = one.samples else return Column { lacks_data: true }
-  var column = Column {
-    lacks_data: from < earliest.at or to > one.samples[one.samples.size - 1].at,
-  }
+  latest = one.samples[one.samples.size - 1]
 
+  // Series are seldom sampled in step, so a start or an end is only late if a sample was due.
+  is_outside = from < earliest.at - one.usual_spacing or to > latest.at + one.usual_spacing
+  var column = Column { lacks_data: is_outside }
   var stroke = dot(one, 0, from, to)
   (first, stop) = one.intervals_touching(from, to)
   for interval in first..stop {

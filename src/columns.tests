@@ -20,8 +20,9 @@ test "a gap is empty, and isn't bridged even inside one column" {
     == [stroke(10.0, 30.0), stroke(4.0, 6.0), stroke(50.0, 50.0)]
 }
 
-test "data is lacking before the first sample and after the last, but not beside a gap" {
-  expect column(heat(), -5, 5).lacks_data and column(heat(), 200, 201).lacks_data
+test "data is lacking well before the first sample and after the last, but not beside a gap" {
+  expect column(heat(), -11, 5).lacks_data and column(heat(), 200, 211).lacks_data
+  expect not column(heat(), -10, 5).lacks_data and not column(heat(), 200, 210).lacks_data
   expect not column(heat(), 0, 20).lacks_data and not column(heat(), 100, 110).lacks_data
   expect column(series_of(:gauge, []), 0, 9) == Column { lacks_data: true }
 }

@@ -19,7 +19,7 @@ const negligible = 1e-280
 // Labels of this size are easier to read as they are than with a suffix.
 const short_label = 5
 
-// Returns the scale that shows the range from `low` to `high` largest, with at least two labels.
+// Returns the scale that shows the range from `low` to `high` largest, with enough labels.
 pub fn Scale.new(low: F64, high: F64, rows: Rows) -> Scale {
   require low <= high
 
@@ -64,7 +64,8 @@ fn fit(low: F64, high: F64, rows: Rows, step: Step) -> Scale? {
   // The range is centered, but what's never negative isn't given a negative label.
   bottom = if low >= 0.0 { max(first - spare / 2, 0) } else { first - spare / 2 }
   scale = Scale { rows, step, bottom }
-  if scale.labeled_rows().size >= 2 { scale } else { none }
+  fewest_labels = if rows < 6 { 2 } else { 3 }
+  if scale.labeled_rows().size >= fewest_labels { scale } else { none }
 }
 
 fn Scale.labeled_rows(self) -> List<Int> {

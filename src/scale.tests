@@ -33,7 +33,7 @@ fn label_value(text: Str) -> F64 {
 fn check_scale(low: F64, high: F64, rows: Rows) {
   scale = Scale.new(low, high, rows)
   expect 0.0 <= scale.position(low) and scale.position(high) < F64(rows)
-  expect scale.labels().size >= 2
+  expect scale.labels().size >= if rows < 6 { 2 } else { 3 }
   for label in scale.labels() {
     expect (scale.position(label_value(label.text)) - F64(label.row) - 0.5).abs() < 0.05
     if low >= 0.0 { expect not label.text.starts_with("-") }

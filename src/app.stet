@@ -51,6 +51,9 @@ pub type App {
   measured: List<Readings?>,
 }
   claim @selected < @series.value.size and @measured.size == @series.value.size
+  claim every i, kept in @measured {
+    if kept is some(known) { identical(known, measure.between(@series.value[i], @a, @b)) }
+  }
 
 const pans_per_window = 8
 const most_steps_per_window = 120
@@ -86,6 +89,10 @@ pub fn App.selected_series(self) -> read Series { @series.value[@selected] }
 pub fn App.readings(edit self, index: Size) -> Readings {
   require index < @series.value.size
 
+  // The readings depend on the samples and the cursors, and on nothing else.
+  claim identical(result, measure.between(@series.value[index], @a, @b))
+  claim identical(self, App { ..old self, measured: @measured })
+
   if @measured[index] is some(known) { return known }
   readings = measure.between(@series.value[index], @a, @b)
   @measured[index] = readings
@@ -93,6 +100,10 @@ pub fn App.readings(edit self, index: Size) -> Readings {
 }
 
 pub fn App.apply(edit self, action: Action) {
+  // Nothing changes the samples, and no pan or zoom moves a cursor.
+  claim identical(@series, old @series)
+  claim if action is :view(_) { @a == old @a and @b == old @b }
+
   match action {
     :view(change) => @change_view(change)
     :cursor(change) => @change_cursor(change)

@@ -32,6 +32,15 @@ pub type BadSeries = two_values(at: Moment) | negative_count(at: Moment)
 
 // The samples may come in any order, and one that's repeated exactly is kept once.
 pub fn Series.new(name: Str, kind: Kind, take samples: List<Sample>) -> Series {
+  // No sample is lost, and none is made up.
+  claim if succeeds {
+    every sample in old samples { result.samples.has(sample) }
+  }
+
+  claim if succeeds {
+    every sample in result.samples { (old samples).has(sample) }
+  }
+
   if kind is :counter and samples.first_where(sample => sample.value < 0.0) is some(negative) {
     fail BadSeries.negative_count(negative.at)
   }
@@ -42,9 +51,26 @@ pub fn Series.new(name: Str, kind: Kind, take samples: List<Sample>) -> Series {
 }
 
 fn without_repeats(sorted: [Sample]) -> List<Sample> {
+  proved require every i in 0..sorted.size {
+    every j in 0..i { sorted[j].at <= sorted[i].at }
+  }
+
+  claim if succeeds { is_in_order(result) }
+  claim if succeeds {
+    every sample in sorted { result.has(sample) }
+  }
+
+  claim if succeeds {
+    every sample in result { sorted.has(sample) }
+  }
+
   var kept = List<Sample>()
   kept.reserve(sorted.size)
-  for sample in sorted {
+  for i, sample in sorted {
+    invariant is_in_order(kept)
+    invariant every done in sorted[..i] { kept.has(done) }
+    invariant every one in kept { sorted[..i].has(one) }
+
     if kept.last() is some(previous) and previous.at == sample.at {
       if previous.value != sample.value { fail BadSeries.two_values(sample.at) }
     } else {
@@ -70,6 +96,12 @@ pub fn Series.is_gap(self, interval: Size) -> Bool {
   @samples[interval + 1].at - @samples[interval].at > @usual_spacing * gap_factor
 }
 
+// The rule about gaps, in the words of the README.
+pub spec fn spans_gap(one: Series, interval: Int) -> Bool {
+  one.samples[interval + 1].at.micros() - one.samples[interval].at.micros()
+    > 5 * one.usual_spacing.micros()
+}
+
 pub fn Series.is_reset(self, interval: Size) -> Bool {
   require interval + 1 < @samples.size
 
@@ -79,6 +111,8 @@ pub fn Series.is_reset(self, interval: Size) -> Bool {
 // How much a counter rose in an interval. If it was reset, it has climbed again from zero.
 pub fn Series.increase(self, interval: Size) -> F64 {
   require @kind is :counter, interval + 1 < @samples.size
+
+  claim 0.0 <= result <= 1e50
 
   after: F64 = @samples[interval + 1].value
   if @is_reset(interval) { after } else { after - @samples[interval].value }
@@ -91,6 +125,21 @@ pub data Segment { start: Moment, end: Moment, first: F64, last: F64 }
 // A counter's is level, at its rate per second.
 pub fn Series.segment(self, interval: Size) -> Segment? {
   require interval + 1 < @samples.size
+
+  // There's a line across every interval but a gap.
+  claim (result is none) == spans_gap(self, interval)
+  claim if result is some(line) {
+    line.start == @samples[interval].at and line.end == @samples[interval + 1].at
+  }
+
+  claim if result is some(line) and @kind is :gauge {
+    line.first == @samples[interval].value and line.last == @samples[interval + 1].value
+  }
+
+  // A rate is never negative, even at a reset.
+  claim if result is some(line) and @kind is :counter {
+    line.first >= 0.0 and line.last == line.first
+  }
 
   if @is_gap(interval) { return none }
   before = @samples[interval]
@@ -129,15 +178,26 @@ pub fn Segment.within(self, from: Moment, to: Moment) -> Segment? {
 
 // The number of samples that are earlier than `at`.
 pub fn Series.count_before(self, at: Moment) -> Size {
+  claim result <= @samples.size
+  claim every i in 0..@samples.size { (i < result) == (@samples[i].at < at) }
+
   @samples.partition_point(sample => sample.at < at)
 }
 
 // The number of samples that are no later than `at`.
 pub fn Series.count_through(self, at: Moment) -> Size {
+  claim result <= @samples.size
+  claim every i in 0..@samples.size { (i < result) == (@samples[i].at <= at) }
+
   @samples.partition_point(sample => sample.at <= at)
 }
 
 // Returns the range of the intervals that reach into the time from `from` to `to`, or touch it.
 pub fn Series.intervals_touching(self, from: Moment, to: Moment) -> (Size, Size) {
+  claim result.1 == 0 or result.1 < @samples.size
+  claim every i in 0..@samples.size - 1 {
+    (result.0 <= i < result.1) == (@samples[i].at <= to and from <= @samples[i + 1].at)
+  }
+
   (max(@count_before(from) - 1, 0), max(min(@count_through(to), @samples.size - 1), 0))
 }

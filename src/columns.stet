@@ -1,6 +1,6 @@
 // Sums up a series for each column of a plot. A column keeps the whole range that the line covers
 // in its time, so a spike shows however far out the plot is zoomed.
-import ./series { Series }
+import ./series { Series, spans_gap }
 import ./window { Window }
 
 // The heights that an unbroken stretch of the line covers.
@@ -16,8 +16,50 @@ pub fn across(one: Series, window: Window, count: Size) -> List<Column> {
   })
 }
 
+spec fn reaches(stroke: Stroke?, height: F64) -> Bool {
+  stroke is some(drawn) and drawn.low <= height <= drawn.high
+}
+
+spec fn is_real(stroke: Stroke?) -> Bool {
+  if stroke is some(drawn) { drawn.low <= drawn.high } else { true }
+}
+
+spec fn shows(strokes: [Stroke], height: F64) -> Bool {
+  any drawn in strokes { drawn.low <= height <= drawn.high }
+}
+
 fn between(one: Series, from: Moment, to: Moment) -> Column {
   require from <= to
+
+  // A counter is never drawn below zero.
+  claim if one.kind is :counter {
+    every drawn in result.strokes { drawn.low >= 0.0 }
+  }
+
+  // A column that's inside a gap is empty.
+  claim every i in 0..one.samples.size - 1 {
+    if spans_gap(one, i) and one.samples[i].at < from and to < one.samples[i + 1].at {
+      result.strokes.is_empty()
+    }
+  }
+
+  // No sample of a gauge is hidden.
+  claim if one.kind is :gauge {
+    every sample in one.samples {
+      if from <= sample.at <= to { shows(result.strokes, sample.value) }
+    }
+  }
+
+  // Nor is any rate of a counter.
+  claim if one.kind is :counter {
+    every i in 0..one.samples.size - 1 {
+      if one.samples[i].at <= to
+          and from <= one.samples[i + 1].at
+          and one.segment(i) is some(line) {
+        shows(result.strokes, line.last)
+      }
+    }
+  }
 
   [earliest, ..] = one.samples else return Column { lacks_data: true }
   latest = one.samples[one.samples.size - 1]
@@ -28,6 +70,34 @@ fn between(one: Series, from: Moment, to: Moment) -> Column {
   var stroke = dot(one, 0, from, to)
   (first, stop) = one.intervals_touching(from, to)
   for interval in first..stop {
+    invariant is_real(stroke)
+    invariant if one.kind is :counter {
+      every i in first..interval {
+        if one.segment(i) is some(line) {
+          shows(column.strokes, line.last) or reaches(stroke, line.last)
+        }
+      }
+    }
+
+    invariant if one.kind is :counter {
+      (every drawn in column.strokes { drawn.low >= 0.0 })
+        and (if stroke is some(drawn) { drawn.low >= 0.0 })
+    }
+
+    invariant every i in 0..one.samples.size - 1 {
+      if spans_gap(one, i) and one.samples[i].at < from and to < one.samples[i + 1].at {
+        column.strokes.is_empty() and stroke is none
+      }
+    }
+
+    invariant if one.kind is :gauge {
+      every i in 0..one.samples.size {
+        if i <= interval and from <= one.samples[i].at <= to {
+          shows(column.strokes, one.samples[i].value) or reaches(stroke, one.samples[i].value)
+        }
+      }
+    }
+
     (start, end) = (one.samples[interval].at, one.samples[interval + 1].at)
     if one.is_reset(interval) and end <= to { column.has_reset = true }
     if one.segment(interval)?.within(from, to) is some(part) {
@@ -53,6 +123,17 @@ fn dot(one: Series, index: Size, from: Moment, to: Moment) -> Stroke? {
 }
 
 fn extended(stroke: Stroke?, a: F64, b: F64) -> Stroke {
+  claim if not a.is_nan() and not b.is_nan() and is_real(stroke) {
+    is_real(result)
+      and reaches(result, a)
+      and reaches(result, b)
+      and (if stroke is some(before) { result.low <= before.low and before.high <= result.high })
+  }
+
+  claim if a >= 0.0 and b >= 0.0 and (if stroke is some(before) { before.low >= 0.0 }) {
+    result.low >= 0.0
+  }
+
   (low, high) = if a < b { (a, b) } else { (b, a) }
   before = stroke else return Stroke { low, high }
   Stroke { low: min(before.low, low), high: max(before.high, high) }

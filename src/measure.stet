@@ -16,6 +16,20 @@ pub data Readings {
 
 // The moments may be in either order.
 pub fn between(one: Series, a: Moment, b: Moment) -> Readings {
+  // None of a counter's readings is negative, whatever resets there are.
+  claim if one.kind is :counter and result.change is some(change) { change >= 0.0 }
+  claim if one.kind is :counter and result.peak is some(peak) { peak.height >= 0.0 }
+  claim if one.kind is :counter and result.average is some(average) { average >= 0.0 }
+
+  // No sample of a gauge between the two moments is above the peak.
+  claim if one.kind is :gauge {
+    every sample in one.samples {
+      if min(a, b) <= sample.at <= max(a, b) {
+        result.peak is some(peak) and not (sample.value > peak.height)
+      }
+    }
+  }
+
   (from, to) = (min(a, b), max(a, b))
   (change, resets) = match one.kind {
     :gauge => (gauge_change(one, from, to), 0)
@@ -51,17 +65,32 @@ pub fn height_at(one: Series, at: Moment) -> F64? {
 fn line_between(one: Series, interval: Size, from: Moment, to: Moment) -> Segment? {
   require interval + 1 < one.samples.size
 
+  claim if result is some(part) { part.start < part.end }
+  claim if result is some(part) and one.kind is :counter { part.first >= 0.0 and part.last >= 0.0 }
+
   part = try (try one.segment(interval)).within(from, to)
   if part.start < part.end { part } else { none }
 }
 
+fn area_of(part: Segment) -> F64 {
+  require part.start < part.end
+
+  claim if part.first >= 0.0 and part.last >= 0.0 { result >= 0.0 }
+
+  (part.first + part.last) / 2.0 * micros(part.end - part.start)
+}
+
 // Returns the area under the line, and for how long there is a line.
 fn area_under(one: Series, from: Moment, to: Moment) -> (F64, Duration) {
+  claim if one.kind is :counter { result.0 >= 0.0 }
+
   var area = 0.0, covered = 0s
   (first, stop) = one.intervals_touching(from, to)
   for interval in first..stop {
+    invariant if one.kind is :counter { area >= 0.0 }
+
     part = line_between(one, interval, from, to) else continue
-    area += (part.first + part.last) / 2.0 * micros(part.end - part.start)
+    area += area_of(part)
     covered += part.end - part.start
   }
 
@@ -91,9 +120,17 @@ fn gauge_change(gauge: Series, from: Moment, to: Moment) -> F64? {
 fn gauge_peak(gauge: Series, from: Moment, to: Moment) -> Point? {
   require from <= to
 
+  claim every sample in gauge.samples {
+    if from <= sample.at <= to { result is some(peak) and not (sample.value > peak.height) }
+  }
+
   (first, last) = try known_ends(gauge, from, to)
   var peak = first
   for i in gauge.count_before(from)..gauge.count_through(to) {
+    invariant every j in 0..i {
+      if from <= gauge.samples[j].at { not (gauge.samples[j].value > peak.height) }
+    }
+
     sample = gauge.samples[i]
     if sample.value > peak.height { peak = Point { at: sample.at, height: sample.value } }
   }
@@ -102,9 +139,15 @@ fn gauge_peak(gauge: Series, from: Moment, to: Moment) -> Point? {
 }
 
 fn peak_rate(counter: Series, from: Moment, to: Moment) -> Point? {
+  require counter.kind is :counter
+
+  claim if result is some(highest) { highest.height >= 0.0 }
+
   var peak: Point? = none
   (first, stop) = counter.intervals_touching(from, to)
   for interval in first..stop {
+    invariant if peak is some(highest) { highest.height >= 0.0 }
+
     part = line_between(counter, interval, from, to) else continue
     if peak is some(highest) and highest.height >= part.last { continue }
     peak = Point { at: part.end, height: part.last }
@@ -117,9 +160,13 @@ fn peak_rate(counter: Series, from: Moment, to: Moment) -> Point? {
 fn counted(counter: Series, from: Moment, to: Moment) -> (F64?, Size) {
   require counter.kind is :counter
 
+  claim if result.0 is some(sum) { sum >= 0.0 }
+
   var total: F64? = none, resets = 0
   (first, stop) = counter.intervals_touching(from, to)
   for interval in first..stop {
+    invariant if total is some(sum) { sum >= 0.0 }
+
     share = share_between(counter, interval, from, to) else continue
     total = (total else 0.0) + counter.increase(interval) * share
     if counter.is_reset(interval) { resets += 1 }
@@ -132,6 +179,8 @@ fn counted(counter: Series, from: Moment, to: Moment) -> (F64?, Size) {
 // counting through a gap, but nobody knows when, so a gap only counts if all of it is between them.
 fn share_between(counter: Series, interval: Size, from: Moment, to: Moment) -> F64? {
   require interval + 1 < counter.samples.size
+
+  claim if result is some(share) { share > 0.0 and share.is_finite() }
 
   (start, end) = (counter.samples[interval].at, counter.samples[interval + 1].at)
   if from <= start and end <= to { return 1.0 }

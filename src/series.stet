@@ -136,6 +136,8 @@ pub fn Series.segment(self, interval: Size) -> Segment? {
     line.first == @samples[interval].value and line.last == @samples[interval + 1].value
   }
 
+  claim if result is some(line) { line.is_bounded() }
+
   // A rate is never negative, even at a reset.
   claim if result is some(line) and @kind is :counter {
     line.first >= 0.0 and line.last == line.first
@@ -155,12 +157,19 @@ pub fn Series.segment(self, interval: Size) -> Segment? {
 
 pub fn micros(length: Duration) -> F64 { F64(length.micros()) }
 
+pub spec fn Segment.is_bounded(self) -> Bool { @first.abs() <= 1e57 and @last.abs() <= 1e57 }
+
 // At either end, this is exactly that end's height.
 pub fn Segment.height_at(self, at: Moment) -> F64 {
   require @start <= at <= @end
 
+  claim if at == @start { identical(result, @first) }
+  claim if at == @end and at != @start { identical(result, @last) }
+  claim if @last == @first { result == @first }
+  claim if @is_bounded() { not result.is_nan() }
+
   if at == @start { return @first }
-  if at == @end { return @last }
+  if at == @end or @first == @last { return @last }
   height = @first + (@last - @first) * (micros(at - @start) / micros(@end - @start))
 
   // Rounding mustn't take the line past its ends.
@@ -169,6 +178,21 @@ pub fn Segment.height_at(self, at: Moment) -> F64 {
 
 // Returns the part of this segment that's between two moments, which may be a single point.
 pub fn Segment.within(self, from: Moment, to: Moment) -> Segment? {
+  require @start < @end
+
+  claim (result is none) == (max(@start, from) > min(@end, to))
+  claim if result is some(part) {
+    part.start == max(@start, from) and part.end == min(@end, to)
+  }
+
+  claim if result is some(part) and @last == @first { part.first == @first and part.last == @first }
+  claim if result is some(part) and @is_bounded() {
+    not part.first.is_nan() and not part.last.is_nan()
+  }
+
+  claim if result is some(part) and from <= @start { identical(part.first, @first) }
+  claim if result is some(part) and @end <= to { identical(part.last, @last) }
+
   if from <= @start and @end <= to { return self }
   start = max(@start, from)
   end = min(@end, to)

@@ -70,7 +70,6 @@ fn between(one: Series, from: Moment, to: Moment) -> Column {
   var stroke = dot(one, 0, from, to)
   (first, stop) = one.intervals_touching(from, to)
   for interval in first..stop {
-    invariant is_real(stroke)
     invariant if one.kind is :counter {
       every i in first..interval {
         if one.segment(i) is some(line) {

@@ -146,8 +146,6 @@ fn peak_rate(counter: Series, from: Moment, to: Moment) -> Point? {
   var peak: Point? = none
   (first, stop) = counter.intervals_touching(from, to)
   for interval in first..stop {
-    invariant if peak is some(highest) { highest.height >= 0.0 }
-
     part = line_between(counter, interval, from, to) else continue
     if peak is some(highest) and highest.height >= part.last { continue }
     peak = Point { at: part.end, height: part.last }

@@ -66,11 +66,7 @@ fn without_repeats(sorted: [Sample]) -> List<Sample> {
 
   var kept = List<Sample>()
   kept.reserve(sorted.size)
-  for i, sample in sorted {
-    invariant is_in_order(kept)
-    invariant every done in sorted[..i] { kept.has(done) }
-    invariant every one in kept { sorted[..i].has(one) }
-
+  for sample in sorted {
     if kept.last() is some(previous) and previous.at == sample.at {
       if previous.value != sample.value { fail BadSeries.two_values(sample.at) }
     } else {

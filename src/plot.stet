@@ -73,9 +73,8 @@ fn dots_of(pair: [Column], fitted: Scale) -> List<u8> {
   cells
 }
 
-// Rounding can put a height that's at the very edge of the scale just outside it.
 fn dot_row(fitted: Scale, height: F64) -> Int {
-  (fitted.position(height) * 4.0).floor().to_int_clamped(0, fitted.rows * 4 - 1)
+  (fitted.position(height) * 4.0).floor().to_int() else panic("the scale was fitted to the line")
 }
 
 fn Plot.draw_scale(self, edit frame: Frame, left: Int, top: Int) {

@@ -64,6 +64,9 @@ fn fit(low: F64, high: F64, rows: Rows, step: Step) -> Scale? {
   // The range is centered, but what's never negative isn't given a negative label.
   bottom = if low >= 0.0 { max(first - spare / 2, 0) } else { first - spare / 2 }
   scale = Scale { rows, step, bottom }
+
+  // At the very edge of a row, `position` may round the other way than `nearest_row` did.
+  if scale.position(low) < 0.0 or scale.position(high) >= F64(rows) { return none }
   fewest_labels = if rows < 6 { 2 } else { 3 }
   if scale.labeled_rows().size >= fewest_labels { scale } else { none }
 }

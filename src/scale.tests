@@ -51,6 +51,8 @@ test "so does a range at the limits of a float" {
   check_scale(low, low + low.abs() * each(0.0, 2e-16, 2e-12, 1.0, 2.0), each(2, 3, 7, 60))
 }
 
+test "so does one that ends on the edge of a row" { check_scale(-0.05, 0.49999999999999994, 9) }
+
 test "a range fills a good part of the height" (a: i16, b: i16, rows: ScreenRows) {
   if a == b or rows < 4 { return }
   scale = Scale.new(F64(min(a, b)), F64(max(a, b)), rows)

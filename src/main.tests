@@ -25,6 +25,13 @@ test "q quits, and the terminal is put back" {
   expect Stdout.out.contains("heat")
 }
 
+test "--counter turns a series into a rate" {
+  run_as_written()
+  Env.arguments = ["export.csv", "--counter", "hits"]
+  Stdin.after(1s, "q")
+  expect main() == 0 and Stdout.out.contains("change +30  peak 1/s  avg 0.75/s")
+}
+
 test "Ctrl-C isn't a success" {
   run_as_written()
   Stdin.after(1s, "\x03")

@@ -1,7 +1,8 @@
 // A Session runs the view with no terminal.
+import time
 import ./fixtures { series_of }
 import ./measure
-import ./series { Series }
+import ./series { Kind, Sample, Series, Value }
 
 const right = "\x1b[C"
 const down = "\x1b[B"
@@ -152,4 +153,46 @@ test "where the line covers the active cursor, it has the cursor's color" {
   var state = State { app: App.new(two_hours()) }, session = ui.Session.new((80, 18))
   frame = session.render((edit provider) => with ui.View = edit provider { show(edit state) })
   expect frame.runs()[4].filter(run => run.style.color == :yellow).map(run => run.text) == ["⡀"]
+}
+
+// Any time that an export can have.
+type Millisecond = Int where time.min_millis <= it <= time.max_millis
+
+fn odd_series(name: Str, kind: Kind, points: [(Millisecond, Value)]) -> Series {
+  var samples = List<Sample>()
+  for ms, value in Map.of_pairs(points) {
+    samples.push(Sample {
+      at: Moment.from_ms(ms),
+      value: if kind is :counter { value.abs() } else { value },
+    })
+  }
+
+  Series.new(name, kind, samples) catch _ { panic("the samples are valid") }
+}
+
+test "any samples can be explored" (
+  name: Text,
+  kind: Kind,
+  points: List<(Millisecond, Value)>,
+  keys: List<u8>,
+  size: (u8, u8),
+) {
+  if points.is_empty() { return }
+  var app = App.new([odd_series(name, kind, points), series_of(:counter, [])])
+  typed = keys_from(keys.first_items(12), ",.<>[]mez0+++-hljk\t\r")
+  screen = render(edit app, (40 + size.0 % 60, 10 + size.1 % 20), typed)
+  expect screen.contains("change") and screen.contains("└")
+}
+
+test "so can the most extreme ones" {
+  (first, last) = (time.min_millis, time.max_millis)
+  points: List<(Millisecond, Value)> = each(
+    [(last, 1e50)],
+    [(first, -1e50), (first + 1, 1e50), (last, 5e-324)],
+    [(first, 1e-300), (0, 2e-300), (last, 0.0)],
+    [(0, -1.00000000001e-200), (1, -1e-200)],
+  )
+  var app = App.new([odd_series("温度\t\x1b[2J".repeat(20), each(Kind.all), points)])
+  screen = render(edit app, each((40, 10), (200, 60)), each("", "e>z", "e{"+".repeat(55)}.]"))
+  expect screen.contains("change")
 }

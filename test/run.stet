@@ -1,6 +1,6 @@
 // Types into the built program, PROGRAM, on a terminal of its own, and checks what it draws.
 //
-// Keep this to starting, a key or two and quitting. Test whole screens with a ui.Session.
+// The export is a month of samples a second apart, which is more than the other tests can afford.
 import exec
 import io
 import net
@@ -11,9 +11,29 @@ import extra/tui
 // Plays the program's output on `screen`, which is a terminal emulator, until that shows `text`.
 fn wait_for(terminal: net.Conn, edit screen: tui.Pane, text: Str) {
   while not screen.frame(0).text().contains(text) {
-    output = tasks.limit_waits(10s, () => terminal.next()) catch _ { none }
+    output = tasks.limit_waits(60s, () => terminal.next()) catch _ { none }
     _ = screen.push(output else panic("it didn't show {text}, but {screen.frame(0).text()}"))
   }
+}
+
+const march_2026 = 1_772_323_200
+const day = 86_400
+
+// The heat is 20, but for a spike of one sample and a day with no data. The hits come at 7 a
+// second, and their counter is reset every ten days.
+fn save_month() {
+  io.save_with("export.csv", add => {
+    add("time,heat,hits_total\n")
+    for second in 0..31 * day {
+      heat = if second == 17 * day + 1 { "99" } else if second / day == 4 { "" } else { "20" }
+      add("{march_2026 + second},{heat},{(second % (10 * day) + 1) * 7}\n")
+    }
+  })
+}
+
+fn expect_month_readings(terminal: net.Conn, edit screen: tui.Pane) {
+  wait_for(terminal, edit screen, "change 0  peak 99  avg 20")
+  wait_for(terminal, edit screen, "change +18,748,793  peak 7/s  avg 7/s")
 }
 
 fn main() {
@@ -26,14 +46,24 @@ fn main() {
     input_permit: exec.any_input(),
   }
 
-  io.save("export.csv", "time,heat\n0,20\n60,21\n")
+  save_month()
   :started(child) = exec.start("{program} export.csv", options) else panic("it didn't start")
   terminal = Exec.stream(child, :input) else panic("it has no terminal")
   var screen = tui.Pane.new(80, 24, 0)
-  wait_for(terminal, edit screen, "heat")
+  wait_for(terminal, edit screen, "2026-03-01 00:00 – 2026-03-31 23:59 UTC")
+  wait_for(terminal, edit screen, "100 ┤")  // The scale makes room for the spike.
+
+  terminal.add("e".bytes)
+  wait_for(terminal, edit screen, "96% covered  peak at 2026-03-18 00:00:01")
+  expect_month_readings(terminal, edit screen)
+
+  terminal.add("++++++++++".bytes)
+  wait_for(terminal, edit screen, "2026-03-01 00:00:00 – 00:43:35 UTC")
+  expect_month_readings(terminal, edit screen)
+
   terminal.add("q".bytes)
 
   // Read to the end, since it can't end while the terminal's buffer is full.
-  while tasks.limit_waits(10s, () => terminal.next()) is not none {}
+  while tasks.limit_waits(60s, () => terminal.next()) is not none {}
   if not exec.wait_for_end(child) is :exited(0) { panic("it didn't end cleanly") }
 }

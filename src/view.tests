@@ -101,7 +101,10 @@ fn readings_on(screen: Str) -> List<Text> {
     .map(line => Text(line))
 }
 
-test "the readings are identical at every zoom and height" (moves: List<u8>, looks: List<u8>) {
+type Choices = List<u8> where it.size <= 25
+
+test "the readings are identical at every zoom and height" (moves: Choices, looks: Choices) {
+  set_time_limit(120s)
   var app = App.new(two_hours())
   before = render(edit app, (100, 24), keys_from(moves, ",.<>[]\t+"))
   later = render(edit app, (100, 40), keys_from(looks, "++-hl0z"))

@@ -25,7 +25,7 @@ pub fn between(one: Series, a: Moment, b: Moment) -> Readings {
   claim if one.kind is :gauge {
     every sample in one.samples {
       if min(a, b) <= sample.at <= max(a, b) {
-        result.peak is some(peak) and not (sample.value > peak.height)
+        result.peak is some(peak) and sample.value <= peak.height
       }
     }
   }
@@ -49,6 +49,8 @@ pub fn between(one: Series, a: Moment, b: Moment) -> Readings {
 // Returns none in a gap, and outside the samples. At a counter's sample, it's the rate that the
 // sample reports, which is the one before it, or else the one after it.
 pub fn height_at(one: Series, at: Moment) -> F64? {
+  claim if result is some(height) { not height.is_nan() }
+
   if one.kind is :gauge and one.samples.get(one.count_before(at)) is some(next) and next.at == at {
     return next.value
   }
@@ -102,6 +104,8 @@ fn area_under(one: Series, from: Moment, to: Moment) -> (F64, Duration) {
 fn known_ends(gauge: Series, from: Moment, to: Moment) -> (Point, Point)? {
   require from <= to
 
+  claim if result is some((first, _)) { not first.height.is_nan() }
+
   inside = gauge.samples[gauge.count_before(from)..gauge.count_through(to)]
   first = point_at(gauge, from) else inside.first().map(s => Point { at: s.at, height: s.value })
   last = point_at(gauge, to) else inside.last().map(s => Point { at: s.at, height: s.value })
@@ -121,14 +125,15 @@ fn gauge_peak(gauge: Series, from: Moment, to: Moment) -> Point? {
   require from <= to
 
   claim every sample in gauge.samples {
-    if from <= sample.at <= to { result is some(peak) and not (sample.value > peak.height) }
+    if from <= sample.at <= to { result is some(peak) and sample.value <= peak.height }
   }
 
   (first, last) = try known_ends(gauge, from, to)
   var peak = first
   for i in gauge.count_before(from)..gauge.count_through(to) {
+    invariant not peak.height.is_nan()
     invariant every j in 0..i {
-      if from <= gauge.samples[j].at { not (gauge.samples[j].value > peak.height) }
+      if from <= gauge.samples[j].at { gauge.samples[j].value <= peak.height }
     }
 
     sample = gauge.samples[i]

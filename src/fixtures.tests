@@ -1,4 +1,5 @@
 // Series for the tests of several modules.
+import random { Rng }
 import ./series { Kind, Sample, Series }
 
 pub fn second(n: Int) -> Moment { Moment.from_seconds(n) }
@@ -30,4 +31,50 @@ pub fn generated(kind: Kind, steps: [Step]) -> Series {
   }
 
   series_of(kind, pairs)
+}
+
+pub type SampleCount = Int where 0 <= it <= 150
+
+// When a made-up export starts, and the unit of its waits, in microseconds.
+pub data Pace { start: Int, unit: Int }
+
+// It may start in the year 5, just before 1970, in 2026 or in 5100.
+pub fn any_pace(edit rng: Rng) -> Pace {
+  start = pick(edit rng, [-62_000_000_000, -3, 1_772_323_200, 98_800_000_000])
+  unit = pick(edit rng, [1, 7, 1000, 1_000_000, 60_000_000])
+  Pace { start: start * 1_000_000 + rng.below(unit), unit }
+}
+
+pub fn pick<T: Copy>(edit rng: Rng, choices: [T]) -> T {
+  rng.choice(choices) else panic("there's a choice")
+}
+
+// Makes up valid samples, in order. They have gaps, waits that are nearly gaps, spikes and resets.
+// In some series the waits or the values are few and exact, so that there are ties.
+pub fn any_samples(edit rng: Rng, kind: Kind, pace: Pace, count: Size) -> List<Sample> {
+  jitter = pick(edit rng, [1, 2, pace.unit])
+  noise = pick(edit rng, [0.0, 1.0])
+  size = pick(edit rng, [1.0, 1.0, 0.1, 1e-9, 1e12, 1e40])
+  base = pick(edit rng, [0.0, 1e6, if kind is :gauge { -4.0 } else { 0.0 }])
+  var samples = List<Sample>(), at = pace.start, level = base
+  for _ in 0..count {
+    wait = if rng.chance(0.7) { 2 } else { pick(edit rng, [1, 3, 10, 11, 11, 70, 1000]) }
+    at += wait * pace.unit + rng.below(jitter)
+    amount = F64(if rng.chance(0.03) { 500 } else { rng.below(8) }) + noise * rng.float()
+    level = match kind {
+      :gauge => base + if rng.chance(0.1) { -amount } else { amount }
+      :counter => if rng.chance(0.1) { amount } else { level + amount }
+    }
+
+    samples.push(Sample { at: Moment.epoch() + 1us * at, value: level * size })
+  }
+
+  samples
+}
+
+// Chooses a moment at a sample, right beside one, or some way from one.
+pub fn any_moment(edit rng: Rng, samples: [Sample], pace: Pace) -> Moment {
+  near = rng.choice(samples)?.at else Moment.epoch()
+  reach = pick(edit rng, [0, 1, pace.unit, 20 * pace.unit])
+  near + 1us * rng.between(-reach, reach)
 }

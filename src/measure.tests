@@ -1,4 +1,6 @@
-import ./fixtures { Step, generated, second, series_of }
+import random
+import ./fixtures { SampleCount, Step, generated, second, series_of }
+import ./plain { PlainSeries }
 import ./series { Kind }
 
 fn readings(one: Series, a: Int, b: Int) -> Readings { between(one, second(a), second(b)) }
@@ -116,4 +118,40 @@ test "the readings match a plain model's" (kind: Kind, steps: List<Step>, a: u8,
   expect is_close(actual.peak?.height, expected.peak)
   expect is_close(actual.average, expected.average)
   expect actual.covered == 1s * expected.covered
+}
+
+// A sum may be rounded differently, by a tiny share of the largest number that went into it.
+fn is_near(a: F64?, b: F64?, largest: F64) -> Bool {
+  if a is some(x) and b is some(y) { (x - y).abs() <= largest * 1e-13 } else { a == b }
+}
+
+test "every reading matches the plain series', at any microsecond and size" (
+  kind: Kind,
+  count: SampleCount,
+  seed: u64,
+) {
+  var rng = random.new(seed)
+  pace = fixtures.any_pace(edit rng)
+  samples = fixtures.any_samples(edit rng, kind, pace, count)
+  (one, reference) = (Series.new("series", kind, samples), PlainSeries.new(kind, samples))
+  expect one.usual_spacing == reference.usual_spacing
+  for _ in 0..20 {
+    a = fixtures.any_moment(edit rng, samples, pace)
+    b = if rng.chance(0.3) {
+      a + 1us * rng.below(3) * pace.unit
+    } else {
+      fixtures.any_moment(edit rng, samples, pace)
+    }
+
+    (from, to) = (min(a, b), max(a, b))
+    actual = between(one, a, b)
+    change = reference.change(from, to)
+    expect is_near(actual.change, change, (change else 0.0).abs())
+    expect is_near(actual.average, reference.average(from, to), reference.largest(from, to))
+    expect actual.peak.map(peak => (peak.at, peak.height)) == reference.peak(from, to)
+    expect actual.covered == reference.covered(from, to)
+    expect actual.resets == reference.resets(from, to)
+    expect height_at(one, a) == reference.height_at(a)
+    expect height_at(one, b) == reference.height_at(b)
+  }
 }

@@ -1,0 +1,122 @@
+// A slow, plain version of a series, written from NOTES.md for tests to compare with. It looks at
+// every interval for every question, and calls none of the program's code.
+import ./series { Kind, Sample }
+
+// The time between two neighboring samples. Unless it's a gap, its line goes from the height
+// `first` to the height `last`.
+pub data Interval {
+  start: Moment,
+  end: Moment,
+  first: F64,
+  last: F64,
+  rise: F64,
+  is_gap: Bool,
+  is_reset: Bool,
+}
+
+pub data PlainSeries {
+  kind: Kind,
+  samples: List<Sample>,
+  usual_spacing: Duration,
+  intervals: List<Interval>,
+}
+
+// The samples must be in order.
+pub fn PlainSeries.new(kind: Kind, samples: [Sample]) -> PlainSeries {
+  pairs = List.filled_by(max(samples.size - 1, 0), i => (samples[i], samples[i + 1]))
+  waits = pairs.map(((before, after)) => after.at - before.at).sorted()
+  usual_spacing = if waits.is_empty() { 0s } else { waits[(waits.size - 1) / 2] }
+  intervals = pairs.map(((before, after)) => {
+    wait = after.at - before.at
+    is_reset = kind is :counter and after.value < before.value
+    rise: F64 = if is_reset { after.value } else { after.value - before.value }
+    rate = rise * 1e6 / F64(wait.micros())
+    first: F64 = if kind is :gauge { before.value } else { rate }
+    last: F64 = if kind is :gauge { after.value } else { rate }
+    is_gap = wait > usual_spacing * 5
+    Interval { start: before.at, end: after.at, first, last, rise, is_gap, is_reset }
+  })
+
+  PlainSeries { kind, samples, usual_spacing, intervals }
+}
+
+fn ratio(part: Duration, whole: Duration) -> F64 { F64(part.micros()) / F64(whole.micros()) }
+
+// Outside the interval, this is the height at its nearer end.
+pub fn Interval.height_at(self, at: Moment) -> F64 {
+  if at <= @start { return @first }
+  if at >= @end { return @last }
+  @first + (@last - @first) * ratio(at - @start, @end - @start)
+}
+
+fn Interval.time_between(self, from: Moment, to: Moment) -> Duration {
+  max(min(@end, to) - max(@start, from), 0s)
+}
+
+fn PlainSeries.lines(self, from: Moment, to: Moment) -> List<Interval> {
+  @intervals.filter(line => not line.is_gap and line.time_between(from, to) > 0s)
+}
+
+// The intervals that go into a counter's change.
+fn PlainSeries.counted(self, from: Moment, to: Moment) -> List<Interval> {
+  @lines(from, to) + @intervals.filter(gap => gap.is_gap and from <= gap.start and gap.end <= to)
+}
+
+pub fn PlainSeries.height_at(self, at: Moment) -> F64? {
+  if @kind is :gauge and @samples.first_where(sample => sample.at == at) is some(exact) {
+    return exact.value
+  }
+
+  @intervals.first_where(line => not line.is_gap and line.start <= at <= line.end)?.height_at(at)
+}
+
+// The times and heights that could be the peak, in order.
+fn PlainSeries.points(self, from: Moment, to: Moment) -> List<(Moment, F64)> {
+  if @kind is :counter {
+    return @lines(from, to).map(line => (min(line.end, to), line.last))
+  }
+
+  moments = [from] + @samples.map(sample => sample.at).filter(at => from < at < to) + [to]
+  moments.filter_map(at => @height_at(at).map(height => (at, height)))
+}
+
+pub fn PlainSeries.peak(self, from: Moment, to: Moment) -> (Moment, F64)? {
+  points = @points(from, to)
+  points.first_where(point => points.all(other => other.1 <= point.1))
+}
+
+pub fn PlainSeries.change(self, from: Moment, to: Moment) -> F64? {
+  if @kind is :gauge {
+    [first, .., last] = @points(from, to) else return none
+    return if first.0 < last.0 { last.1 - first.1 } else { none }
+  }
+
+  shares = @counted(from, to).map(part => {
+    part.rise * ratio(part.time_between(from, to), part.end - part.start)
+  })
+
+  if shares.is_empty() { none } else { shares.sum() }
+}
+
+pub fn PlainSeries.resets(self, from: Moment, to: Moment) -> Int {
+  @counted(from, to).count(part => part.is_reset)
+}
+
+pub fn PlainSeries.covered(self, from: Moment, to: Moment) -> Duration {
+  1us * @lines(from, to).sum(line => line.time_between(from, to).micros())
+}
+
+pub fn PlainSeries.average(self, from: Moment, to: Moment) -> F64? {
+  covered = @covered(from, to)
+  if covered == 0s { return none }
+  @lines(from, to).sum(line => {
+    (line.height_at(from) + line.height_at(to)) / 2.0 * ratio(line.time_between(from, to), covered)
+  })
+}
+
+// How far from zero the line gets.
+pub fn PlainSeries.largest(self, from: Moment, to: Moment) -> F64 {
+  var most = 0.0
+  for line in @lines(from, to) { most = max(most, max(line.first.abs(), line.last.abs())) }
+  most
+}

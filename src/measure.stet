@@ -2,6 +2,9 @@
 // here knows about the zoom or the screen.
 import ./series { Segment, Series, micros }
 
+// The most areas that are added one after another.
+const longest_running_total = 16
+
 // A height is a gauge's value, or a counter's rate.
 pub data Point { at: Moment, height: F64 }
 
@@ -41,7 +44,8 @@ pub fn between(one: Series, a: Moment, b: Moment) -> Readings {
     :counter => peak_rate(one, from, to)
   }
 
-  (area, covered) = area_under(one, from, to)
+  (first, stop) = one.intervals_touching(from, to)
+  (area, covered) = area_under(one, first, stop, from, to)
   average = if covered > 0s { area / micros(covered) } else { none }
   Readings { change, peak, average, covered, resets }
 }
@@ -82,12 +86,22 @@ fn area_of(part: Segment) -> F64 {
   (part.first + part.last) / 2.0 * micros(part.end - part.start)
 }
 
-// Returns the area under the line, and for how long there is a line.
-fn area_under(one: Series, from: Moment, to: Moment) -> (F64, Duration) {
+// Returns the area under the line in the intervals from `first` up to `stop`, and for how long
+// there is a line. A long range is added up in halves, since one running total would be rounded so
+// often that the last digits of a large average came out wrong.
+fn area_under(one: Series, first: Size, stop: Size, from: Moment, to: Moment) -> (F64, Duration) {
+  require stop == 0 or stop < one.samples.size
+
   claim if one.kind is :counter { result.0 >= 0.0 }
 
+  if stop - first > longest_running_total {
+    middle = (first + stop) / 2
+    earlier = area_under(one, first, middle, from, to)
+    later = area_under(one, middle, stop, from, to)
+    return (earlier.0 + later.0, earlier.1 + later.1)
+  }
+
   var area = 0.0, covered = 0s
-  (first, stop) = one.intervals_touching(from, to)
   for interval in first..stop {
     invariant if one.kind is :counter { area >= 0.0 }
 

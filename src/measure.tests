@@ -24,6 +24,13 @@ test "an average is weighted by time, and not by samples" {
   expect readings(uneven, 0, 60).average == 9.0
 }
 
+test "every digit that's shown of a long average is right" {
+  size = each(500_107_862_016.0, 4_000_787_030_017.0, 123_456_789_012_345.0)
+  wait = each(1, 60)
+  disk = series_of(:gauge, List.filled_by(44_640, i => (i * wait, size)))
+  expect readings(disk, 0, 44_640 * wait).average?.round() == size
+}
+
 test "a cursor between two samples reads the line between them" {
   expect readings(heat(), 5, 15)
     == Readings { change: 5.0, peak: point(10, 30.0), average: 26.25, covered: 10s, resets: 0 }

@@ -1,3 +1,7 @@
+import random { Rng }
+import zone
+import ./fixtures { SampleCount, pick }
+
 // Returns each series as its name, its kind and its samples, with their times in seconds.
 fn summary(text: Str, kinds: Kinds = Kinds {}) -> List<Text> {
   read(text, kinds).map(one => {
@@ -58,4 +62,111 @@ test "every value that's written is read back" (cells: List<(Value?, Value?)>) {
   all = read(text)
   expect all[0].samples[1..].map(sample => sample.value) == cells.filter_map(pair => pair.0)
   expect all[1].samples[1..].map(sample => sample.value) == cells.filter_map(pair => pair.1)
+}
+
+// Writes a number of microseconds exactly, in a unit that leaves this many places after the point.
+fn unix_time(micros: Int, places: Int) -> Text {
+  (size, unit) = (micros.abs(), 10.pow(places))
+  digits = "{size / unit}.{(size % unit).zero_pad(places)}".without_trailing_zeros()
+  if micros < 0 { "-{digits}" } else { digits }
+}
+
+fn any_spelling(edit rng: Rng, at: Moment) -> Text {
+  iso = "%Y-%m-%dT%H:%M:%S%.f"
+  var spellings: List<Text> = [
+    unix_time(at.micros(), 6),
+    zone.format(iso, at).replace("T", " "),
+    zone.format(iso, at) + "Z",
+    zone.format(iso, at + 5h + 30m) + "+05:30",
+    zone.format(iso, at - 8h) + "-0800",
+  ]
+
+  if at.micros().abs() >= 100_000_000_000_000 { spellings.push(unix_time(at.micros(), 3)) }
+  pick(edit rng, spellings)
+}
+
+const made_up: List<(Text, Kind)> = [
+  ("heat", :gauge),
+  (`hits_total{path="/a;b|c",code="200"}`, :counter),
+  ("free_total_bytes", :gauge),
+]
+
+// The samples of each series in `made_up`, and rows of cells that hold them.
+data Table { samples: List<List<Sample>>, rows: List<List<Text>> }
+
+// Each sample has a row, in any order, which may repeat the other series' samples at that time.
+fn any_table(edit rng: Rng, count: Size) -> Table {
+  pace = fixtures.any_pace(edit rng)
+  samples = made_up.map(((_, kind)) => fixtures.any_samples(edit rng, kind, pace, count + 1))
+  var rows = List<List<Text>>()
+  for column, own in samples {
+    for sample in own {
+      var row: List<Text> = [any_spelling(edit rng, sample.at)]
+      for i, others in samples {
+        if others.first_where(other => other.at == sample.at) is some(found)
+            and (i == column or rng.chance(0.7)) {
+          row.push("{found.value}")
+        } else {
+          row.push(pick(edit rng, ["", " ", "-", "NaN", "null", "NA", "N/A"]))
+        }
+      }
+
+      rows.push(row)
+    }
+  }
+
+  rng.shuffle(edit rows)
+  Table { samples, rows }
+}
+
+// Writes a header and the rows, with any separator, quoting, padding and line ends.
+fn any_file(edit rng: Rng, rows: [List<Text>]) -> Text {
+  separator = pick(edit rng, [",", ";", "\t", "|"])
+  line_end = pick(edit rng, ["\n", "\r\n"])
+  header: List<Text> = ["time"] + made_up.map(column => column.0)
+  var lines = List<Text>()
+  for row in [header] + rows {
+    cells = row.map(cell => {
+      padded = if not cell.is_empty() and rng.chance(0.1) { " {cell} " } else { cell }
+      if cell.has('"') or rng.chance(0.1) { "\"{padded.replace(`"`, `""`)}\"" } else { padded }
+    })
+
+    lines.push(cells.join(separator))
+  }
+
+  pick(edit rng, ["", "\u{feff}"]) + lines.join(line_end) + pick(edit rng, ["", line_end])
+}
+
+test "every sample is read back at its time, however it's written" (count: SampleCount, seed: u64) {
+  var rng = random.new(seed)
+  written = any_table(edit rng, count)
+  all = read(any_file(edit rng, written.rows))
+  expect all.map(one => (one.name, one.kind)) == made_up
+  expect all.map(one => one.samples) == written.samples
+}
+
+test "one bad row has the file refused, wherever it is" (count: SampleCount, seed: u64) {
+  var rng = random.new(seed)
+  written = any_table(edit rng, count)
+  at = pick(edit rng, written.samples[0]).at
+  time = any_spelling(edit rng, at)
+  place = rng.between(0, written.rows.size)
+  line = "line {place + 2}"
+  cases: List<(List<Text>, Text)> = [
+    ([time, "1", ""], "{line}: expected 4 cells, but found 3"),
+    ([time, "", "", "", "1"], "{line}: expected 4 cells, but found 5"),
+    (["", "1", "", ""], "{line}: \"\" isn't a time"),
+    ([time, "1x", "", ""], "{line}: heat: \"1x\" isn't a number"),
+    ([time, "", "", "-2e50"], "{line}: free_total_bytes: -2e50 is beyond ±1e50"),
+    ([time, "1e49", "", ""], "heat has two different values at {times.in_full(at)}"),
+    (
+      [time, "", "-1e-9", ""],
+      "{made_up[1].0} is negative at {times.in_full(at)}, so it can't be a counter",
+    ),
+  ]
+
+  (row, reason) = pick(edit rng, cases)
+  var rows = written.rows
+  rows.insert(place, row)
+  expect refusal(any_file(edit rng, rows)) == reason
 }

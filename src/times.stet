@@ -8,17 +8,27 @@ const first_unix_ms = 1e11
 // Reads an ISO 8601 time, which is in UTC unless it has an offset, or a Unix time in seconds or
 // milliseconds.
 pub fn parse(text: Str) -> Moment? {
-  at = try if text.to_float() is some(number) { from_unix(number) } else { from_iso(text) }
+  at = try if text.to_float() is some(number) { from_unix(text, number) } else { from_iso(text) }
   if time.min_millis <= at.ms() <= time.max_millis { at } else { none }
 }
 
-fn from_unix(number: F64) -> Moment? {
-  micros_per_unit = if number.abs() < first_unix_ms { 1_000_000 } else { 1000 }
+fn from_unix(text: Str, number: F64) -> Moment? {
+  (units, part) = whole_and_fraction(text) else (number.trunc(), number - number.trunc())
+  micros_per_unit = if units.abs() < first_unix_ms { 1_000_000 } else { 1000 }
 
   // The fraction is scaled by itself, since the whole product may not fit a float exactly.
-  whole = try (try number.floor().to_int()).checked_mul(micros_per_unit)
-  fraction = try ((number - number.floor()) * F64(micros_per_unit)).round().to_int()
+  whole = try (try units.to_int()).checked_mul(micros_per_unit)
+  fraction = try (part * F64(micros_per_unit)).round().to_int()
   Moment.checked_from_micros(try whole.checked_add(fraction))
+}
+
+// Reads the two sides of a decimal point separately, since one float has too few digits for a
+// microsecond after the year 2242. Returns none if a side is missing, or there's an exponent.
+fn whole_and_fraction(text: Str) -> (F64, F64)? {
+  point = try text.find('.')
+  if text.has('e') or text.has('E') { return none }
+  fraction = try text[point..].to_float()
+  (try text[..point].to_float(), if text.starts_with("-") { -fraction } else { fraction })
 }
 
 fn from_iso(text: Str) -> Moment? {

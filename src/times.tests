@@ -17,6 +17,18 @@ test "a number is a Unix time, in milliseconds if it's too large for seconds" {
   expect reads_as("-0.5") == "1969-12-31 23:59:59.500"
 }
 
+test "a Unix time keeps its microseconds in any year" {
+  expect reads_as("9000000000.000001") == "2255-03-14 16:00:00.000001"
+  expect reads_as("-62000000000.001") == "0005-04-19 09:46:39.999"
+  expect reads_as("99999999999.999999") == "5138-11-16 09:46:39.999999"
+  expect reads_as("253402300799999.999") == "9999-12-31 23:59:59.999999"
+}
+
+test "a Unix time may have an exponent, or digits on just one side of its point" {
+  expect reads_as(each("1.7726007675e9", "1.7726007675E12")) == "2026-03-04 05:06:07.500"
+  expect reads_as("5.") == "1970-01-01 00:00:05" and reads_as("-.5") == "1969-12-31 23:59:59.500"
+}
+
 test "anything else is refused" {
   expect parse(each("", "noon", "2026-02-30", "1772600767000000", "1e300", "-99999999999")) is none
 }

@@ -44,7 +44,7 @@ fn next_row(edit rows: csv.Reader) -> Bool {
 }
 
 fn series_names(header: [Text]) -> List<Text> {
-  if header.size < 2 or times.parse(header[0].trim()) is not none {
+  if header.size < 2 or looks_like_samples(header) {
     fail BadExport { message: "the first line must name the columns, as in time,temperature" }
   }
 
@@ -63,6 +63,15 @@ fn series_names(header: [Text]) -> List<Text> {
   }
 
   names
+}
+
+// A row of samples would be lost if it were taken for the header, even one whose time is mistyped.
+fn looks_like_samples(row: [Text]) -> Bool {
+  require not row.is_empty()
+
+  time = row[0].trim()
+  has_value = row[1..].any(cell => cell.trim().to_float() is not none)
+  times.parse(time) is not none or (has_value and time.get(0) is some('0'..='9'))
 }
 
 fn add_row(edit columns: List<List<Sample>>, names: [Text], row: [Text]) {

@@ -53,6 +53,13 @@ test "a file that can't be used whole is refused, with the reason" {
     == "a_total is negative at 1970-01-01 00:00:05, so it can't be a counter"
 }
 
+test "a first row of samples isn't taken for the header, even if its time can't be read" {
+  expect refusal("2026-02-30,1\n2026-03-01,2\n")
+    == "the first line must name the columns, as in time,temperature"
+  expect summary("5m bucket,heat\n0,1\n") == ["heat gauge 0=1"]
+  expect summary("{each("time", "")},404\n0,1\n") == ["404 gauge 0=1"]
+}
+
 test "every value that's written is read back" (cells: List<(Value?, Value?)>) {
   var text = "time,a,b\n-1,0,0\n"
   for second, (a, b) in cells {

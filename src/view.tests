@@ -1,7 +1,10 @@
 // A Session runs the view with no terminal.
+import random
 import time
-import ./fixtures { series_of }
+import ./fixtures { SampleCount, pick, series_of }
 import ./measure
+import ./plain { PlainSeries }
+import ./readback { reading }
 import ./series { Kind, Sample, Series, Value }
 
 const right = "\x1b[C"
@@ -198,4 +201,66 @@ test "so can the most extreme ones" {
   var app = App.new([odd_series("温度\t\x1b[2J".repeat(20), each(Kind.all), points)])
   screen = render(edit app, each((40, 10), (200, 60)), each("", "e>z", "e{"+".repeat(55)}.]"))
   expect screen.contains("change")
+}
+
+// A reading is shown to six digits. `largest` is the largest number that went into it.
+fn is_shown_as(shown: F64?, exact: F64?, largest: F64 = 0.0) -> Bool {
+  (some(a), some(b)) = (shown, exact) else return shown == exact
+  (a - b).abs() <= b.abs() * 5.1e-6 + largest * 1e-13
+}
+
+// Checks every dot, mark and reading on a screen. Series i is named "n{i}".
+fn check_screen(screen: Str, width: Size, app: App, all: [PlainSeries]) {
+  (first, last) = (app.window.start, app.window.end)
+  (from, to) = (min(app.a, app.b), max(app.a, app.b))
+  panels = readback.panels(screen, width)
+  expect panels.any(panel => panel.title.starts_with(" n{app.selected} "))
+  for panel in panels {
+    one = all[panel.title[2..3].to_int() else panic("a title begins with its series' name")]
+    expect panel.wrong_dots(one, first, last) == []
+    expect panel.marks() == readback.expected_marks(one, first, last, panel.baseline.size)
+
+    // A narrower screen may leave readings out.
+    if width < 100 { continue }
+    expect is_shown_as(reading(panel.title, "change"), one.change(from, to))
+    expect is_shown_as(reading(panel.title, "peak"), one.peak(from, to)?.1)
+    expect is_shown_as(reading(panel.title, "avg"), one.average(from, to), one.largest(from, to))
+  }
+
+  if width < 100 { return }
+  [.., details, _hints] = screen.lines() else panic("the screen has rows")
+  expect is_shown_as(reading(details, "A"), all[app.selected].height_at(app.a))
+  expect is_shown_as(reading(details, "B"), all[app.selected].height_at(app.b))
+}
+
+const moves_and_looks: List<Text> =
+  "+ ++ ++++ - h l lll \x1b[6~ {end} z j k \r \t ] [[ > < e".split(' ').map(keys => Text(keys))
+
+test "after any keys, the screen shows all of the data and nothing else" (
+  count: SampleCount,
+  seed: u64,
+) {
+  set_time_limit(120s)
+  var rng = random.new(seed)
+  pace = fixtures.any_pace(edit rng)
+  var all = List<PlainSeries>(), loaded = List<Series>()
+  for i in 0..3 {
+    kind = pick(edit rng, Kind.all)
+    samples = fixtures.any_samples(edit rng, kind, pace, [count + 1, count, count / 4][i])
+    all.push(PlainSeries.new(kind, samples))
+    loaded.push(Series.new("n{i}", kind, samples))
+  }
+
+  var size = (100, 24)
+  var state = State { app: App.new(loaded) }, session = ui.Session.new(size)
+  for _ in 0..6 {
+    frame = session.render((edit provider) => with ui.View = edit provider { show(edit state) })
+    check_screen(frame.text(), size.0, state.app, all)
+    if rng.chance(0.3) {
+      size = (pick(edit rng, [40, 61, 100, 133]), rng.between(10, 40))
+      session.resize(size)
+    }
+
+    for _ in 0..2 { session.send_keys(pick(edit rng, moves_and_looks)) }
+  }
 }

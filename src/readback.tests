@@ -1,0 +1,132 @@
+// Reads plots back from a screen's text, as a person would: a dot's height comes from the labels
+// beside it. It checks them against a plain series, and calls none of the program's code.
+import ./plain { PlainSeries }
+
+// `cells` has the rows of the plot from the bottom up, and a label is a row and its value.
+pub data Panel {
+  title: Text,
+  labels: List<(Int, F64)>,
+  cells: List<List<Char>>,
+  baseline: List<Char>,
+}
+
+pub fn panels(screen: Str, width: Size) -> List<Panel> {
+  lines = screen.lines()
+  grid = lines.map(line => line.char_list() + List.filled(width - line.char_count(), Char(' ')))
+  var found = List<Panel>()
+  for bottom, baseline in grid {
+    axis = baseline.find('└') else continue
+    var labels = List<(Int, F64)>(), cells = List<List<Char>>(), row = bottom - 1
+    while grid[row][axis] is '│' | '┤' {
+      if grid[row][axis] == '┤' { labels.push((cells.size, number_in(lines[row][..axis]))) }
+      cells.push(copy grid[row][axis + 1..])
+      row -= 1
+    }
+
+    found.push(Panel { title: lines[row], labels, cells, baseline: baseline[axis + 1..] })
+  }
+
+  found
+}
+
+fn number_in(text: Str) -> F64 {
+  digits = text.trim().trim_suffix("/s").replace(",", "")
+  digits.replace("k", "e3").replace("M", "e6").replace("G", "e9").replace("T", "e12").to_float()
+    else panic("{text} isn't a number")
+}
+
+// Returns the number after a word such as "peak", or none if it's a dash.
+pub fn reading(line: Str, word: Str) -> F64? {
+  words = line.words().list()
+  shown = words[(words.find(word) else panic("{word} isn't in {line}")) + 1]
+  if shown == "–" { none } else { number_in(shown) }
+}
+
+// Braille numbers a cell's dots 1, 2, 3 and 7 down its left side, and 4, 5, 6 and 8 down its right.
+fn Panel.has_dot(self, x: Size, y: Size) -> Bool {
+  cell = @cells[y / 4][x / 2]
+  number = [[1, 2, 3, 7], [4, 5, 6, 8]][x % 2][3 - y % 4]
+  cell is '\u{2800}'..='⣿' and ((Int(cell) >> (number - 1)) & 1) == 1
+}
+
+// Returns the lowest and the highest row of dots that a height may be in. They only differ if it's
+// on the edge between two, to within a float's rounding.
+fn Panel.dot_rows(self, height: F64) -> (Int, Int) {
+  [(low_row, low), .., (high_row, high)] = @labels else panic("a plot with a line has two labels")
+  per_dot = (high - low) / F64(4 * (high_row - low_row))
+  y = F64(4 * low_row + 2) + (height - low) / per_dot
+  rounding = 1e-9 + height.abs() / per_dot * 1e-14
+  ((y - rounding).floor().to_int_clamped(-1, 999), (y + rounding).floor().to_int_clamped(-1, 999))
+}
+
+// The first and the last microsecond of one of `count` equal parts of the time on the screen.
+fn part_of(start: Moment, end: Moment, part: Size, count: Size) -> (Moment, Moment) {
+  length = i128((end - start).micros()) + 1
+  [first, next] =
+    [part, part + 1].map(n => Int((length * n + count - 1) / count)) else panic("there are two")
+  (start + 1us * first, start + 1us * (next - 1))
+}
+
+// The lowest and the highest height of each line and each sample between two moments.
+fn pieces(one: PlainSeries, from: Moment, to: Moment) -> List<(F64, F64)> {
+  var found = List<(F64, F64)>()
+  for i, line in one.intervals {
+    if line.is_gap or line.end < from or to < line.start { continue }
+    (a, b) = (line.height_at(from), line.height_at(to))
+    found.push((min(a, b), max(a, b)))
+
+    // At a sample, a counter steps straight up or down to its next rate.
+    if line.end <= to and one.intervals.get(i + 1) is some(next) and not next.is_gap {
+      found.push((min(b, next.first), max(b, next.first)))
+    }
+  }
+
+  for sample in one.samples {
+    if one.kind is :gauge and from <= sample.at <= to { found.push((sample.value, sample.value)) }
+  }
+
+  found
+}
+
+// Returns what's wrong with the dots, if the screen shows the time from `start` to `end`. There has
+// to be one wherever the line goes, and none anywhere else.
+pub fn Panel.wrong_dots(self, one: PlainSeries, start: Moment, end: Moment) -> List<Text> {
+  (width, height) = (2 * @baseline.size, 4 * @cells.size)
+  var wrong = List<Text>()
+  for x in 0..width {
+    (from, to) = part_of(start, end, x, width)
+    dots = List.filled_by(height, y => y).filter(y => @has_dot(x, y))
+    spans = pieces(one, from, to).map(((low, high)) => (@dot_rows(low), @dot_rows(high)))
+    for (low, high) in spans {
+      has_ends = [low, high].all(rows => dots.any(y => rows.0 <= y <= rows.1))
+      if not has_ends or dots.count(y => low.1 <= y <= high.0) <= high.0 - low.1 {
+        wrong.push("column {x} lacks a dot in rows {low.0} to {high.1}")
+      }
+    }
+
+    for y in dots {
+      if not spans.any(((low, high)) => low.0 <= y <= high.1) {
+        wrong.push("column {x} has a stray dot in row {y}")
+      }
+    }
+  }
+
+  wrong
+}
+
+// The baseline, without its ticks.
+pub fn Panel.marks(self) -> Text { @baseline.map(mark => "{mark}").join("").replace("┬", "─") }
+
+pub fn expected_marks(one: PlainSeries, start: Moment, end: Moment, width: Size) -> Text {
+  var marks = ""
+  for x in 0..width {
+    (from, to) = part_of(start, end, x, width)
+    has_reset = one.intervals.any(reset => reset.is_reset and from <= reset.end <= to)
+    lacks_data = one.intervals.any(gap => gap.is_gap and gap.start < to and from < gap.end)
+      or one.samples.all(sample => from < sample.at - one.usual_spacing)
+      or one.samples.all(sample => to > sample.at + one.usual_spacing)
+    marks.add(if has_reset { "↺" } else if lacks_data { "░" } else { "─" })
+  }
+
+  marks
+}

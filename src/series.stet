@@ -21,6 +21,7 @@ pub type Series {
   claim if @kind is :counter {
     every sample in @samples { sample.value >= 0.0 }
   }
+  claim is_median_spacing(@usual_spacing, @samples)
 
 pub spec fn is_in_order(samples: [Sample]) -> Bool {
   every i in 0..samples.size {
@@ -28,10 +29,37 @@ pub spec fn is_in_order(samples: [Sample]) -> Bool {
   }
 }
 
+// The time from each sample to the next.
+spec fn spacings(samples: [Sample]) -> [Duration] {
+  range_list(0, samples.size - 1).map(i => samples[i + 1].at - samples[i].at)
+}
+
+// Fewer than half of the intervals are shorter than the median, and at least half are no longer.
+pub spec fn is_median_spacing(usual: Duration, samples: [Sample]) -> Bool {
+  if samples.size < 2 { return usual == 0s }
+  all = spacings(samples)
+  2 * all.count(length => length < usual) < all.size
+    and 2 * all.count(length => length <= usual) >= all.size
+}
+
 pub type BadSeries = two_values(at: Moment) | negative_count(at: Moment)
+
+spec fn has_one_value_at_a_time(samples: [Sample]) -> Bool {
+  every a in samples {
+    every b in samples {
+      if a.at == b.at { a.value == b.value }
+    }
+  }
+}
 
 // The samples may come in any order, and one that's repeated exactly is kept once.
 pub fn Series.new(name: Str, kind: Kind, take samples: List<Sample>) -> Series {
+  // Valid samples are never refused.
+  claim succeeds
+    == (has_one_value_at_a_time(old samples)
+      and (kind is :gauge or every sample in old samples { sample.value >= 0.0 }))
+  claim if succeeds { result.name == name and result.kind == kind }
+
   // No sample is lost, and none is made up.
   claim if succeeds {
     every sample in old samples { result.samples.has(sample) }
@@ -55,6 +83,7 @@ fn without_repeats(sorted: [Sample]) -> List<Sample> {
     every j in 0..i { sorted[j].at <= sorted[i].at }
   }
 
+  claim succeeds == has_one_value_at_a_time(sorted)
   claim if succeeds { is_in_order(result) }
   claim if succeeds {
     every sample in sorted { result.has(sample) }
@@ -79,10 +108,31 @@ fn without_repeats(sorted: [Sample]) -> List<Sample> {
 
 // Of two middle intervals this takes the shorter, so that one gap can't become the usual spacing.
 fn median_spacing(samples: [Sample]) -> Duration {
+  claim is_median_spacing(result, samples)
+
   if samples.size < 2 { return 0s }
   var intervals = List.filled_by(samples.size - 1, i => samples[i + 1].at - samples[i].at)
+  prove intervals == spacings(samples)
   intervals.sort()
-  intervals[(intervals.size - 1) / 2]
+  middle = (intervals.size - 1) / 2
+  proof rank_in_sorted(spacings(samples), intervals, middle)
+  intervals[middle]
+}
+
+proof fn rank_in_sorted(all: [Duration], sorted: [Duration], at: Int) {
+  require is_permutation(sorted, all), 0 <= at < sorted.size
+  require every i in 0..sorted.size {
+    every j in 0..i { sorted[j] <= sorted[i] }
+  }
+
+  claim all.count(length => length < sorted[at]) <= at
+  claim all.count(length => length <= sorted[at]) > at
+
+  pivot = sorted[at]
+  prove sorted[at..].count(length => length < pivot) == 0
+  prove sorted.count(length => length < pivot) <= at
+  prove sorted[..at + 1].count(length => length <= pivot) == at + 1
+  prove sorted.count(length => length <= pivot) > at
 }
 
 // Interval i is the time from sample i to the next sample.

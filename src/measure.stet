@@ -1,6 +1,6 @@
 // The readings between two moments. They're worked out from a series' original samples, and nothing
 // here knows about the zoom or the screen.
-import ./series { Segment, Series, micros }
+import ./series { Segment, Series, count_in, falls, micros, rate_in, spans_gap }
 
 // The most areas that are added one after another.
 const longest_running_total = 16
@@ -17,12 +17,79 @@ pub data Readings {
   resets: Size,
 }
 
+// For how many microseconds an interval has a line between `from` and `to`.
+spec fn line_time(one: Series, interval: Int, from: Moment, to: Moment) -> Int {
+  if not (0 <= interval < one.samples.size - 1) or spans_gap(one, interval) { return 0 }
+  (start, end) = (one.samples[interval].at, one.samples[interval + 1].at)
+  max(min(end, to).micros() - max(start, from).micros(), 0)
+}
+
+// The peak is one of the rates, no rate is above it, and none that's equal is earlier.
+spec fn is_peak_rate(peak: Point?, counter: Series, stop: Int, from: Moment, to: Moment) -> Bool {
+  highest = peak else return every i in 0..stop { line_time(counter, i, from, to) == 0 }
+  (any i in 0..stop {
+    line_time(counter, i, from, to) > 0
+      and highest.height == rate_in(counter, i)
+      and highest.at == min(counter.samples[i + 1].at, to)
+  })
+    and every i in 0..stop {
+      if line_time(counter, i, from, to) > 0 {
+        rate_in(counter, i) < highest.height
+          or (rate_in(counter, i) == highest.height and highest.at <= counter.samples[i + 1].at)
+      }
+    }
+}
+
+spec fn is_inside(one: Series, interval: Int, from: Moment, to: Moment) -> Bool {
+  0 <= interval < one.samples.size - 1
+    and from <= one.samples[interval].at
+    and one.samples[interval + 1].at <= to
+}
+
+spec fn is_counted(counter: Series, interval: Int, from: Moment, to: Moment) -> Bool {
+  is_inside(counter, interval, from, to) or line_time(counter, interval, from, to) > 0
+}
+
+spec fn share_of(counter: Series, interval: Int, from: Moment, to: Moment) -> F64 {
+  if is_inside(counter, interval, from, to) { return 1.0 }
+  (start, end) = (counter.samples[interval].at, counter.samples[interval + 1].at)
+  F64((min(end, to) - max(start, from)).micros()) / F64((end - start).micros())
+}
+
+// What a counter counted between `from` and `to`, in the intervals before `stop`.
+spec fn total_count(counter: Series, stop: Int, from: Moment, to: Moment) -> F64? {
+  if stop <= 0 { return none }
+  earlier = total_count(counter, stop - 1, from, to)
+  if not is_counted(counter, stop - 1, from, to) { return earlier }
+  (earlier else 0.0) + count_in(counter, stop - 1) * share_of(counter, stop - 1, from, to)
+}
+
+spec fn total_resets(counter: Series, stop: Int, from: Moment, to: Moment) -> Int {
+  range_list(0, stop).count(i => is_counted(counter, i, from, to) and falls(counter, i))
+}
+
 // The moments may be in either order.
 pub fn between(one: Series, a: Moment, b: Moment) -> Readings {
   // None of a counter's readings is negative, whatever resets there are.
   claim if one.kind is :counter and result.change is some(change) { change >= 0.0 }
   claim if one.kind is :counter and result.peak is some(peak) { peak.height >= 0.0 }
   claim if one.kind is :counter and result.average is some(average) { average >= 0.0 }
+
+  // A counter's peak is its highest rate, and its change is all that it counted.
+  claim if one.kind is :counter {
+    is_peak_rate(result.peak, one, one.samples.size, min(a, b), max(a, b))
+      and identical(result.change, total_count(one, one.samples.size, min(a, b), max(a, b)))
+      and result.resets == total_resets(one, one.samples.size, min(a, b), max(a, b))
+  }
+
+  // No reset or gap takes away what was counted in another interval.
+  claim if one.kind is :counter {
+    every i in 0..one.samples.size {
+      if is_inside(one, i, min(a, b), max(a, b)) {
+        result.change is some(change) and change >= count_in(one, i)
+      }
+    }
+  }
 
   // No sample of a gauge between the two moments is above the peak.
   claim if one.kind is :gauge {
@@ -71,7 +138,14 @@ pub fn height_at(one: Series, at: Moment) -> F64? {
 fn line_between(one: Series, interval: Size, from: Moment, to: Moment) -> Segment? {
   require interval + 1 < one.samples.size
 
+  claim (result is none) == (line_time(one, interval, from, to) == 0)
   claim if result is some(part) { part.start < part.end }
+  claim if result is some(part) {
+    part.start == max(one.samples[interval].at, from)
+      and part.end == min(one.samples[interval + 1].at, to)
+  }
+
+  claim if result is some(part) and one.kind is :counter { part.last == rate_in(one, interval) }
   claim if result is some(part) and one.kind is :counter { part.first >= 0.0 and part.last >= 0.0 }
 
   part = try (try one.segment(interval)).within(from, to)
@@ -161,10 +235,13 @@ fn peak_rate(counter: Series, from: Moment, to: Moment) -> Point? {
   require counter.kind is :counter
 
   claim if result is some(highest) { highest.height >= 0.0 }
+  claim is_peak_rate(result, counter, counter.samples.size, from, to)
 
   var peak: Point? = none
   (first, stop) = counter.intervals_touching(from, to)
   for interval in first..stop {
+    invariant is_peak_rate(peak, counter, interval, from, to)
+
     part = line_between(counter, interval, from, to) else continue
     if peak is some(highest) and highest.height >= part.last { continue }
     peak = Point { at: part.end, height: part.last }
@@ -178,18 +255,45 @@ fn counted(counter: Series, from: Moment, to: Moment) -> (F64?, Size) {
   require counter.kind is :counter
 
   claim if result.0 is some(sum) { sum >= 0.0 }
+  claim identical(result.0, total_count(counter, counter.samples.size, from, to))
+  claim result.1 == total_resets(counter, counter.samples.size, from, to)
+  claim every i in 0..counter.samples.size {
+    if is_inside(counter, i, from, to) { result.0 is some(sum) and sum >= count_in(counter, i) }
+  }
 
   var total: F64? = none, resets = 0
   (first, stop) = counter.intervals_touching(from, to)
+  prove every n in 0..=first { total_count(counter, n, from, to) is none }
   for interval in first..stop {
     invariant if total is some(sum) { sum >= 0.0 }
+    invariant identical(total, total_count(counter, interval, from, to))
+    invariant resets == total_resets(counter, interval, from, to)
+    invariant every i in 0..interval {
+      if is_inside(counter, i, from, to) { total is some(sum) and sum >= count_in(counter, i) }
+    }
 
     share = share_between(counter, interval, from, to) else continue
+    proof adding_loses_nothing(total else 0.0, counter.increase(interval), share)
     total = (total else 0.0) + counter.increase(interval) * share
     if counter.is_reset(interval) { resets += 1 }
   }
 
+  prove every n in max(first, stop)..=counter.samples.size {
+    identical(total, total_count(counter, n, from, to))
+      and resets == total_resets(counter, n, from, to)
+  }
+
   (total, resets)
+}
+
+proof fn adding_loses_nothing(total: F64, count: F64, share: F64) {
+  require total >= 0.0, 0.0 <= count <= 1e50, share > 0.0, share.is_finite()
+
+  claim total + count * share >= total
+  claim if share == 1.0 { total + count * share >= count }
+
+  prove count * share >= 0.0
+  prove if share == 1.0 { count * share == count }
 }
 
 // Returns how much of an interval's increase falls between `from` and `to`. A counter keeps
@@ -197,7 +301,9 @@ fn counted(counter: Series, from: Moment, to: Moment) -> (F64?, Size) {
 fn share_between(counter: Series, interval: Size, from: Moment, to: Moment) -> F64? {
   require interval + 1 < counter.samples.size
 
+  claim (result is not none) == is_counted(counter, interval, from, to)
   claim if result is some(share) { share > 0.0 and share.is_finite() }
+  claim if result is some(share) { identical(share, share_of(counter, interval, from, to)) }
 
   (start, end) = (counter.samples[interval].at, counter.samples[interval + 1].at)
   if from <= start and end <= to { return 1.0 }

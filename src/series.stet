@@ -154,11 +154,32 @@ pub fn Series.is_reset(self, interval: Size) -> Bool {
   @kind is :counter and @samples[interval + 1].value < @samples[interval].value
 }
 
+pub spec fn falls(one: Series, interval: Int) -> Bool {
+  one.samples[interval + 1].value < one.samples[interval].value
+}
+
+// The rules about what a counter counted in an interval, and about its rate per second there.
+pub spec fn count_in(counter: Series, interval: Int) -> F64 {
+  reached: F64 = counter.samples[interval + 1].value
+  if falls(counter, interval) { reached } else { reached - counter.samples[interval].value }
+}
+
+pub spec fn rate_in(counter: Series, interval: Int) -> F64 {
+  length = counter.samples[interval + 1].at - counter.samples[interval].at
+  count_in(counter, interval) * 1e6 / F64(length.micros())
+}
+
 // How much a counter rose in an interval. If it was reset, it has climbed again from zero.
 pub fn Series.increase(self, interval: Size) -> F64 {
   require @kind is :counter, interval + 1 < @samples.size
 
   claim 0.0 <= result <= 1e50
+  claim identical(result, count_in(self, interval))
+
+  // A counter that has moved is never taken to be idle, unless it's back at zero.
+  claim (result == 0.0)
+    == (@samples[interval + 1].value == @samples[interval].value
+      or @samples[interval + 1].value == 0.0)
 
   after: F64 = @samples[interval + 1].value
   if @is_reset(interval) { after } else { after - @samples[interval].value }
@@ -188,6 +209,8 @@ pub fn Series.segment(self, interval: Size) -> Segment? {
   claim if result is some(line) and @kind is :counter {
     line.first >= 0.0 and line.last == line.first
   }
+
+  claim if result is some(line) and @kind is :counter { line.last == rate_in(self, interval) }
 
   if @is_gap(interval) { return none }
   before = @samples[interval]

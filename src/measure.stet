@@ -24,6 +24,25 @@ spec fn line_time(one: Series, interval: Int, from: Moment, to: Moment) -> Int {
   max(min(end, to).micros() - max(start, from).micros(), 0)
 }
 
+spec fn time_with_data(one: Series, first: Int, stop: Int, from: Moment, to: Moment) -> Int {
+  range_list(first, stop).sum(i => line_time(one, i, from, to))
+}
+
+spec fn has_data_at(one: Series, at: Moment) -> Bool {
+  (one.kind is :gauge and any sample in one.samples { sample.at == at })
+    or any i in 0..one.samples.size - 1 {
+      not spans_gap(one, i) and one.samples[i].at <= at <= one.samples[i + 1].at
+    }
+}
+
+// Whether there's no sample between two moments, and no line either.
+spec fn is_blank(one: Series, from: Moment, to: Moment) -> Bool {
+  (every sample in one.samples { sample.at < from or to < sample.at })
+    and every i in 0..one.samples.size - 1 {
+      spans_gap(one, i) or one.samples[i + 1].at < from or to < one.samples[i].at
+    }
+}
+
 // The peak is one of the rates, no rate is above it, and none that's equal is earlier.
 spec fn is_peak_rate(peak: Point?, counter: Series, stop: Int, from: Moment, to: Moment) -> Bool {
   highest = peak else return every i in 0..stop { line_time(counter, i, from, to) == 0 }
@@ -75,6 +94,15 @@ pub fn between(one: Series, a: Moment, b: Moment) -> Readings {
   claim if one.kind is :counter and result.peak is some(peak) { peak.height >= 0.0 }
   claim if one.kind is :counter and result.average is some(average) { average >= 0.0 }
 
+  // Missing data gives no reading, where a zero would be a wrong one.
+  claim if is_blank(one, min(a, b), max(a, b)) {
+    result.change is none and result.peak is none and result.average is none
+  }
+
+  // The time behind an average is all of the time that has a line, and no other.
+  claim result.covered.micros() == time_with_data(one, 0, one.samples.size, min(a, b), max(a, b))
+  claim (result.average is none) == (result.covered == 0s)
+
   // A counter's peak is its highest rate, and its change is all that it counted.
   claim if one.kind is :counter {
     is_peak_rate(result.peak, one, one.samples.size, min(a, b), max(a, b))
@@ -111,15 +139,32 @@ pub fn between(one: Series, a: Moment, b: Moment) -> Readings {
     :counter => peak_rate(one, from, to)
   }
 
+  (average, covered) = average_between(one, from, to)
+  Readings { change, peak, average, covered, resets }
+}
+
+// Returns the average height of the line, and for how long there is a line.
+fn average_between(one: Series, from: Moment, to: Moment) -> (F64?, Duration) {
+  require from <= to
+
+  claim if one.kind is :counter and result.0 is some(average) { average >= 0.0 }
+  claim result.1.micros() == time_with_data(one, 0, one.samples.size, from, to)
+  claim (result.0 is none) == (result.1 == 0s)
+  claim if is_blank(one, from, to) { result.0 is none }
+
   (first, stop) = one.intervals_touching(from, to)
   (area, covered) = area_under(one, first, stop, from, to)
-  average = if covered > 0s { area / micros(covered) } else { none }
-  Readings { change, peak, average, covered, resets }
+  prove time_with_data(one, 0, first, from, to) == 0
+  prove time_with_data(one, stop, one.samples.size, from, to) == 0
+  prove first <= stop
+  prove if is_blank(one, from, to) { time_with_data(one, first, stop, from, to) == 0 }
+  (if covered > 0s { area / micros(covered) } else { none }, covered)
 }
 
 // Returns none in a gap, and outside the samples. At a counter's sample, it's the rate that the
 // sample reports, which is the one before it, or else the one after it.
 pub fn height_at(one: Series, at: Moment) -> F64? {
+  claim (result is not none) == has_data_at(one, at)
   claim if result is some(height) { not height.is_nan() }
 
   if one.kind is :gauge and one.samples.get(one.count_before(at)) is some(next) and next.at == at {
@@ -167,6 +212,10 @@ fn area_under(one: Series, first: Size, stop: Size, from: Moment, to: Moment) ->
   require stop == 0 or stop < one.samples.size
 
   claim if one.kind is :counter { result.0 >= 0.0 }
+  claim result.1.micros() == time_with_data(one, first, stop, from, to)
+  claim 0s
+    <= result.1
+    <= if first < stop { one.samples[stop].at - one.samples[first].at } else { 0s }
 
   if stop - first > longest_running_total {
     middle = (first + stop) / 2
@@ -178,6 +227,10 @@ fn area_under(one: Series, first: Size, stop: Size, from: Moment, to: Moment) ->
   var area = 0.0, covered = 0s
   for interval in first..stop {
     invariant if one.kind is :counter { area >= 0.0 }
+    invariant covered.micros() == time_with_data(one, first, interval, from, to)
+    invariant 0s
+      <= covered
+      <= if first < interval { one.samples[interval].at - one.samples[first].at } else { 0s }
 
     part = line_between(one, interval, from, to) else continue
     area += area_of(part)
@@ -193,6 +246,7 @@ fn known_ends(gauge: Series, from: Moment, to: Moment) -> (Point, Point)? {
   require from <= to
 
   claim if result is some((first, _)) { not first.height.is_nan() }
+  claim if is_blank(gauge, from, to) { result is none }
 
   inside = gauge.samples[gauge.count_before(from)..gauge.count_through(to)]
   first = point_at(gauge, from) else inside.first().map(s => Point { at: s.at, height: s.value })
@@ -212,6 +266,7 @@ fn gauge_change(gauge: Series, from: Moment, to: Moment) -> F64? {
 fn gauge_peak(gauge: Series, from: Moment, to: Moment) -> Point? {
   require from <= to
 
+  claim if is_blank(gauge, from, to) { result is none }
   claim every sample in gauge.samples {
     if from <= sample.at <= to { result is some(peak) and sample.value <= peak.height }
   }
@@ -255,6 +310,7 @@ fn counted(counter: Series, from: Moment, to: Moment) -> (F64?, Size) {
   require counter.kind is :counter
 
   claim if result.0 is some(sum) { sum >= 0.0 }
+  claim if from <= to and is_blank(counter, from, to) { result.0 is none }
   claim identical(result.0, total_count(counter, counter.samples.size, from, to))
   claim result.1 == total_resets(counter, counter.samples.size, from, to)
   claim every i in 0..counter.samples.size {

@@ -1,0 +1,72 @@
+// The terms that the claims about the readings use. None of this is in the built program.
+part of measure
+
+// For how many microseconds an interval has a line between `from` and `to`.
+spec fn line_time(one: Series, interval: Int, from: Moment, to: Moment) -> Int {
+  if not (0 <= interval < one.samples.size - 1) or spans_gap(one, interval) { return 0 }
+  (start, end) = (one.samples[interval].at, one.samples[interval + 1].at)
+  max(min(end, to).micros() - max(start, from).micros(), 0)
+}
+
+spec fn time_with_data(one: Series, first: Int, stop: Int, from: Moment, to: Moment) -> Int {
+  range_list(first, stop).sum(i => line_time(one, i, from, to))
+}
+
+spec fn has_data_at(one: Series, at: Moment) -> Bool {
+  (one.kind is :gauge and any sample in one.samples { sample.at == at })
+    or any i in 0..one.samples.size - 1 {
+      not spans_gap(one, i) and one.samples[i].at <= at <= one.samples[i + 1].at
+    }
+}
+
+// Whether there's no sample between two moments, and no line either.
+spec fn is_blank(one: Series, from: Moment, to: Moment) -> Bool {
+  (every sample in one.samples { sample.at < from or to < sample.at })
+    and every i in 0..one.samples.size - 1 {
+      spans_gap(one, i) or one.samples[i + 1].at < from or to < one.samples[i].at
+    }
+}
+
+// The peak is one of the rates, no rate is above it, and none that's equal is earlier.
+spec fn is_peak_rate(peak: Point?, counter: Series, stop: Int, from: Moment, to: Moment) -> Bool {
+  highest = peak else return every i in 0..stop { line_time(counter, i, from, to) == 0 }
+  (any i in 0..stop {
+    line_time(counter, i, from, to) > 0
+      and highest.height == rate_in(counter, i)
+      and highest.at == min(counter.samples[i + 1].at, to)
+  })
+    and every i in 0..stop {
+      if line_time(counter, i, from, to) > 0 {
+        rate_in(counter, i) < highest.height
+          or (rate_in(counter, i) == highest.height and highest.at <= counter.samples[i + 1].at)
+      }
+    }
+}
+
+spec fn is_inside(one: Series, interval: Int, from: Moment, to: Moment) -> Bool {
+  0 <= interval < one.samples.size - 1
+    and from <= one.samples[interval].at
+    and one.samples[interval + 1].at <= to
+}
+
+spec fn is_counted(counter: Series, interval: Int, from: Moment, to: Moment) -> Bool {
+  is_inside(counter, interval, from, to) or line_time(counter, interval, from, to) > 0
+}
+
+spec fn share_of(counter: Series, interval: Int, from: Moment, to: Moment) -> F64 {
+  if is_inside(counter, interval, from, to) { return 1.0 }
+  (start, end) = (counter.samples[interval].at, counter.samples[interval + 1].at)
+  F64((min(end, to) - max(start, from)).micros()) / F64((end - start).micros())
+}
+
+// What a counter counted between `from` and `to`, in the intervals before `stop`.
+spec fn total_count(counter: Series, stop: Int, from: Moment, to: Moment) -> F64? {
+  if stop <= 0 { return none }
+  earlier = total_count(counter, stop - 1, from, to)
+  if not is_counted(counter, stop - 1, from, to) { return earlier }
+  (earlier else 0.0) + count_in(counter, stop - 1) * share_of(counter, stop - 1, from, to)
+}
+
+spec fn total_resets(counter: Series, stop: Int, from: Moment, to: Moment) -> Int {
+  range_list(0, stop).count(i => is_counted(counter, i, from, to) and falls(counter, i))
+}

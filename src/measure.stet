@@ -35,6 +35,13 @@ pub fn between(one: Series, a: Moment, b: Moment) -> Readings {
   claim result.covered.micros() == time_with_data(one, 0, one.samples.size, min(a, b), max(a, b))
   claim (result.average is none) == (result.covered == 0s)
 
+  // So no gap drags an average below the data, toward zero.
+  claim every low: F64 {
+    if stays_above(one, low, min(a, b), max(a, b)) and result.average is some(average) {
+      average >= after_rounding(low, one.samples.size + 2)
+    }
+  }
+
   // A counter's peak is its highest rate, and its change is all that it counted.
   claim if one.kind is :counter {
     is_peak_rate(result.peak, one, one.samples.size, min(a, b), max(a, b))
@@ -83,6 +90,11 @@ fn average_between(one: Series, from: Moment, to: Moment) -> (F64?, Duration) {
   claim result.1.micros() == time_with_data(one, 0, one.samples.size, from, to)
   claim (result.0 is none) == (result.1 == 0s)
   claim if is_blank(one, from, to) { result.0 is none }
+  claim every low: F64 {
+    if stays_above(one, low, from, to) and result.0 is some(average) {
+      average >= after_rounding(low, one.samples.size + 2)
+    }
+  }
 
   (first, stop) = one.intervals_touching(from, to)
   (area, covered) = area_under(one, first, stop, from, to)
@@ -90,6 +102,14 @@ fn average_between(one: Series, from: Moment, to: Moment) -> (F64?, Duration) {
   prove time_with_data(one, stop, one.samples.size, from, to) == 0
   prove first <= stop
   prove if is_blank(one, from, to) { time_with_data(one, first, stop, from, to) == 0 }
+  prove every low: F64 {
+    if stays_above(one, low, from, to) and covered > 0s {
+      area / micros(covered) >= after_rounding(low, one.samples.size + 2)
+    }
+  } by {
+    average_is_above(area, covered, low, stop - first + 1, one.samples.size + 2)
+  }
+
   (if covered > 0s { area / micros(covered) } else { none }, covered)
 }
 
@@ -124,6 +144,11 @@ fn line_between(one: Series, interval: Size, from: Moment, to: Moment) -> Segmen
 
   claim if result is some(part) and one.kind is :counter { part.last == rate_in(one, interval) }
   claim if result is some(part) and one.kind is :counter { part.first >= 0.0 and part.last >= 0.0 }
+  claim every low: F64 {
+    if stays_above(one, low, from, to) and result is some(part) {
+      part.first >= low and part.last >= low
+    }
+  }
 
   part = try (try one.segment(interval)).within(from, to)
   if part.start < part.end { part } else { none }
@@ -141,30 +166,68 @@ fn area_of(part: Segment) -> F64 {
 // there is a line. A long range is added up in halves, since one running total would be rounded so
 // often that the last digits of a large average came out wrong.
 fn area_under(one: Series, first: Size, stop: Size, from: Moment, to: Moment) -> (F64, Duration) {
-  require stop == 0 or stop < one.samples.size
+  require first <= stop, stop == 0 or stop < one.samples.size
 
   claim if one.kind is :counter { result.0 >= 0.0 }
   claim result.1.micros() == time_with_data(one, first, stop, from, to)
   claim 0s
     <= result.1
     <= if first < stop { one.samples[stop].at - one.samples[first].at } else { 0s }
+  claim every low: F64 {
+    if stays_above(one, low, from, to) { is_area_above(result.0, result.1, low, stop - first + 1) }
+  }
 
   if stop - first > longest_running_total {
     middle = (first + stop) / 2
     earlier = area_under(one, first, middle, from, to)
     later = area_under(one, middle, stop, from, to)
+    prove every low: F64 {
+      if stays_above(one, low, from, to) {
+        is_area_above(earlier.0 + later.0, earlier.1 + later.1, low, stop - first + 1)
+      }
+    } by {
+      still_above(earlier.0, earlier.1, low, middle - first + 1, stop - first)
+      still_above(later.0, later.1, low, stop - middle + 1, stop - first)
+      sum_is_above(earlier.0, earlier.1, later.0, later.1, low, stop - first)
+    }
+
     return (earlier.0 + later.0, earlier.1 + later.1)
   }
 
   var area = 0.0, covered = 0s
+  prove every low: F64 {
+    if stays_above(one, low, from, to) { is_area_above(0.0, 0s, low, 1) }
+  } by {
+    no_area_is_above(low, 1)
+  }
+
   for interval in first..stop {
     invariant if one.kind is :counter { area >= 0.0 }
     invariant covered.micros() == time_with_data(one, first, interval, from, to)
     invariant 0s
       <= covered
       <= if first < interval { one.samples[interval].at - one.samples[first].at } else { 0s }
+    invariant every low: F64 {
+      if stays_above(one, low, from, to) { is_area_above(area, covered, low, interval - first + 1) }
+    }
 
     part = line_between(one, interval, from, to) else continue
+    prove every low: F64 {
+      if stays_above(one, low, from, to) {
+        is_area_above(
+          area + area_of(part),
+          covered + (part.end - part.start),
+          low,
+          interval - first + 2,
+        )
+      }
+    } by {
+      length = part.end - part.start
+      trapezoid_is_above(part.first, part.last, length, low)
+      still_above(area_of(part), length, low, 1, interval - first + 1)
+      sum_is_above(area, covered, area_of(part), length, low, interval - first + 1)
+    }
+
     area += area_of(part)
     covered += part.end - part.start
   }

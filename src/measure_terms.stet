@@ -70,3 +70,23 @@ spec fn total_count(counter: Series, stop: Int, from: Moment, to: Moment) -> F64
 spec fn total_resets(counter: Series, stop: Int, from: Moment, to: Moment) -> Int {
   range_list(0, stop).count(i => is_counted(counter, i, from, to) and falls(counter, i))
 }
+
+// Whether no line between two moments ever goes below `low`, which is positive. The limits keep
+// the proofs clear of floats that underflow or overflow.
+spec fn stays_above(one: Series, low: F64, from: Moment, to: Moment) -> Bool {
+  1e-15 <= low <= 1e30 and one.samples.size <= 1_000_000_000 and every i in 0..one.samples.size {
+    if line_time(one, i, from, to) > 0 {
+      match one.kind {
+        :gauge => one.samples[i].value >= low and one.samples[i + 1].value >= low
+        :counter => rate_in(one, i) >= low
+      }
+    }
+  }
+}
+
+// The least that's left of `low` after this many steps that round.
+spec fn after_rounding(low: F64, steps: Int) -> F64 {
+  require 0 <= steps <= 2_000_000_000
+
+  low * (1.0 - F64(steps) * 2e-14)
+}

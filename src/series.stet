@@ -228,6 +228,10 @@ pub fn micros(length: Duration) -> F64 { F64(length.micros()) }
 
 pub spec fn Segment.is_bounded(self) -> Bool { @first.abs() <= 1e57 and @last.abs() <= 1e57 }
 
+pub spec fn Segment.spans(self, height: F64) -> Bool {
+  @first <= height <= @last or @last <= height <= @first
+}
+
 // At either end, this is exactly that end's height.
 pub fn Segment.height_at(self, at: Moment) -> F64 {
   require @start <= at <= @end
@@ -236,6 +240,7 @@ pub fn Segment.height_at(self, at: Moment) -> F64 {
   claim if at == @end and at != @start { identical(result, @last) }
   claim if @last == @first { result == @first }
   claim if @is_bounded() { not result.is_nan() }
+  claim if @is_bounded() { @spans(result) }
 
   if at == @start { return @first }
   if at == @end or @first == @last { return @last }
@@ -259,6 +264,7 @@ pub fn Segment.within(self, from: Moment, to: Moment) -> Segment? {
     not part.first.is_nan() and not part.last.is_nan()
   }
 
+  claim if result is some(part) and @is_bounded() { @spans(part.first) and @spans(part.last) }
   claim if result is some(part) and from <= @start { identical(part.first, @first) }
   claim if result is some(part) and @end <= to { identical(part.last, @last) }
 

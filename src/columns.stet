@@ -28,6 +28,28 @@ spec fn shows(strokes: [Stroke], height: F64) -> Bool {
   any drawn in strokes { drawn.low <= height <= drawn.high }
 }
 
+// Whether this is the height of a gauge's sample `i` between two moments, or of an end of the line
+// that follows that sample, once the line is cut at those moments.
+spec fn is_height_of(one: Series, i: Int, from: Moment, to: Moment, height: F64) -> Bool {
+  if not (0 <= i < one.samples.size) { return false }
+  sample = one.samples[i]
+  if one.kind is :gauge and from <= sample.at <= to and height == sample.value { return true }
+  i + 1 < one.samples.size
+    and one.segment(i)?.within(from, to) is some(part)
+    and (height == part.first or height == part.last)
+}
+
+// Whether the data has this height at a place from which no gap leads up to the sample `last`.
+spec fn is_on_stretch(one: Series, last: Int, from: Moment, to: Moment, height: F64) -> Bool {
+  0 <= last < one.samples.size and any i in 0..last + 1 {
+    is_height_of(one, i, from, to, height) and every k in i..last { not spans_gap(one, k) }
+  }
+}
+
+spec fn fits_stretch(drawn: Stroke, one: Series, last: Int, from: Moment, to: Moment) -> Bool {
+  is_on_stretch(one, last, from, to, drawn.low) and is_on_stretch(one, last, from, to, drawn.high)
+}
+
 fn between(one: Series, from: Moment, to: Moment) -> Column {
   require from <= to
 
@@ -41,6 +63,11 @@ fn between(one: Series, from: Moment, to: Moment) -> Column {
     if spans_gap(one, i) and one.samples[i].at < from and to < one.samples[i + 1].at {
       result.strokes.is_empty()
     }
+  }
+
+  // A stroke is no taller than its data, and both of its ends are on one side of any gap.
+  claim every drawn in result.strokes {
+    any last in 0..one.samples.size { fits_stretch(drawn, one, last, from, to) }
   }
 
   // No sample of a gauge is hidden.
@@ -97,9 +124,19 @@ fn between(one: Series, from: Moment, to: Moment) -> Column {
       }
     }
 
+    invariant if stroke is some(drawn) { fits_stretch(drawn, one, interval, from, to) }
+    invariant every drawn in column.strokes {
+      any last in 0..one.samples.size { fits_stretch(drawn, one, last, from, to) }
+    }
+
     (start, end) = (one.samples[interval].at, one.samples[interval + 1].at)
     if one.is_reset(interval) and end <= to { column.has_reset = true }
     if one.segment(interval)?.within(from, to) is some(part) {
+      prove is_height_of(one, interval, from, to, part.first)
+      prove is_height_of(one, interval, from, to, part.last)
+      prove is_on_stretch(one, interval + 1, from, to, part.first)
+      prove is_on_stretch(one, interval + 1, from, to, part.last)
+      prove if stroke is some(drawn) { fits_stretch(drawn, one, interval + 1, from, to) }
       stroke = extended(stroke, part.first, part.last)
     } else {
       if stroke is some(finished) { column.strokes.push(finished) }
@@ -116,9 +153,18 @@ fn between(one: Series, from: Moment, to: Moment) -> Column {
 fn dot(one: Series, index: Size, from: Moment, to: Moment) -> Stroke? {
   require index < one.samples.size
 
+  claim if result is some(drawn) { fits_stretch(drawn, one, index, from, to) }
+
   sample = one.samples[index]
   if one.kind is :counter or not (from <= sample.at <= to) { return none }
+  prove is_height_of(one, index, from, to, sample.value)
   Stroke { low: sample.value, high: sample.value }
+}
+
+spec fn is_one_of(height: F64, a: F64, b: F64, stroke: Stroke?) -> Bool {
+  height == a
+    or height == b
+    or (stroke is some(drawn) and (height == drawn.low or height == drawn.high))
 }
 
 fn extended(stroke: Stroke?, a: F64, b: F64) -> Stroke {
@@ -131,6 +177,12 @@ fn extended(stroke: Stroke?, a: F64, b: F64) -> Stroke {
 
   claim if a >= 0.0 and b >= 0.0 and (if stroke is some(before) { before.low >= 0.0 }) {
     result.low >= 0.0
+  }
+
+  claim if not a.is_nan()
+      and not b.is_nan()
+      and (if stroke is some(before) { not before.low.is_nan() and not before.high.is_nan() }) {
+    is_one_of(result.low, a, b, stroke) and is_one_of(result.high, a, b, stroke)
   }
 
   (low, high) = if a < b { (a, b) } else { (b, a) }

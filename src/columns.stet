@@ -1,6 +1,6 @@
 // Sums up a series for each column of a plot. A column keeps the whole range that the line covers
 // in its time, so a spike shows however far out the plot is zoomed.
-import ./series { Series, spans_gap }
+import ./series { Series, rate_in, spans_gap }
 import ./window { Window }
 
 // The heights that an unbroken stretch of the line covers.
@@ -10,10 +10,52 @@ pub data Stroke { low: F64, high: F64 }
 pub data Column { strokes: List<Stroke> = [], lacks_data: Bool = false, has_reset: Bool = false }
 
 pub fn across(one: Series, window: Window, count: Size) -> List<Column> {
-  List.filled_by(count, column => {
-    (from, to) = window.column_span(column, count)
-    if from <= to { between(one, from, to) } else { between(one, to, to) }
-  })
+  claim result.size == count
+  claim every x, column in result { keeps_rules(column, one, window, x, count) }
+
+  List.filled_by(count, x => column_at(one, window, x, count))
+}
+
+fn column_at(one: Series, window: Window, x: Size, count: Size) -> Column {
+  require x < count
+
+  claim keeps_rules(result, one, window, x, count)
+
+  (from, to) = window.column_span(x, count)
+  between(one, min(from, to), to)
+}
+
+// Whether column `x` shows each sample or rate that's in its time, and nothing if it's in a gap.
+pub spec fn keeps_rules(column: Column, one: Series, window: Window, x: Int, count: Int) -> Bool {
+  every i in 0..one.samples.size {
+    (if height_due(one, i, window, x, count) is some(height) { shows(column.strokes, height) })
+      and (if is_in_gap(one, i, window, x, count) { column.strokes.is_empty() })
+  }
+}
+
+// A gauge's sample `i`, or a counter's rate after it, if that's in the time of column `x`.
+pub spec fn height_due(one: Series, i: Int, window: Window, x: Int, count: Int) -> F64? {
+  sample = try one.samples.get(i)
+  place = window.place(sample.at, count)
+  if one.kind is :gauge {
+    return if place == x { sample.value } else { none }
+  }
+
+  next = try one.samples.get(i + 1)
+  if place <= x <= window.place(next.at, count) and not spans_gap(one, i) {
+    rate_in(one, i)
+  } else {
+    none
+  }
+}
+
+// Whether column `x` is inside a gap that follows sample `i`. If there are more columns than
+// microseconds, the sample's own microsecond may fill several of them.
+pub spec fn is_in_gap(one: Series, i: Int, window: Window, x: Int, count: Int) -> Bool {
+  0 <= i < one.samples.size - 1
+    and spans_gap(one, i)
+    and window.place(one.samples[i].at, count) < x < window.place(one.samples[i + 1].at, count)
+    and window.place(one.samples[i].at + 1us, count) <= x
 }
 
 spec fn reaches(stroke: Stroke?, height: F64) -> Bool {
@@ -24,7 +66,7 @@ spec fn is_real(stroke: Stroke?) -> Bool {
   if stroke is some(drawn) { drawn.low <= drawn.high } else { true }
 }
 
-spec fn shows(strokes: [Stroke], height: F64) -> Bool {
+pub spec fn shows(strokes: [Stroke], height: F64) -> Bool {
   any drawn in strokes { drawn.low <= height <= drawn.high }
 }
 

@@ -10,11 +10,13 @@ pub type Window {
   pub readonly end: Moment,
 }
   claim @earliest <= @start and @start < @end and @end <= @latest
+  // A Moment stops at its limit, and the columns need one that's past the end.
+  claim @latest < @latest + 1us
 
 // Starts by showing everything. A single moment is given some room.
 pub fn Window.new(earliest: Moment, last: Moment) -> Window {
   latest = max(last, earliest + min_span)
-  if latest <= earliest {
+  if latest + 1us == latest {
     panic("a time is before the year 10000, so there's room after it")
   }
 
@@ -55,12 +57,25 @@ pub fn Window.revealing(self, at: Moment) -> Window {
 fn share(length: Duration, part: Int, whole: Int) -> Duration {
   require 0 <= part <= whole, whole > 0
 
+  claim if length >= 0s {
+    (result.micros() - 1) * whole < length.micros() * part <= result.micros() * whole
+  }
+
+  claim if length >= 0s { 0s <= result <= length }
+
   1us * Int((i128(length.micros()) * part + whole - 1) / whole)
+}
+
+// The column that a moment is in, if the columns went on past both edges of the window.
+pub spec fn Window.place(self, at: Moment, count: Int) -> Int {
+  ((at.micros() - @start.micros()) * count).floor_div(@end.micros() - @start.micros() + 1)
 }
 
 // Returns the column that a moment is in, when the window is divided into `count` of them.
 pub fn Window.column_of(self, at: Moment, count: Size) -> Size {
   require @has(at), count > 0
+
+  claim result == @place(at, count) and result < count
 
   Int(i128((at - @start).micros()) * count / (@span().micros() + 1))
 }
@@ -69,6 +84,10 @@ pub fn Window.column_of(self, at: Moment, count: Size) -> Size {
 // one may have no moment, and then the last is before the first.
 pub fn Window.column_span(self, column: Size, count: Size) -> (Moment, Moment) {
   require column < count
+
+  // A column has just the moments that belong in it, so none falls between two columns.
+  claim every at: Moment { (result.0 <= at) == (column <= @place(at, count)) }
+  claim every at: Moment { (at <= result.1) == (@place(at, count) <= column) }
 
   length = @span() + 1us
   (@start + share(length, column, count), @start + share(length, column + 1, count) - 1us)

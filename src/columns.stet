@@ -234,6 +234,8 @@ fn extended(stroke: Stroke?, a: F64, b: F64) -> Stroke {
 
 // Returns the lowest and the highest height that's drawn, or none if nothing is.
 pub fn range(columns: [Column]) -> Stroke? {
+  claim (result is none) == every column in columns { column.strokes.is_empty() }
+
   var whole: Stroke? = none
   for column in columns {
     for stroke in column.strokes { whole = extended(whole, stroke.low, stroke.high) }

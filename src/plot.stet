@@ -1,14 +1,18 @@
 // Draws one series: its line in Braille dots, its scale on the left and a baseline underneath.
 import extra/tui { Color, Frame, Style }
-import ./columns { Column }
+import ./columns { Column, Stroke }
 import ./scale { Label, Rows, Scale }
 import ./series { Series }
 import ./window { Window }
+
+part plot_rules, proofs/plot
 
 // A cell is two dots wide and four high. These are their bits in a Braille character, by the dot's
 // column and then its row from the bottom.
 const dot_bits: [[u8; 4]; 2] = [[0x40, 0x04, 0x02, 0x01], [0x80, 0x20, 0x10, 0x08]]
 const blank_braille: u32 = 0x2800
+
+type Side = Int where 0 <= it < 2
 
 pub const gap_mark = "░"
 pub const reset_mark = "↺"
@@ -17,9 +21,18 @@ const axis_style = Style { dim: true }
 
 // `width` and `rows` are the cells for the line. `scale` is none if there's nothing to draw.
 pub type Plot { width: Size, pub readonly rows: Rows, columns: List<Column>, scale: Scale? }
+  claim @columns.size == 2 * @width
+  claim if @scale is some(fitted) {
+    fitted.rows == @rows
+  } else {
+    every column in @columns { column.strokes.is_empty() }
+  }
 
 // The scale fits what's in the window. A counter's starts at zero.
 pub fn Plot.new(one: Series, window: Window, width: Size, rows: Rows) -> Plot {
+  claim result.width == width and result.rows == rows
+  claim every x, column in result.columns { columns.keeps_rules(column, one, window, x, 2 * width) }
+
   summed = columns.across(one, window, width * 2)
   fitted = columns.range(summed).map(range => {
     Scale.new(if one.kind is :counter { 0.0 } else { range.low }, range.high, rows)
@@ -45,13 +58,13 @@ pub fn Plot.draw(
 ) {
   @draw_scale(edit frame, left, top)
   @draw_baseline(edit frame, left, top + @rows, ticks)
-  fitted = @scale else {
+  if @scale is none {
     frame.put(left + (@width - "no data".size) / 2, top + @rows / 2, "no data", axis_style)
     return
   }
 
   for x in 0..@width {
-    for row, dots in dots_of(@columns[2 * x..2 * x + 2], fitted) {
+    for row, dots in @cells(x) {
       if dots == 0 { continue }
       braille = Char.of(blank_braille + dots) else panic("every pattern of dots is a character")
       frame.put(left + x, top + @rows - 1 - row, "{braille}", Style { color: color_at(x) })
@@ -59,21 +72,91 @@ pub fn Plot.draw(
   }
 }
 
-// Returns the dots of each cell that this pair of columns goes through, from the bottom up.
-fn dots_of(pair: [Column], fitted: Scale) -> List<u8> {
-  var cells = List.filled(fitted.rows, u8(0))
-  for side, column in pair {
-    for stroke in column.strokes {
-      for y in dot_row(fitted, stroke.low)..=dot_row(fitted, stroke.high) {
-        cells[y / 4] |= dot_bits[side][y % 4]
-      }
+// Returns the dots of each cell in column `x` of the screen, from the bottom up.
+fn Plot.cells(self, x: Size) -> List<u8> {
+  require x < @width
+
+  // There's a dot wherever a stroke goes, and nowhere else.
+  claim result.size == @rows
+  claim every side in 0..2 {
+    every y: Int {
+      has_dot(result, side, y)
+        == (@scale is some(fitted) and covers(@columns[2 * x + side].strokes, fitted, y))
     }
   }
 
+  claim if @scale is some(fitted) {
+    have_rows(@columns[2 * x].strokes, fitted) and have_rows(@columns[2 * x + 1].strokes, fitted)
+  }
+
+  var cells = List.filled(@rows, u8(0))
+  fitted = @scale else return cells
+  add_strokes(edit cells, 0, @columns[2 * x].strokes, fitted)
+  add_strokes(edit cells, 1, @columns[2 * x + 1].strokes, fitted)
   cells
 }
 
+fn add_strokes(edit cells: List<u8>, side: Side, strokes: [Stroke], fitted: Scale) {
+  claim have_rows(strokes, fitted)
+  claim cells.size == (old cells).size
+  claim every s in 0..2 {
+    every y: Int {
+      has_dot(cells, s, y)
+        == (has_dot(old cells, s, y) or (s == side and covers(strokes, fitted, y)))
+    }
+  }
+
+  for done, stroke in strokes {
+    invariant have_rows(strokes[..done], fitted)
+    invariant cells.size == (old cells).size
+    invariant every s in 0..2 {
+      every y: Int {
+        has_dot(cells, s, y)
+          == (has_dot(old cells, s, y) or (s == side and covers(strokes[..done], fitted, y)))
+      }
+    }
+
+    add_dots(edit cells, side, dot_row(fitted, stroke.low), dot_row(fitted, stroke.high))
+  }
+}
+
+fn add_dots(edit cells: List<u8>, side: Side, low: Int, high: Int) {
+  claim cells.size == (old cells).size
+  claim every s in 0..2 {
+    every y: Int {
+      has_dot(cells, s, y) == (has_dot(old cells, s, y) or (s == side and low <= y <= high))
+    }
+  }
+
+  for row in low..high + 1 {
+    invariant cells.size == (old cells).size
+    invariant every s in 0..2 {
+      every y: Int {
+        has_dot(cells, s, y) == (has_dot(old cells, s, y) or (s == side and low <= y < row))
+      }
+    }
+
+    add_dot(edit cells, side, row)
+  }
+}
+
+fn add_dot(edit cells: List<u8>, side: Side, row: Int) {
+  require 0 <= row < 4 * cells.size
+
+  claim cells.size == (old cells).size
+  claim every s in 0..2 {
+    every y: Int {
+      has_dot(cells, s, y) == (has_dot(old cells, s, y) or (s == side and y == row))
+    }
+  }
+
+  proof sets_one_dot(cells[row / 4], side, row % 4)
+  cells[row / 4] |= dot_bits[side][row % 4]
+}
+
 fn dot_row(fitted: Scale, height: F64) -> Int {
+  claim row_of(fitted, height) == result
+
   (fitted.position(height) * 4.0).floor().to_int() else panic("the scale was fitted to the line")
 }
 

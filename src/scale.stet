@@ -1,6 +1,8 @@
 // A plot's vertical scale. A label can only be drawn in the middle of a row, so the scale is chosen
 // to put round numbers exactly there.
 
+part proofs/scale
+
 pub type Rows = Size where it >= 2
 
 // A label is a multiple of the step, which is `digit` times ten to the power `exponent`.
@@ -8,6 +10,7 @@ data Step { digit: Int, exponent: Int, rows: Int }
 
 // The middle of the bottom row is `bottom` rows above zero.
 pub type Scale { pub readonly rows: Rows, step: Step, bottom: Int }
+  where 0.0 < step.per_row() < F64.infinity()
 
 const round_digits = [1, 2, 5]
 
@@ -22,6 +25,8 @@ const short_label = 5
 // Returns the scale that shows the range from `low` to `high` largest, with enough labels.
 pub fn Scale.new(low: F64, high: F64, rows: Rows) -> Scale {
   require low <= high
+
+  claim result.rows == rows
 
   (from, to) = with_some_range(low, high)
   exponent = ((to - from) / F64(rows)).log10().floor().to_int() else panic("the range is finite")
@@ -77,6 +82,17 @@ fn Scale.labeled_rows(self) -> List<Int> {
 
 // Returns how many rows a height is above the bottom edge of the plot.
 pub fn Scale.position(self, height: F64) -> F64 { height / @step.per_row() + 0.5 - F64(@bottom) }
+
+// A greater height is never lower on the plot.
+pub proof fn keeps_order(scale: Scale, low: F64, high: F64) {
+  require low <= high
+
+  claim scale.position(low) <= scale.position(high)
+
+  int_is_finite(scale.bottom)
+
+  rounding_keeps_order(low, high, scale.step.per_row(), F64(scale.bottom))
+}
 
 // `row` counts up from the bottom.
 pub data Label { row: Int, text: Text }

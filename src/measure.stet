@@ -67,6 +67,11 @@ pub fn between(one: Series, a: Moment, b: Moment) -> Readings {
     }
   }
 
+  // And the peak is a height that the gauge has, at a time between them.
+  claim if one.kind is :gauge and result.peak is some(peak) {
+    is_on_gauge(peak, one, min(a, b), max(a, b))
+  }
+
   (from, to) = (min(a, b), max(a, b))
   (change, resets) = match one.kind {
     :gauge => (gauge_change(one, from, to), 0)
@@ -118,6 +123,7 @@ fn average_between(one: Series, from: Moment, to: Moment) -> (F64?, Duration) {
 pub fn height_at(one: Series, at: Moment) -> F64? {
   claim (result is not none) == has_data_at(one, at)
   claim if result is some(height) { not height.is_nan() }
+  claim if result is some(height) and one.kind is :gauge { has_height(one, at, height) }
 
   if one.kind is :gauge and one.samples.get(one.count_before(at)) is some(next) and next.at == at {
     return next.value
@@ -241,6 +247,10 @@ fn known_ends(gauge: Series, from: Moment, to: Moment) -> (Point, Point)? {
   require from <= to
 
   claim if result is some((first, _)) { not first.height.is_nan() }
+  claim if result is some((first, last)) {
+    is_on_gauge(first, gauge, from, to) and is_on_gauge(last, gauge, from, to)
+  }
+
   claim if is_blank(gauge, from, to) { result is none }
 
   inside = gauge.samples[gauge.count_before(from)..gauge.count_through(to)]
@@ -262,6 +272,7 @@ fn gauge_peak(gauge: Series, from: Moment, to: Moment) -> Point? {
   require from <= to
 
   claim if is_blank(gauge, from, to) { result is none }
+  claim if result is some(peak) { is_on_gauge(peak, gauge, from, to) }
   claim every sample in gauge.samples {
     if from <= sample.at <= to { result is some(peak) and sample.value <= peak.height }
   }
@@ -270,6 +281,7 @@ fn gauge_peak(gauge: Series, from: Moment, to: Moment) -> Point? {
   var peak = first
   for i in gauge.count_before(from)..gauge.count_through(to) {
     invariant not peak.height.is_nan()
+    invariant is_on_gauge(peak, gauge, from, to)
     invariant every j in 0..i {
       if from <= gauge.samples[j].at { gauge.samples[j].value <= peak.height }
     }

@@ -19,6 +19,18 @@ spec fn has_data_at(one: Series, at: Moment) -> Bool {
     }
 }
 
+// Whether a sample or a line has this height at this moment.
+spec fn has_height(gauge: Series, at: Moment, height: F64) -> Bool {
+  (any sample in gauge.samples { sample.at == at and sample.value == height })
+    or any i in 0..gauge.samples.size - 1 {
+      gauge.segment(i)?.within(at, at) is some(point) and point.first == height
+    }
+}
+
+spec fn is_on_gauge(point: Point, gauge: Series, from: Moment, to: Moment) -> Bool {
+  from <= point.at <= to and has_height(gauge, point.at, point.height)
+}
+
 // Whether there's no sample between two moments, and no line either.
 spec fn is_blank(one: Series, from: Moment, to: Moment) -> Bool {
   (every sample in one.samples { sample.at < from or to < sample.at })

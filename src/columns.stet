@@ -152,12 +152,6 @@ fn between(one: Series, from: Moment, to: Moment) -> Column {
         and (if stroke is some(drawn) { drawn.low >= 0.0 })
     }
 
-    invariant every i in 0..one.samples.size - 1 {
-      if spans_gap(one, i) and one.samples[i].at < from and to < one.samples[i + 1].at {
-        column.strokes.is_empty() and stroke is none
-      }
-    }
-
     invariant if one.kind is :gauge {
       every i in 0..one.samples.size {
         if i <= interval and from <= one.samples[i].at <= to {
@@ -167,17 +161,10 @@ fn between(one: Series, from: Moment, to: Moment) -> Column {
     }
 
     invariant if stroke is some(drawn) { fits_stretch(drawn, one, interval, from, to) }
-    invariant every drawn in column.strokes {
-      any last in 0..one.samples.size { fits_stretch(drawn, one, last, from, to) }
-    }
 
     (start, end) = (one.samples[interval].at, one.samples[interval + 1].at)
     if one.is_reset(interval) and end <= to { column.has_reset = true }
     if one.segment(interval)?.within(from, to) is some(part) {
-      prove is_height_of(one, interval, from, to, part.first)
-      prove is_height_of(one, interval, from, to, part.last)
-      prove is_on_stretch(one, interval + 1, from, to, part.first)
-      prove is_on_stretch(one, interval + 1, from, to, part.last)
       prove if stroke is some(drawn) { fits_stretch(drawn, one, interval + 1, from, to) }
       stroke = extended(stroke, part.first, part.last)
     } else {
@@ -199,7 +186,6 @@ fn dot(one: Series, index: Size, from: Moment, to: Moment) -> Stroke? {
 
   sample = one.samples[index]
   if one.kind is :counter or not (from <= sample.at <= to) { return none }
-  prove is_height_of(one, index, from, to, sample.value)
   Stroke { low: sample.value, high: sample.value }
 }
 

@@ -201,11 +201,6 @@ fn area_under(one: Series, first: Size, stop: Size, from: Moment, to: Moment) ->
   }
 
   var area = 0.0, covered = 0s
-  prove every low: F64 {
-    if stays_above(one, low, from, to) { is_area_above(0.0, 0s, low, 1) }
-  } by {
-    no_area_is_above(low, 1)
-  }
 
   for interval in first..stop {
     invariant if one.kind is :counter { area >= 0.0 }
@@ -281,7 +276,6 @@ fn gauge_peak(gauge: Series, from: Moment, to: Moment) -> Point? {
   var peak = first
   for i in gauge.count_before(from)..gauge.count_through(to) {
     invariant not peak.height.is_nan()
-    invariant is_on_gauge(peak, gauge, from, to)
     invariant every j in 0..i {
       if from <= gauge.samples[j].at { gauge.samples[j].value <= peak.height }
     }

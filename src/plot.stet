@@ -108,13 +108,6 @@ fn add_strokes(edit cells: List<u8>, side: Side, strokes: [Stroke], fitted: Scal
 
   for done, stroke in strokes {
     invariant have_rows(strokes[..done], fitted)
-    invariant cells.size == (old cells).size
-    invariant every s in 0..2 {
-      every y: Int {
-        has_dot(cells, s, y)
-          == (has_dot(old cells, s, y) or (s == side and covers(strokes[..done], fitted, y)))
-      }
-    }
 
     add_dots(edit cells, side, dot_row(fitted, stroke.low), dot_row(fitted, stroke.high))
   }
@@ -128,16 +121,7 @@ fn add_dots(edit cells: List<u8>, side: Side, low: Int, high: Int) {
     }
   }
 
-  for row in low..high + 1 {
-    invariant cells.size == (old cells).size
-    invariant every s in 0..2 {
-      every y: Int {
-        has_dot(cells, s, y) == (has_dot(old cells, s, y) or (s == side and low <= y < row))
-      }
-    }
-
-    add_dot(edit cells, side, row)
-  }
+  for row in low..high + 1 { add_dot(edit cells, side, row) }
 }
 
 fn add_dot(edit cells: List<u8>, side: Side, row: Int) {

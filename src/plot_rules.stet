@@ -25,8 +25,6 @@ pub proof fn no_spike_is_hidden(
       and drawn.scale is some(fitted) {
     prove x == 2 * (x / 2) or x == 2 * (x / 2) + 1
     prove cells.size == rows
-    prove have_rows(drawn.columns[2 * (x / 2)].strokes, fitted)
-    prove have_rows(drawn.columns[2 * (x / 2) + 1].strokes, fitted)
     shown_height_is_covered(drawn.columns[x].strokes, fitted, height)
   }
 }

@@ -112,7 +112,6 @@ fn median_spacing(samples: [Sample]) -> Duration {
 
   if samples.size < 2 { return 0s }
   var intervals = List.filled_by(samples.size - 1, i => samples[i + 1].at - samples[i].at)
-  prove intervals == spacings(samples)
   intervals.sort()
   middle = (intervals.size - 1) / 2
   proof rank_in_sorted(spacings(samples), intervals, middle)
@@ -127,12 +126,6 @@ proof fn rank_in_sorted(all: [Duration], sorted: [Duration], at: Int) {
 
   claim all.count(length => length < sorted[at]) <= at
   claim all.count(length => length <= sorted[at]) > at
-
-  pivot = sorted[at]
-  prove sorted[at..].count(length => length < pivot) == 0
-  prove sorted.count(length => length < pivot) <= at
-  prove sorted[..at + 1].count(length => length <= pivot) == at + 1
-  prove sorted.count(length => length <= pivot) > at
 }
 
 // Interval i is the time from sample i to the next sample.

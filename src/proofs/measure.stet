@@ -6,9 +6,6 @@ proof fn adding_loses_nothing(total: F64, count: F64, share: F64) {
 
   claim total + count * share >= total
   claim if share == 1.0 { total + count * share >= count }
-
-  prove count * share >= 0.0
-  prove if share == 1.0 { count * share == count }
 }
 
 // Whether an area is at least that of a level line at `low`, but for this many steps that round.
@@ -27,23 +24,6 @@ proof fn rounding_leaves_most(low: F64, steps: Int) {
   claim 1e-20 <= after_rounding(low, steps) <= 1e31
 }
 
-proof fn rounding_once_more(low: F64, steps: Int, more: Int) {
-  require 1e-15 <= low <= 1e30, 0 <= steps < more <= 2_000_000_000
-
-  claim after_rounding(low, more) <= after_rounding(low, steps) * (1.0 - 1e-14)
-  claim after_rounding(low, more) <= after_rounding(low, steps)
-
-  prove F64(steps + 1) <= F64(more)
-  prove after_rounding(low, more) <= after_rounding(low, steps + 1)
-  prove after_rounding(low, steps + 1) <= after_rounding(low, steps) * (1.0 - 1e-14)
-}
-
-proof fn no_area_is_above(low: F64, steps: Int) {
-  require 1e-15 <= low <= 1e30, 0 <= steps < 2_000_000_000
-
-  claim is_area_above(0.0, 0s, low, steps)
-}
-
 proof fn trapezoid_is_above(a: F64, b: F64, length: Duration, low: F64) {
   require 1e-15 <= low <= 1e30, length > 0s, a >= low, b >= low
 
@@ -58,19 +38,12 @@ proof fn level_areas_add(height: F64, s: Int, t: Int) {
   require 1e-20 <= height <= 1e31, s >= 1, t >= 1, s + t <= 1 << 60
 
   claim height * F64(s) + height * F64(t) >= height * (1.0 - 1e-14) * F64(s + t)
-
-  prove F64(s) + F64(t) >= F64(s + t) * (1.0 - 1e-15)
 }
 
 proof fn still_above(area: F64, length: Duration, low: F64, steps: Int, more: Int) {
   require is_area_above(area, length, low, steps), steps <= more < 2_000_000_000
 
   claim is_area_above(area, length, low, more)
-
-  if steps < more and length > 0s {
-    rounding_once_more(low, steps, more)
-    prove after_rounding(low, more) * micros(length) <= after_rounding(low, steps) * micros(length)
-  }
 }
 
 proof fn sum_is_above(a: F64, s: Duration, b: F64, t: Duration, low: F64, steps: Int) {
@@ -80,15 +53,11 @@ proof fn sum_is_above(a: F64, s: Duration, b: F64, t: Duration, low: F64, steps:
   claim is_area_above(a + b, s + t, low, steps + 1)
 
   if s == 0s {
-    still_above(b, t, low, steps, steps + 1)
     prove a + b == b
-  } else if t == 0s {
-    still_above(a, s, low, steps, steps + 1)
-    prove a + b == a
-  } else {
+  } else if t > 0s {
+    // Each area is at least a level line's, and those two add up to one, but for a rounding.
     height = after_rounding(low, steps)
     rounding_leaves_most(low, steps)
-    rounding_once_more(low, steps, steps + 1)
     level_areas_add(height, s.micros(), t.micros())
     prove (s + t).micros() == s.micros() + t.micros()
     prove a + b >= height * micros(s) + height * micros(t)
@@ -101,8 +70,6 @@ proof fn average_is_above(area: F64, length: Duration, low: F64, steps: Int, mor
 
   claim area / micros(length) >= after_rounding(low, more)
 
-  rounding_leaves_most(low, steps)
-  rounding_once_more(low, steps, more)
   level_area_divides(area, after_rounding(low, steps), length.micros())
 }
 

@@ -19,7 +19,7 @@ proof fn shown_height_is_covered(strokes: [Stroke], fitted: Scale, height: F64) 
 
   if strokes.first_where(stroke => stroke.low <= height <= stroke.high) is some(drawn) {
     scale.keeps_order(fitted, drawn.low, height)
-    scale.keeps_order(fitted, height, drawn.high)
+    scale.keeps_order(fitted, height, drawn.high)  // So it's between the stroke's ends on the plot.
     rows_keep_order(
       fitted.position(drawn.low),
       fitted.position(height),

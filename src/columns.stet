@@ -21,13 +21,17 @@ fn column_at(one: Series, window: Window, x: Size, count: Size) -> Column {
 
   claim keeps_rules(result, one, window, x, count)
 
+  // A column with no moment of its own repeats the moment before it.
   (from, to) = window.column_span(x, count)
   between(one, min(from, to), to)
 }
 
-// Whether column `x` shows each sample or rate that's in its time, and nothing if it's in a gap.
-pub spec fn keeps_rules(column: Column, one: Series, window: Window, x: Int, count: Int) -> Bool {
-  every i in 0..one.samples.size {
+// Whether column `x` shows each sample or rate that's in its time, nothing if it's in a gap, and
+// no stroke that goes beyond one unbroken stretch of the data.
+pub spec fn keeps_rules(column: Column, one: Series, window: Window, x: Size, count: Size) -> Bool {
+  if x >= count { return false }
+  (from, to) = window.column_span(x, count)
+  fit_data(column.strokes, one, min(from, to), to) and every i in 0..one.samples.size {
     (if height_due(one, i, window, x, count) is some(height) { shows(column.strokes, height) })
       and (if is_in_gap(one, i, window, x, count) { column.strokes.is_empty() })
   }
@@ -92,6 +96,12 @@ spec fn fits_stretch(drawn: Stroke, one: Series, last: Int, from: Moment, to: Mo
   is_on_stretch(one, last, from, to, drawn.low) and is_on_stretch(one, last, from, to, drawn.high)
 }
 
+spec fn fit_data(strokes: [Stroke], one: Series, from: Moment, to: Moment) -> Bool {
+  every drawn in strokes {
+    any last in 0..one.samples.size { fits_stretch(drawn, one, last, from, to) }
+  }
+}
+
 fn between(one: Series, from: Moment, to: Moment) -> Column {
   require from <= to
 
@@ -108,9 +118,7 @@ fn between(one: Series, from: Moment, to: Moment) -> Column {
   }
 
   // A stroke is no taller than its data, and both of its ends are on one side of any gap.
-  claim every drawn in result.strokes {
-    any last in 0..one.samples.size { fits_stretch(drawn, one, last, from, to) }
-  }
+  claim fit_data(result.strokes, one, from, to)
 
   // No sample of a gauge is hidden.
   claim if one.kind is :gauge {

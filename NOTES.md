@@ -20,13 +20,15 @@
 - If a cursor is where a gauge has no data, its change is measured from the nearest sample between the cursors.
 - A counter's change is how much it counted. A cursor between two samples takes its share of that interval, so the count may have a fraction.
 - What a counter counted during a gap is in its change if the whole gap is between the cursors. It's never in a rate, a peak or an average.
+- A reset is counted between the cursors if any of its interval is in the change. It's marked at the sample after it, and its mark replaces a gap's in the same cell.
 - A counter's peak is dated by the end of its interval, or by the later cursor if that comes first. Of equal peaks, the earliest is shown.
 - A gauge's sample with a gap on both sides is a dot. A counter's isn't drawn.
 - Missing data is marked before a series' first sample and after its last, from one usual spacing away.
 - Each scale fits what's on the screen, and a counter's starts at zero.
 - The view and the cursors stay between the file's first and last samples, and a time that's typed outside them goes to the nearer end. The closest zoom is a millisecond. The view follows a cursor that's moved.
 - A reading has six digits, or all of those before the point. One that doesn't fit the screen is left out, and never cut.
-- Values are 64-bit floats, so a counter above 2^53 loses its last digits. Times are kept to the microsecond, in the years 0 to 9999. A Unix time of 1e11 or more is in milliseconds.
+- Values are 64-bit floats, so a counter above 2^53 loses its last digits. Times are kept to the microsecond, in the years 0 to 9999. A Unix time of 1e11 or more is in milliseconds, and one that's written with an exponent has only a float's digits.
 - Cells may be separated by commas, semicolons, tabs or bars. Rows may be in any order, and a repeated sample is kept once. Labels in braces after a name are ignored when looking for `_total`.
 - A file is refused, with exit code 1, for a row or a cell that can't be read, a value beyond ±1e50, a negative counter, or two different values of a series at one time.
+- A file is also refused if its first row looks like samples: its first cell is a time, or begins with a digit while another cell is a number.
 - The terminal needs at least 40 columns and 10 rows.

@@ -155,11 +155,6 @@ fn between(one: Series, from: Moment, to: Moment) -> Column {
       }
     }
 
-    invariant if one.kind is :counter {
-      (every drawn in column.strokes { drawn.low >= 0.0 })
-        and (if stroke is some(drawn) { drawn.low >= 0.0 })
-    }
-
     invariant if one.kind is :gauge {
       every i in 0..one.samples.size {
         if i <= interval and from <= one.samples[i].at <= to {

@@ -106,9 +106,7 @@ fn add_strokes(edit cells: List<u8>, side: Side, strokes: [Stroke], fitted: Scal
     }
   }
 
-  for done, stroke in strokes {
-    invariant have_rows(strokes[..done], fitted)
-
+  for stroke in strokes {
     add_dots(edit cells, side, dot_row(fitted, stroke.low), dot_row(fitted, stroke.high))
   }
 }

@@ -1,4 +1,5 @@
 import ./fixtures { second, series_of }
+import ./series { Sample }
 
 // Draws the seconds from 0 to 40, with a dot for each.
 fn picture(one: Series) -> Text {
@@ -35,4 +36,19 @@ test "a plot with nothing in it says so" {
      │
      └░░░░░░░░░░░░░░░░░░░░
     """
+}
+
+test "a reset doesn't hide the short outage that came before it" {
+  // The counter is sampled every 100 ms, but not between 20.1 s and 21.9 s, when it restarts.
+  samples = List
+    .filled_by(401, tenth => tenth)
+    .filter(tenth => not (201 < tenth < 219))
+    .map(tenth => {
+      Sample {
+        at: Moment.from_ms(tenth * 100),
+        value: F64(if tenth < 219 { tenth } else { tenth - 219 }),
+      }
+    })
+
+  expect picture(Series.new("hits", :counter, samples)).lines()[3].trim() == "└┬─────────↯─────────"
 }

@@ -114,18 +114,28 @@ pub fn Panel.wrong_dots(self, one: PlainSeries, start: Moment, end: Moment) -> L
   wrong
 }
 
-// The baseline, without its ticks.
-pub fn Panel.marks(self) -> Text { @baseline.map(mark => "{mark}").join("").replace("┬", "─") }
+// The cells of a baseline that tell of missing data, and those that tell of a reset.
+pub data Marks { gaps: List<Int>, resets: List<Int> }
 
-pub fn expected_marks(one: PlainSeries, start: Moment, end: Moment, width: Size) -> Text {
-  var marks = ""
+pub fn Panel.marks(self) -> Marks {
+  cells = List.filled_by(@baseline.size, x => x)
+  Marks {
+    gaps: cells.filter(x => @baseline[x] is '░' | '↯'),
+    resets: cells.filter(x => @baseline[x] is '↺' | '↯'),
+  }
+}
+
+// Every gap and every reset has to be told of, whatever else is in its cell.
+pub fn expected_marks(one: PlainSeries, start: Moment, end: Moment, width: Size) -> Marks {
+  var marks = Marks { gaps: [], resets: [] }
   for x in 0..width {
     (from, to) = part_of(start, end, x, width)
     has_reset = one.intervals.any(reset => reset.is_reset and from <= reset.end <= to)
     lacks_data = one.intervals.any(gap => gap.is_gap and gap.start < to and from < gap.end)
       or one.samples.all(sample => from < sample.at - one.usual_spacing)
       or one.samples.all(sample => to > sample.at + one.usual_spacing)
-    marks.add(if has_reset { "↺" } else if lacks_data { "░" } else { "─" })
+    if lacks_data { marks.gaps.push(x) }
+    if has_reset { marks.resets.push(x) }
   }
 
   marks

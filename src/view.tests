@@ -218,6 +218,7 @@ fn check_screen(screen: Str, width: Size, app: App, all: [PlainSeries]) {
   for panel in panels {
     one = all[panel.title[2..3].to_int() else panic("a title begins with its series' name")]
     expect panel.wrong_dots(one, first, last) == []
+    expect panel.baseline.all(mark => mark is '─' | '┬' | '░' | '↺' | '↯')
     expect panel.marks() == readback.expected_marks(one, first, last, panel.baseline.size)
 
     // A narrower screen may leave readings out.

@@ -9,7 +9,7 @@
 
 ## Rules that must always hold
 1. A counter reset never appears as a negative rate.
-2. No line is drawn across a gap much longer than that series' usual spacing.
+2. No line is drawn across a gap much longer than that series' usual spacing, and every gap is marked, however short it is on the screen.
 3. The readings between the cursors come from the original samples, and are identical at every zoom.
 4. Missing data is never taken for zero, and doesn't count toward an average.
 5. Zooming out never hides a spike.
@@ -20,7 +20,7 @@
 - If a cursor is where a gauge has no data, its change is measured from the nearest sample between the cursors.
 - A counter's change is how much it counted. A cursor between two samples takes its share of that interval, so the count may have a fraction.
 - What a counter counted during a gap is in its change if the whole gap is between the cursors. It's never in a rate, a peak or an average.
-- A reset is counted between the cursors if any of its interval is in the change. It's marked at the sample after it, and its mark replaces a gap's in the same cell.
+- A reset is counted between the cursors if any of its interval is in the change. It's marked at the sample after it.
 - A counter's peak is dated by the end of its interval, or by the later cursor if that comes first. Of equal peaks, the earliest is shown.
 - A gauge's sample with a gap on both sides is a dot. A counter's isn't drawn.
 - Missing data is marked before a series' first sample and after its last, from one usual spacing away.

@@ -17,6 +17,9 @@ type Side = Int where 0 <= it < 2
 pub const gap_mark = "░"
 pub const reset_mark = "↺"
 
+// An outage often ends in a restart, and its mark may be all that shows of a short gap.
+pub const gap_and_reset_mark = "↯"
+
 const axis_style = Style { dim: true }
 
 // `width` and `rows` are the cells for the line. `scale` is none if there's nothing to draw.
@@ -155,9 +158,11 @@ fn Plot.draw_baseline(self, edit frame: Frame, left: Int, row: Int, ticks: [Size
   frame.put(left - 1, row, "└", axis_style)
   for x in 0..@width {
     pair = @columns[2 * x..2 * x + 2]
+    lacks_data = pair.any(column => column.lacks_data)
     if pair.any(column => column.has_reset) {
-      frame.put(left + x, row, reset_mark, Style { color: :red, bold: true })
-    } else if pair.any(column => column.lacks_data) {
+      mark = if lacks_data { gap_and_reset_mark } else { reset_mark }
+      frame.put(left + x, row, mark, Style { color: :red, bold: true })
+    } else if lacks_data {
       frame.put(left + x, row, gap_mark, Style { color: :red })
     } else {
       frame.put(left + x, row, if ticks.has(x) { "┬" } else { "─" }, axis_style)

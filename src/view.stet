@@ -28,6 +28,7 @@ const key_help: List<(Text, Text)> = [
   ("e", "put the cursors at the edges of the screen"),
   (plot.gap_mark, "marks missing data"),
   (plot.reset_mark, "marks a counter's reset"),
+  (plot.gap_and_reset_mark, "marks a reset and missing data together"),
 ]
 
 table action_for(key: Key) -> Action? {

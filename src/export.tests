@@ -177,3 +177,9 @@ test "one bad row has the file refused, wherever it is" (count: SampleCount, see
   rows.insert(place, row)
   expect refusal(any_file(edit rng, rows)) == reason
 }
+
+test "a date with no dashes isn't taken for a Unix time" {
+  expect summary("day,heat\n20260228,1\n20260301,2\n") == ["heat gauge 1772236800=1 1772323200=2"]
+  expect summary("time,heat\n20260301000000,1\n20260301000100,2\n")
+    == ["heat gauge 1772323200=1 1772323260=2"]
+}

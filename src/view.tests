@@ -127,6 +127,15 @@ test "a cursor can be moved to a time that's typed" {
   expect screen_after("t{erase_line}2026-01-01\r").contains("A 1970-01-01 02:00:00")
 }
 
+test "a typed number is the date or the Unix time that it looks like, or else it's refused" {
+  march = [(1_772_323_200, 1.0), (1_775_001_600, 2.0)]
+  var app = App.new([series_of(:gauge, march)])
+  expect render(edit app, (80, 20), "t{erase_line}20260304\r").contains("A 2026-03-04 00:00:00")
+  expect render(edit app, (80, 20), "t{erase_line}1772600767\r").contains("A 2026-03-04 05:06:07")
+  expect render(edit app, (80, 20), "t{erase_line}1230\r").contains("Write it like")
+  expect app.a.seconds() == 1_772_600_767
+}
+
 test "a time that can't be read moves nothing" {
   expect screen_after("t{erase_line}q+.\r").contains("Write it like")
   expect screen_after("t{erase_line}q+.\r{escape}") == screen_after("")

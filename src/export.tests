@@ -183,3 +183,45 @@ test "a date with no dashes isn't taken for a Unix time" {
   expect summary("time,heat\n20260301000000,1\n20260301000100,2\n")
     == ["heat gauge 1772323200=1 1772323260=2"]
 }
+
+// These are dates that an export might have, and none is later than 2099.
+fn any_dates(edit rng: Rng, unit: Duration, count: Size) -> List<Moment> {
+  var at = Moment.epoch() + 24h * rng.between(-25_000, 40_000)
+  List.filled_by(count, _ => {
+    at += unit * rng.between(1, 40)
+    at
+  })
+}
+
+fn file_with_times(cells: [Text]) -> Text {
+  "time,heat\n" + cells.map(cell => "{cell},1\n").join("")
+}
+
+fn times_read_from(cells: [Text]) -> List<Moment> {
+  read(file_with_times(cells))[0].samples.map(sample => sample.at)
+}
+
+test "dates in digits alone are read back, and a mistyped one is refused" (
+  count: SampleCount,
+  seed: u64,
+) {
+  var rng = random.new(seed)
+  (pattern, unit) = pick(edit rng, [("%Y%m%d", 24h), ("%Y%m%d%H%M", 1m), ("%Y%m%d%H%M%S", 1s)])
+  dates = any_dates(edit rng, unit, count + 2)
+  var cells = dates.map(at => zone.format(pattern, at))
+  rng.shuffle(edit cells)
+  expect times_read_from(cells) == dates
+
+  mistyped = pick(edit rng, ["20260230", "2026031", "202603012500"])
+  place = rng.between(0, cells.size)
+  cells.insert(place, mistyped)
+  expect refusal(file_with_times(cells)) == "line {place + 2}: \"{mistyped}\" isn't a time"
+}
+
+test "seconds since a start aren't taken for dates, even as they pass one" (seed: u64) {
+  var rng = random.new(seed)
+  (passed, wait) = (20_260_301 + rng.below(31), pick(edit rng, [1, 10, 60, 100, 3600, 86_400]))
+  first = passed - wait * rng.below(100)
+  seconds = List.filled_by(100, i => first + i * wait)
+  expect times_read_from(seconds.map(n => "{n}")) == seconds.map(n => fixtures.second(n))
+}

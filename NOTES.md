@@ -28,6 +28,8 @@
 - The view and the cursors stay between the file's first and last samples, and a time that's typed outside them goes to the nearer end. The closest zoom is a millisecond. The view follows a cursor that's moved.
 - A reading has six digits, or all of those before the point. One that doesn't fit the screen is left out, and never cut.
 - Values are 64-bit floats, so a counter above 2^53 loses its last digits. Times are kept to the microsecond, in the years 0 to 9999. A Unix time of 1e11 or more is in milliseconds, and one that's written with an exponent has only a float's digits.
+- If most of the times that are numbers in a file's first 1,000 rows are dates from 1900 to 2099, of 8, 12 or 14 digits, then all of them have to be. Otherwise they're Unix times.
+- A number that's typed as a cursor's time is a Unix time if that's within the file. Otherwise it has to be such a date.
 - Cells may be separated by commas, semicolons, tabs or bars. Rows may be in any order, and a repeated sample is kept once. Labels in braces after a name are ignored when looking for `_total`.
 - A file is refused, with exit code 1, for a row or a cell that can't be read, a value beyond ±1e50, a negative counter, or two different values of a series at one time.
 - A file is also refused if its first row looks like samples: its first cell is a time, or begins with a digit while another cell is a number.

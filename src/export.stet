@@ -11,6 +11,8 @@ pub data Kinds { counters: List<Text> = [], gauges: List<Text> = [] }
 
 const missing_marks = ["", "-", "nan", "null", "na", "n/a"]
 
+const rows_to_guess_from = 1000
+
 // Returns a series for each column, at least one of which has a sample.
 pub fn read(text: Str, kinds: Kinds = Kinds {}) -> List<Series> {
   var rows = csv.reader(text, csv.guess_separator(text))
@@ -20,9 +22,10 @@ pub fn read(text: Str, kinds: Kinds = Kinds {}) -> List<Series> {
     if not names.has(name) { fail BadExport { message: "no series is named \"{name}\"" } }
   }
 
+  numbers = times.guess_numbers(first_times(copy rows))
   var columns = List.filled(names.size, List<Sample>())
   while next_row(edit rows) {
-    add_row(edit columns, names, rows.row) catch e {
+    add_row(edit columns, names, numbers, rows.row) catch e {
       fail BadExport { message: "line {rows.line}: {e.message}" }
     }
   }
@@ -41,6 +44,13 @@ pub fn read(text: Str, kinds: Kinds = Kinds {}) -> List<Series> {
 
 fn next_row(edit rows: csv.Reader) -> Bool {
   rows.next() catch e { fail BadExport { message: "{e}" } }
+}
+
+// Returns the first cell of each of the next rows.
+fn first_times(take rows: csv.Reader) -> List<Text> {
+  var cells = List<Text>()
+  while cells.size < rows_to_guess_from and next_row(edit rows) { cells.push(rows.row[0].trim()) }
+  cells
 }
 
 fn series_names(header: [Text]) -> List<Text> {
@@ -74,7 +84,7 @@ fn looks_like_samples(row: [Text]) -> Bool {
   times.parse(time) is not none or (has_value and time.get(0) is some('0'..='9'))
 }
 
-fn add_row(edit columns: List<List<Sample>>, names: [Text], row: [Text]) {
+fn add_row(edit columns: List<List<Sample>>, names: [Text], numbers: times.Numbers, row: [Text]) {
   require columns.size == names.size
 
   if row.all(cell => cell.is_blank()) { return }
@@ -82,7 +92,8 @@ fn add_row(edit columns: List<List<Sample>>, names: [Text], row: [Text]) {
     fail BadExport { message: "expected {names.size + 1} cells, but found {row.size}" }
   }
 
-  at = times.parse(row[0].trim()) else fail BadExport { message: "\"{row[0]}\" isn't a time" }
+  at = times.parse(row[0].trim(), numbers)
+    else fail BadExport { message: "\"{row[0]}\" isn't a time" }
   for i, name in names {
     if parse_value(name, row[i + 1].trim()) is some(value) { columns[i].push(Sample { at, value }) }
   }

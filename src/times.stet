@@ -5,11 +5,41 @@ import zone
 // As seconds, this would be in the year 5138. As milliseconds, it's in 1973.
 const first_unix_ms = 1e11
 
-// Reads an ISO 8601 time, which is in UTC unless it has an offset, or a Unix time in seconds or
-// milliseconds.
-pub fn parse(text: Str) -> Moment? {
-  at = try if text.to_float() is some(number) { from_unix(text, number) } else { from_iso(text) }
+// What a time that's just a number means. Only its surroundings can tell, since 20260304 is both a
+// date and a count of seconds.
+pub type Numbers = unix_times | dates
+
+// Reads an ISO 8601 time, which is in UTC unless it has an offset, or a number. A Unix time is in
+// seconds or milliseconds.
+pub fn parse(text: Str, numbers: Numbers = :unix_times) -> Moment? {
+  at = try match (text.to_float(), numbers) {
+    (none, _) => from_iso(text)
+    (some(number), :unix_times) => from_unix(text, number)
+    (some(_), :dates) => from_digits(text)
+  }
+
   if time.min_millis <= at.ms() <= time.max_millis { at } else { none }
+}
+
+// The numbers among these times are dates if most of them can be, so one slip doesn't change that.
+pub fn guess_numbers(cells: [Text]) -> Numbers {
+  numbers = cells.filter(cell => cell.to_float() is not none)
+  dates = numbers.count(number => from_digits(number) is not none)
+  if 2 * dates > numbers.size { :dates } else { :unix_times }
+}
+
+// Reads a date from 1900 to 2099, which may be followed by a time of day. One with just an hour is
+// left out, since it has ten digits, as today's Unix times do.
+fn from_digits(text: Str) -> Moment? {
+  if not (text.starts_with("19") or text.starts_with("20")) { return none }
+  pattern = match text.size {
+    8 => "%Y%m%d"
+    12 => "%Y%m%d%H%M"
+    14 => "%Y%m%d%H%M%S"
+    else => return none
+  }
+
+  utc_by_default(try zone.parse(pattern, text))
 }
 
 fn from_unix(text: Str, number: F64) -> Moment? {
@@ -33,7 +63,10 @@ fn whole_and_fraction(text: Str) -> (F64, F64)? {
 
 fn from_iso(text: Str) -> Moment? {
   if time.parse(text) is some(at) { return at }
-  var parsed = try zone.parse_iso8601(text)
+  utc_by_default(try zone.parse_iso8601(text))
+}
+
+fn utc_by_default(take parsed: zone.ParsedTime) -> Moment? {
   if parsed.offset is none { parsed.offset = 0 }
   parsed.moment()
 }

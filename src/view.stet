@@ -5,6 +5,7 @@ import ./app { Action, App }
 import ./plot
 import ./stack
 import ./times
+import ./window { Window }
 
 pub data State { app: App, dialog: Dialog = :closed, plots: Frozen<stack.Plots>? = none }
 
@@ -109,7 +110,7 @@ fn time_dialog(edit app: App, edit entry: TimeEntry) -> Bool {
   var is_done = false
   ui.dialog("time", "Move cursor {app.active.label} to (UTC)", () => {
     if ui.text_input("time", edit entry.typed) {
-      if times.parse(entry.typed.trim()) is some(at) {
+      if typed_time(app.window, entry.typed.trim()) is some(at) {
         app.move_cursor(at)
         is_done = true
       } else {
@@ -125,4 +126,13 @@ fn time_dialog(edit app: App, edit entry: TimeEntry) -> Bool {
   })
 
   is_done
+}
+
+// A number is only a Unix time if the file has that time, so 1230 doesn't send a cursor to 1970.
+fn typed_time(window: Window, text: Str) -> Moment? {
+  if times.parse(text, :unix_times) is some(at) and window.earliest <= at <= window.latest {
+    return at
+  }
+
+  times.parse(text, :dates)
 }

@@ -88,6 +88,25 @@ test "long labels widen the margin" {
   expect render(edit app, (40, 14), "").contains("500000000002 ┤")
 }
 
+test "a terabyte disk has all of its readings on 80 columns" {
+  disk = series_of(:gauge, [(0, 3_900_787_030_016.0), (60, 3_500_787_030_016.0)], "disk_free_bytes")
+  var app = App.new([disk])
+  screen = render(edit app, (80, 24), "e")
+  expect screen.contains("change -400,000,000,000  peak 3,900,787,030,016  avg 3,700,787,030,016")
+}
+
+test "series whose names only differ at the end can be told apart" {
+  names = [200, 500].map(code => `http_requests_total{job="api",code="` + "{code}\"}")
+  var app = App.new(names.map(name => series_of(:counter, [(0, 0.0), (60, 6977.0)], name)))
+  screen = render(edit app, (80, 24), "e")
+  expect names.all(name => screen.contains(name))
+}
+
+test "a tab in a name doesn't overwrite a reading" {
+  var app = App.new([series_of(:counter, [(0, 0.0)], "a".repeat(39) + "\t")])
+  expect render(edit app, (69, 10), "").contains("change –  peak –  avg –")
+}
+
 test "a terminal that's too small says so" {
   expect screen_after("", each((39, 24), (80, 9))).contains("too small")
 }

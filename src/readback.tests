@@ -2,7 +2,8 @@
 // beside it. It checks them against a plain series, and calls none of the program's code.
 import ./plain { PlainSeries }
 
-// `cells` has the rows of the plot from the bottom up, and a label is a row and its value.
+// `title` is all of the text above the plot. `cells` has the rows of the plot from the bottom up,
+// and a label is a row and its value.
 pub data Panel {
   title: Text,
   labels: List<(Int, F64)>,
@@ -13,7 +14,7 @@ pub data Panel {
 pub fn panels(screen: Str, width: Size) -> List<Panel> {
   lines = screen.lines()
   grid = lines.map(line => line.char_list() + List.filled(width - line.char_count(), Char(' ')))
-  var found = List<Panel>()
+  var found = List<Panel>(), top = 2
   for bottom, baseline in grid {
     axis = baseline.find('└') else continue
     var labels = List<(Int, F64)>(), cells = List<List<Char>>(), row = bottom - 1
@@ -23,7 +24,9 @@ pub fn panels(screen: Str, width: Size) -> List<Panel> {
       row -= 1
     }
 
-    found.push(Panel { title: lines[row], labels, cells, baseline: baseline[axis + 1..] })
+    title = lines[top..row + 1].join(" ")
+    found.push(Panel { title, labels, cells, baseline: baseline[axis + 1..] })
+    top = bottom + 1
   }
 
   found

@@ -5,6 +5,7 @@ import ./fixtures { SampleCount, pick, series_of }
 import ./measure
 import ./plain { PlainSeries }
 import ./readback { reading }
+import ./readout
 import ./series { Kind, Sample, Series, Value }
 
 const right = "\x1b[C"
@@ -249,8 +250,8 @@ fn check_screen(screen: Str, width: Size, app: App, all: [PlainSeries]) {
     expect panel.baseline.all(mark => mark is '─' | '┬' | '░' | '↺' | '↯')
     expect panel.marks() == readback.expected_marks(one, first, last, panel.baseline.size)
 
-    // A narrower screen may leave readings out.
-    if width < 100 { continue }
+    // A screen that's both narrow and short may leave readings out.
+    if width < 100 and screen.lines().size < 12 { continue }
     expect is_shown_as(reading(panel.title, "change"), one.change(from, to))
     expect is_shown_as(reading(panel.title, "peak"), one.peak(from, to)?.1)
     expect is_shown_as(reading(panel.title, "avg"), one.average(from, to), one.largest(from, to))
@@ -291,5 +292,43 @@ test "after any keys, the screen shows all of the data and nothing else" (
     }
 
     for _ in 0..2 { session.send_keys(pick(edit rng, moves_and_looks)) }
+  }
+}
+
+fn without_spaces(text: Str) -> Text { text.words().list().join("") }
+
+const name_parts: List<Text> = ["a", "disk_free", " ", "\t", "\n", "温度", `{code="200",`, "é-"]
+
+// This is at most `width` columns wide.
+fn any_name(edit rng: random.Rng, width: Int) -> Text {
+  var name = "n"
+  for _ in 0..rng.below(width) {
+    longer = name + pick(edit rng, name_parts)
+    if longer.size <= width { name = longer }
+  }
+
+  name
+}
+
+test "a title is whole wherever there's room, and never has part of a reading" (seed: u64) {
+  var rng = random.new(seed)
+  (width, height) = (rng.between(40, 130), pick(edit rng, [10, 11, 12, 24, 24, 30]))
+  all = List.filled_by(pick(edit rng, [1, 3]), _ => {
+    size = pick(edit rng, [1e-9, 1.0, 1e6, 4e12, 9e14])
+    points = [0, 1, 2].map(at => (at, size * rng.float()))
+    series_of(pick(edit rng, Kind.all), points, any_name(edit rng, pick(edit rng, [8, 30, 120])))
+  })
+
+  var app = App.new(all)
+  has_room = height >= 24 and (all.size == 1 or width >= 80)
+  for i, panel in readback.panels(render(edit app, (width, height), "e"), width) {
+    name = all[i].name + if all[i].kind is :counter { "/s" } else { "" }
+    readings = readout.summary(all[i], app.readings(i))
+    shown = without_spaces(panel.title)
+    if has_room { expect shown == without_spaces(name + readings.join("")) }
+
+    (shown_name, _) = shown.cut_text("change")
+    expect shown_name == without_spaces(name) or shown_name.trim_suffix("/s").ends_with("…")
+    expect [0, 1, 2, 3].any(n => shown == shown_name + without_spaces(readings[..n].join("")))
   }
 }

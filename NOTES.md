@@ -26,7 +26,8 @@
 - Missing data is marked before a series' first sample and after its last, from one usual spacing away.
 - Each scale fits what's on the screen, and a counter's starts at zero.
 - The view and the cursors stay between the file's first and last samples, and a time that's typed outside them goes to the nearer end. The closest zoom is a millisecond. The view follows a cursor that's moved.
-- A reading has six digits, or all of those before the point. One that doesn't fit the screen is left out, and never cut.
+- A reading has six digits, or all of those before the point. It's never cut.
+- A series' name and readings take as many rows as they need, while its plot keeps two. Beyond that, the name is cut short, and then the last readings are left out. `Enter` gives a series more rows. The rows under the time axis leave out what doesn't fit.
 - Values are 64-bit floats, so a counter above 2^53 loses its last digits. Times are kept to the microsecond, in the years 0 to 9999. A Unix time of 1e11 or more is in milliseconds, and one that's written with an exponent has only a float's digits.
 - If most of the times that are numbers in a file's first 1,000 rows are dates from 1900 to 2099, of 8, 12 or 14 digits, then all of them have to be. Otherwise they're Unix times.
 - A number that's typed as a cursor's time is a Unix time if that's within the file. Otherwise it has to be such a date.

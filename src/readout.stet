@@ -59,3 +59,17 @@ pub fn fit(items: [Text], width: Int) -> Text {
 
   ""
 }
+
+// Joins the items into as few lines as they fit on, filling the last line first.
+pub fn wrap(items: [Text], width: Int) -> List<Text> {
+  var lines = List<Text>()
+  for item in reverse items {
+    if lines.first() is some(line) and tui.display_width(item + separator + line) <= width {
+      lines[0] = item + separator + line
+    } else {
+      lines.insert(0, item)
+    }
+  }
+
+  lines
+}

@@ -7,30 +7,34 @@ import ./plot { Plot }
 import ./readout
 import ./time_axis { Tick }
 import ./times
+import ./title
 import ./window { Window }
 
 const colors: List<Color> = [:cyan, :green, :magenta, :blue]
 
 // A panel is a title, a plot and a baseline. Above the panels are the heading and the cursors'
 // labels. Below them are the time labels, the cursors' times and the selected series' details.
-const rows_around_plot = 2
+const baseline_rows = 1
+const min_plot_rows = 2
 const rows_above_panels = 2
 const rows_below_panels = 3
 const rows_around_panels = rows_above_panels + rows_below_panels
 const readable_panel_rows = 6
-const min_rows = rows_around_panels + rows_around_plot + 2
+const min_rows = rows_around_panels + 1 + min_plot_rows + baseline_rows
 const min_columns = 40
-const min_title_columns = 14
 
 // Most labels fit in this, so the plots seldom shift sideways as their scales change.
 const usual_margin = 7
 
-// `index` is the series' position, and `top` is the row of its title.
-data Panel { index: Size, top: Int, rows: Int }
+// `index` is the series' position. `top` and `rows` are its plot's, and the title is above them.
+data Panel { index: Size, title: List<title.Row>, top: Int, rows: Int }
 
-// The plots for these panels, whose lines begin at the column `left`. Making them reads every
+// Which series a plot shows, and how tall it is.
+data Shape { index: Size, rows: Int }
+
+// The plots of these shapes, whose lines begin at the column `left`. Making them reads every
 // sample in the window, so they're kept from one frame to the next.
-pub type Plots { window: Window, panels: List<Panel>, columns: Size, left: Size, plots: List<Plot> }
+pub type Plots { window: Window, shapes: List<Shape>, columns: Size, left: Size, plots: List<Plot> }
 
 pub fn draw(edit frame: Frame, edit app: App, edit last_plots: Frozen<Plots>?) {
   if frame.columns < min_columns or frame.rows < min_rows {
@@ -38,8 +42,9 @@ pub fn draw(edit frame: Frame, edit app: App, edit last_plots: Frozen<Plots>?) {
     return
   }
 
-  panels = arrange(app, frame.rows - rows_around_panels)
-  current = plots_for(app, panels, frame.columns, last_plots)
+  panels = arrange(edit app, frame.columns, frame.rows - rows_around_panels)
+  shapes = panels.map(panel => Shape { index: panel.index, rows: panel.rows })
+  current = plots_for(app, shapes, frame.columns, last_plots)
   last_plots = current
   left = current.left
   width = frame.columns - left
@@ -49,11 +54,14 @@ pub fn draw(edit frame: Frame, edit app: App, edit last_plots: Frozen<Plots>?) {
   draw_heading(edit frame, app, panels)
   for i, panel in panels {
     color = colors[panel.index % colors.size]
-    readings = app.readings(panel.index)
-    draw_title(edit frame, app, panel, readings, color)
-    if panel.index == app.selected { draw_details(edit frame, app, readings, color) }
+    draw_title(edit frame, app, panel, color)
+    if panel.index == app.selected {
+      readings = app.readings(panel.index)
+      draw_details(edit frame, app, readings, color)
+    }
+
     draw_cursors(edit frame, app, panel, left)
-    current.plots[i].draw(edit frame, left, panel.top + 1, tick_columns, x => {
+    current.plots[i].draw(edit frame, left, panel.top, tick_columns, x => {
       // Where the line covers a cursor, it takes the cursor's color.
       cursor =
         cursors_in_order(app).last_where(each_cursor => column_of(app, each_cursor, width) == x)
@@ -67,20 +75,28 @@ pub fn draw(edit frame: Frame, edit app: App, edit last_plots: Frozen<Plots>?) {
 }
 
 // Shares the rows among the series. If they don't all fit, it shows the selected one's page.
-fn arrange(app: App, rows: Size) -> List<Panel> {
+fn arrange(edit app: App, columns: Size, rows: Size) -> List<Panel> {
   total = app.series.value.size
   count = if app.is_alone { 1 } else { min(max(rows / readable_panel_rows, 1), total) }
   first = min(app.selected / count * count, total - count)
   List.filled_by(count, i => {
-    (top, bottom) = (rows * i / count, rows * (i + 1) / count)
-    Panel { index: first + i, top: rows_above_panels + top, rows: bottom - top }
+    (top, bottom) = (rows * i / count, rows * (i + 1) / count - baseline_rows)
+    readings = app.readings(first + i)
+    one = app.series.value[first + i]
+    heading = title.rows(one, readout.summary(one, readings), columns, bottom - top - min_plot_rows)
+    Panel {
+      index: first + i,
+      top: rows_above_panels + top + heading.size,
+      rows: bottom - top - heading.size,
+      title: heading,
+    }
   })
 }
 
-fn plots_for(app: App, panels: [Panel], columns: Size, last: Frozen<Plots>?) -> Frozen<Plots> {
+fn plots_for(app: App, shapes: [Shape], columns: Size, last: Frozen<Plots>?) -> Frozen<Plots> {
   if last is some(kept)
       and kept.window == app.window
-      and kept.panels == panels
+      and kept.shapes == shapes
       and kept.columns == columns {
     return kept
   }
@@ -88,14 +104,13 @@ fn plots_for(app: App, panels: [Panel], columns: Size, last: Frozen<Plots>?) -> 
   // The margin depends on the scales, so the plots are made again if their labels don't fit.
   var left = usual_margin
   loop {
-    plots = panels.map(panel => {
-      one = app.series.value[panel.index]
-      Plot.new(one, app.window, columns - left, panel.rows - rows_around_plot)
+    plots = shapes.map(shape => {
+      Plot.new(app.series.value[shape.index], app.window, columns - left, shape.rows)
     })
 
     needed = plots.map(each_plot => each_plot.margin()).max() else panic("there's a panel")
     if needed <= left {
-      return Frozen.of(Plots { window: app.window, panels, columns, left, plots })
+      return Frozen.of(Plots { window: app.window, shapes, columns, left, plots })
     }
 
     left = needed
@@ -114,17 +129,13 @@ fn draw_heading(edit frame: Frame, app: App, panels: [Panel]) {
   frame.put(0, 0, tui.truncate(parts.join("   "), frame.columns), Style { bold: true })
 }
 
-// The readings are on the right, and a long name is shortened to make room for them.
-fn draw_title(edit frame: Frame, app: App, panel: Panel, readings: Readings, color: Color) {
-  one = app.series.value[panel.index]
-  summary = readout.fit(readout.summary(one, readings), frame.columns - min_title_columns)
-  summary_start = frame.columns - tui.display_width(summary)
-  frame.put(summary_start, panel.top, summary, Style { color })
-
-  unit = if one.kind is :counter { " /s" } else { "" }
-  name = tui.truncate(one.name, summary_start - unit.size - 3)
-  style = Style { color, bold: true, reverse: panel.index == app.selected }
-  frame.put(0, panel.top, " {name}{unit} ", style)
+fn draw_title(edit frame: Frame, app: App, panel: Panel, color: Color) {
+  name_style = Style { color, bold: true, reverse: panel.index == app.selected }
+  for i, row in panel.title {
+    y = panel.top - panel.title.size + i
+    if not row.name.is_empty() { frame.put(0, y, " {row.name} ", name_style) }
+    frame.put(frame.columns - tui.display_width(row.readings), y, row.readings, Style { color })
+  }
 }
 
 fn draw_details(edit frame: Frame, app: App, readings: Readings, color: Color) {
@@ -160,7 +171,7 @@ fn column_of(app: App, cursor: Cursor, width: Size) -> Size? {
 fn draw_cursors(edit frame: Frame, app: App, panel: Panel, left: Size) {
   for cursor in cursors_in_order(app) {
     column = left + (column_of(app, cursor, frame.columns - left) else continue)
-    for row in panel.top + 1..panel.top + panel.rows - 1 {
+    for row in panel.top..panel.top + panel.rows {
       frame.put(
         column,
         row,

@@ -117,6 +117,10 @@ test "a cursor that's off the screen is pointed to" {
   expect screen_after("\t++++").lines()[1].starts_with("◂A")
 }
 
+test "a cursor at the right edge doesn't hide the arrow of one that's beyond it" {
+  expect screen_after("++++{">".repeat(12)}").lines()[1].trim() == "B▸A"
+}
+
 // The rows that have readings, or the cursors' times.
 fn readings_on(screen: Str) -> List<Text> {
   screen.lines()

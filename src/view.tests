@@ -1,6 +1,7 @@
 // A Session runs the view with no terminal.
 import random
 import time
+import ./app { Cursor }
 import ./fixtures { SampleCount, pick, series_of }
 import ./measure
 import ./plain { PlainSeries }
@@ -10,6 +11,8 @@ import ./series { Kind, Sample, Series, Value }
 
 const right = "\x1b[C"
 const down = "\x1b[B"
+const home = "\x1b[H"
+const page_down = "\x1b[6~"
 const end = "\x1b[F"
 const escape = "\x1b"
 const erase_line = "\x15"
@@ -119,6 +122,33 @@ test "a cursor that's off the screen is pointed to" {
 
 test "a cursor at the right edge doesn't hide the arrow of one that's beyond it" {
   expect screen_after("++++{">".repeat(12)}").lines()[1].trim() == "B▸A"
+}
+
+// With 00:30 to 01:00 on the screen, these are beyond each edge, and in the columns next to it.
+const cursor_seconds = [0, 1799, 1800, 1830, 2700, 3490, 3510, 3540, 3570, 3600, 3601]
+
+test "wherever the cursors are, each label says where its own is" {
+  var app = App.new(two_hours())
+  for cursor in Cursor.all {
+    app.apply(:cursor(:pick(cursor)))
+    app.move_cursor(fixtures.second(each(cursor_seconds)))
+  }
+
+  labels = render(edit app, (80, 20), "{each("a", "b")}++{home}{page_down}").lines()[1]
+  expect (app.window.start.seconds(), app.window.end.seconds()) == (1800, 3600)
+  columns = Cursor.all.map(cursor => 7 + (app.moment_of(cursor).seconds() - 1800) * 73 / 1801)
+  for i, cursor in Cursor.all {
+    at = app.moment_of(cursor)
+    expect labels.contains("◂{cursor.label}") == (at < app.window.start)
+    expect labels.contains("{cursor.label}▸") == (at > app.window.end)
+    if app.window.has(at) {
+      is_covered = cursor != app.active
+        and app.window.has(app.moment_of(app.active))
+        and columns[0] == columns[1]
+      column = columns[i] - if is_covered { 1 } else { 0 }
+      expect labels.char_list().get(column) == Char(cursor.label[0])
+    }
+  }
 }
 
 // The rows that have readings, or the cursors' times.

@@ -193,7 +193,12 @@ fn draw_cursor_labels(edit frame: Frame, app: App, left: Size) {
     } else if app.moment_of(cursor) < app.window.start {
       (2 * Int(cursor), "◂{cursor.label}")
     } else {
-      (frame.columns - 4 + 2 * Int(cursor), "{cursor.label}▸")
+      // There's no margin on this side, so the arrow steps to the left of a label that's in its
+      // way.
+      usual = frame.columns - 4 + 2 * Int(cursor)
+      taken = Cursor.all.filter_map(other => column_of(app, other, width)).map(x => left + x)
+      in_way = taken.first_where(other => usual <= other <= usual + 1)
+      (if in_way is some(other) { other - 2 } else { usual }, "{cursor.label}▸")
     }
 
     frame.put(column, 1, label, Style { ..cursor_style(app, cursor), reverse: true })

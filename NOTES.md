@@ -2,14 +2,8 @@
 
 ## Open questions about the spec
 - **What does an export look like?** The spec doesn't say. It's taken to be a CSV file with a column of times and a column for each series.
-- **Which series are counters?** Those whose names end in `_total`, as in Prometheus, unless the command line says otherwise. The values aren't used to guess, since a filling disk only climbs too.
 - **How long is "much longer" than usual?** More than five times the median time between that series' samples. A series has one usual spacing, so if its pace drops more than fivefold for a minority of its samples, that stretch is shown as gaps. That can be most of the time: with 29 days at five minutes and the last day at ten seconds, only the last day has a line or an average. The alternative is a usual spacing for each stretch.
-- **Should a gap that's under two dots wide break the line?** It doesn't, since blanking a column could hide a spike. With a month on 80 columns, an outage of up to ten hours may show only by its mark.
-- **What happened in the interval of a reset?** The counter is taken to have restarted from zero, so it rose by its new value. Whatever it counted just before the restart is lost. Any fall is a reset, so a slip from 1,000,600 to 1,000,599 adds a million to the change and makes the peak. The alternative is to ignore a small fall.
-- **Is a file with no line end after its last row complete?** It's taken to be, as CSV allows. If it was cut in the middle of a counter's value, that reads as a reset and a spike. The alternative is to refuse such a file.
-- **Is a time such as 2026030112 a date and an hour?** It's taken as Unix seconds, in 2034, since those have ten digits too. A bare year is Unix seconds as well. The alternative is an option that names the format.
-- **Are 64-bit floats exact enough?** They're what's used. A counter above 2^53 loses its last digits, so a steady 10/s near 2^63 reads as 0/s with peaks of 34/s. A reading that should be 0 may show as -3.55271e-15. The alternative is exact decimals.
-- **What does a cursor between two samples read?** The straight line between them. So a gauge's peak is an original sample, unless the line is higher at one of the cursors.
+- **Should a reading that's zero but for rounding show as 0?** It may show as -3.55271e-15.
 
 ## Rules that must always hold
 1. A counter reset never appears as a negative rate.
@@ -21,12 +15,16 @@
 
 ## Other rules
 - A reading runs from the earlier cursor to the later one, whichever is A. One with no data behind it is a dash.
+- A cursor between two samples reads the straight line between them. So a gauge's peak is an original sample, unless the line is higher at one of the cursors.
 - If a cursor is where a gauge has no data, its change is measured from the nearest sample between the cursors.
+- A name that ends in `_total` makes a series a counter, unless the command line says otherwise. Its values are never used to guess.
+- Any fall of a counter is a reset, and it has then counted from zero. So a slip from 1,000,600 to 1,000,599 adds a million to the change.
 - A counter's change is how much it counted. A cursor between two samples takes its share of that interval, so the count may have a fraction.
 - What a counter counted during a gap is in its change if the whole gap is between the cursors. It's never in a rate, a peak or an average.
 - A reset is counted between the cursors if any of its interval is in the change. It's marked at the sample after it.
 - A counter's peak is dated by the end of its interval, or by the later cursor if that comes first. Of equal peaks, the earliest is shown.
 - A gauge's sample with a gap on both sides is a dot. A counter's isn't drawn.
+- A gap that's under two dots wide may show only by its mark, since blanking a column could hide a spike. With a month on 80 columns, that's an outage of up to ten hours.
 - Missing data is marked before a series' first sample and after its last, from one usual spacing away.
 - Each scale fits what's on the screen, and a counter's starts at zero.
 - The view and the cursors stay between the file's first and last samples, and a time that's typed outside them goes to the nearer end. The closest zoom is a millisecond. The view follows a cursor that's moved.
@@ -35,8 +33,11 @@
 - The heading and the rows under the time axis leave out what doesn't fit. On 40 columns, that includes B's time and the number of series.
 - Times are kept to the microsecond, in the years 0 to 9999. A Unix time of 1e11 or more is in milliseconds, and one that's written with an exponent has only a float's digits.
 - If most of the times that are numbers in a file's first 1,000 rows are dates from 1900 to 2099, of 8, 12 or 14 digits, then all of them have to be. Otherwise they're Unix times.
+- A time of ten digits, such as 2026030112, is Unix seconds, and so is a bare year.
 - A number that's typed as a cursor's time is a Unix time if that's within the file. Otherwise it has to be such a date.
 - Cells may be separated by commas, semicolons, tabs or bars. Rows may be in any order, and a repeated sample is kept once. Labels in braces after a name are ignored when looking for `_total`.
+- The last row needs no line end. So a file that was cut in the middle of a counter's value reads as a reset.
+- Values are 64-bit floats.
 - A file is refused, with exit code 1, for a row or a cell that can't be read, a value beyond ±1e50, a negative counter, or two different values of a series at one time.
 - A file is also refused if its first row looks like samples: its first cell is a time, or begins with a digit while another cell is a number.
 - The terminal needs at least 40 columns and 10 rows.

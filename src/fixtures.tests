@@ -78,3 +78,16 @@ pub fn any_moment(edit rng: Rng, samples: [Sample], pace: Pace) -> Moment {
   reach = pick(edit rng, [0, 1, pace.unit, 20 * pace.unit])
   near + 1us * rng.between(-reach, reach)
 }
+
+// Returns the seconds from `start` on, for stretches that each have so many waits of one length.
+pub fn paced(start: Int, stretches: [(Int, Int)]) -> List<Int> {
+  var seconds: List<Int> = [start], at = start
+  for (count, wait) in stretches {
+    for _ in 0..count {
+      at += wait
+      seconds.push(at)
+    }
+  }
+
+  seconds
+}

@@ -1,4 +1,5 @@
 import ./fixtures { Step, generated, second, series_of }
+import ./plain { PlainSeries }
 import ./series { Kind }
 
 fn stroke(low: F64, high: F64) -> Stroke { Stroke { low, high } }
@@ -59,11 +60,8 @@ test "nothing is drawn in a gap, and no rate is negative" (
   window = Window.new(second(0), one.samples.last()?.at else second(1))
   columns = across(one, window, count)
   if kind is :counter and range(columns) is some(whole) { expect whole.low >= 0.0 }
-  for i in 1..one.samples.size {
-    (start, end) = (one.samples[i - 1].at, one.samples[i].at)
-    (first, last) = (window.column_of(start, count), window.column_of(end, count))
-    for at in first + 1..last {
-      expect columns[at].strokes.is_empty() == (end - start > one.usual_spacing * 5)
-    }
+  for interval in PlainSeries.new(kind, one.samples).intervals {
+    (first, last) = (window.column_of(interval.start, count), window.column_of(interval.end, count))
+    for at in first + 1..last { expect columns[at].strokes.is_empty() == interval.is_gap }
   }
 }

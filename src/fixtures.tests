@@ -50,16 +50,19 @@ pub fn pick<T: Copy>(edit rng: Rng, choices: [T]) -> T {
 }
 
 // Makes up valid samples, in order. They have gaps, waits that are nearly gaps, spikes and resets.
-// In some series the waits or the values are few and exact, so that there are ties.
+// In some series the waits or the values are few and exact, so that there are ties. Some change
+// pace, for stretches that are longer or shorter than a usual spacing takes to follow.
 pub fn any_samples(edit rng: Rng, kind: Kind, pace: Pace, count: Size) -> List<Sample> {
   jitter = pick(edit rng, [1, 2, pace.unit])
   noise = pick(edit rng, [0.0, 1.0])
   size = pick(edit rng, [1.0, 1.0, 0.1, 1e-9, 1e12, 1e40])
   base = pick(edit rng, [0.0, 1e6, if kind is :gauge { -4.0 } else { 0.0 }])
-  var samples = List<Sample>(), at = pace.start, level = base
+  pace_changes = pick(edit rng, [0.0, 0.03, 0.1])
+  var samples = List<Sample>(), at = pace.start, level = base, slowness = 1
   for _ in 0..count {
+    if rng.chance(pace_changes) { slowness = pick(edit rng, [1, 5, 6, 30]) }
     wait = if rng.chance(0.7) { 2 } else { pick(edit rng, [1, 3, 10, 11, 11, 70, 1000]) }
-    at += wait * pace.unit + rng.below(jitter)
+    at += wait * slowness * pace.unit + rng.below(jitter)
     amount = F64(if rng.chance(0.03) { 500 } else { rng.below(8) }) + noise * rng.float()
     level = match kind {
       :gauge => base + if rng.chance(0.1) { -amount } else { amount }

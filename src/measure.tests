@@ -79,13 +79,13 @@ test "what was counted in a gap is in the change if all of the gap is, but never
 data Model { change: F64?, peak: F64?, average: F64?, covered: Int }
 
 fn model(kind: Kind, samples: [(Int, F64)], from: Int, to: Int) -> Model {
-  waits = List.filled_by(max(samples.size - 1, 0), i => samples[i + 1].0 - samples[i].0).sorted()
+  waits = List.filled_by(max(samples.size - 1, 0), i => 1s * (samples[i + 1].0 - samples[i].0))
   var heights = List<(Int, F64)>(), means = List<F64>(), counts = List<F64>()
   for i, (start, before) in samples {
     if kind is :gauge and from <= start <= to { heights.push((start, before)) }
     (end, after) = samples.get(i + 1) else break
     rise = if kind is :counter and after < before { after } else { after - before }
-    if end - start > 5 * waits[(waits.size - 1) / 2] {
+    if waits[i] > plain.usual_wait(waits, i) * 5 {
       if from <= start and end <= to { counts.push(rise) }
       continue
     }
@@ -141,7 +141,7 @@ test "every reading matches the plain series', at any microsecond and size" (
   pace = fixtures.any_pace(edit rng)
   samples = fixtures.any_samples(edit rng, kind, pace, count)
   (one, reference) = (Series.new("series", kind, samples), PlainSeries.new(kind, samples))
-  expect one.usual_spacing == reference.usual_spacing
+  for i, interval in reference.intervals { expect one.is_gap(i) == interval.is_gap }
   for _ in 0..20 {
     a = fixtures.any_moment(edit rng, samples, pace)
     b = if rng.chance(0.3) {

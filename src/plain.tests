@@ -10,34 +10,48 @@ pub data Interval {
   first: F64,
   last: F64,
   rise: F64,
+  usual_spacing: Duration,
   is_gap: Bool,
   is_reset: Bool,
 }
 
-pub data PlainSeries {
-  kind: Kind,
-  samples: List<Sample>,
-  usual_spacing: Duration,
-  intervals: List<Interval>,
-}
+pub data PlainSeries { kind: Kind, samples: List<Sample>, intervals: List<Interval> }
 
 // The samples must be in order.
 pub fn PlainSeries.new(kind: Kind, samples: [Sample]) -> PlainSeries {
   pairs = List.filled_by(max(samples.size - 1, 0), i => (samples[i], samples[i + 1]))
-  waits = pairs.map(((before, after)) => after.at - before.at).sorted()
-  usual_spacing = if waits.is_empty() { 0s } else { waits[(waits.size - 1) / 2] }
-  intervals = pairs.map(((before, after)) => {
-    wait = after.at - before.at
+  waits = pairs.map(((before, after)) => after.at - before.at)
+  intervals = List.filled_by(pairs.size, i => {
+    (before, after) = pairs[i]
+    (wait, usual_spacing) = (waits[i], usual_wait(waits, i))
     is_reset = kind is :counter and after.value < before.value
     rise: F64 = if is_reset { after.value } else { after.value - before.value }
     rate = rise * 1e6 / F64(wait.micros())
     first: F64 = if kind is :gauge { before.value } else { rate }
     last: F64 = if kind is :gauge { after.value } else { rate }
     is_gap = wait > usual_spacing * 5
-    Interval { start: before.at, end: after.at, first, last, rise, is_gap, is_reset }
+    Interval { start: before.at, end: after.at, first, last, rise, usual_spacing, is_gap, is_reset }
   })
 
-  PlainSeries { kind, samples, usual_spacing, intervals }
+  PlainSeries { kind, samples, intervals }
+}
+
+// The median of wait `i`, the ten before it and the ten after it, or of the 21 at the nearer end.
+pub fn usual_wait(waits: [Duration], i: Size) -> Duration {
+  around = if i < 10 {
+    waits.first_items(21)
+  } else if i + 10 >= waits.size {
+    waits.last_items(21)
+  } else {
+    waits[i - 10..i + 11]
+  }
+
+  around.sorted()[(around.size - 1) / 2]
+}
+
+// That of the first interval to reach `at`, or else of the last.
+pub fn PlainSeries.usual_spacing_at(self, at: Moment) -> Duration? {
+  (@intervals.first_where(interval => at <= interval.end) else @intervals.last())?.usual_spacing
 }
 
 fn ratio(part: Duration, whole: Duration) -> F64 { F64(part.micros()) / F64(whole.micros()) }

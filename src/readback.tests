@@ -130,13 +130,15 @@ pub fn Panel.marks(self) -> Marks {
 
 // Every gap and every reset has to be told of, whatever else is in its cell.
 pub fn expected_marks(one: PlainSeries, start: Moment, end: Moment, width: Size) -> Marks {
+  lead = one.intervals.first()?.usual_spacing else 0s
+  trail = one.intervals.last()?.usual_spacing else 0s
   var marks = Marks { gaps: [], resets: [] }
   for x in 0..width {
     (from, to) = part_of(start, end, x, width)
     has_reset = one.intervals.any(reset => reset.is_reset and from <= reset.end <= to)
     lacks_data = one.intervals.any(gap => gap.is_gap and gap.start < to and from < gap.end)
-      or one.samples.all(sample => from < sample.at - one.usual_spacing)
-      or one.samples.all(sample => to > sample.at + one.usual_spacing)
+      or one.samples.all(sample => from < sample.at - lead)
+      or one.samples.all(sample => to > sample.at + trail)
     if lacks_data { marks.gaps.push(x) }
     if has_reset { marks.resets.push(x) }
   }

@@ -136,10 +136,37 @@ pub fn Series.is_gap(self, interval: Size) -> Bool {
 }
 
 // The rule about gaps, in the words of the README.
-pub spec fn spans_gap(one: Series, interval: Int) -> Bool {
-  one.samples[interval + 1].at.micros() - one.samples[interval].at.micros()
-    > 5 * one.usual_spacing.micros()
+pub spec fn spans_gap(one: Series, interval: Int) -> Bool { is_too_long(one.samples, interval) }
+
+spec fn is_too_long(samples: [Sample], interval: Int) -> Bool {
+  0 <= interval < samples.size - 1
+    and length_of(samples, interval) > 5 * median(lengths_around(samples, interval))
 }
+
+// In microseconds.
+spec fn length_of(samples: [Sample], interval: Int) -> Int {
+  if not (0 <= interval < samples.size - 1) { return 0 }
+  samples[interval + 1].at.micros() - samples[interval].at.micros()
+}
+
+// An interval, the ten before it and the ten after it. Near an end, it's the 21 at that end.
+spec fn lengths_around(samples: [Sample], interval: Int) -> [Int] {
+  count = samples.size - 1
+  (first, stop) = if count < 21 {
+    (0, count)
+  } else if interval < 10 {
+    (0, 21)
+  } else if interval + 10 >= count {
+    (count - 21, count)
+  } else {
+    (interval - 10, interval + 11)
+  }
+
+  range_list(first, stop).map(i => length_of(samples, i))
+}
+
+// Of two middle lengths, this is the shorter.
+spec fn median(lengths: [Int]) -> Int { lengths.sorted().get((lengths.size - 1) / 2) else 0 }
 
 pub fn Series.is_reset(self, interval: Size) -> Bool {
   require interval + 1 < @samples.size

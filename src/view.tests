@@ -4,6 +4,7 @@ import time
 import ./app { Cursor }
 import ./fixtures { SampleCount, paced, pick, series_of }
 import ./measure
+import ./numbers
 import ./plain { PlainSeries }
 import ./readback { reading }
 import ./readout
@@ -357,6 +358,15 @@ fn check_screen(screen: Str, width: Size, app: App, all: [PlainSeries]) {
   [.., details, _hints] = screen.lines() else panic("the screen has rows")
   expect is_shown_as(reading(details, "A"), all[app.selected].height_at(app.a))
   expect is_shown_as(reading(details, "B"), all[app.selected].height_at(app.b))
+
+  // This comes last, so a full row leaves it out.
+  usual = all[app.selected].usual_spacing_at(if app.active is :a { app.a } else { app.b })
+  spacing = usual.map(length => "  sampled every {numbers.duration(length)}")
+  if spacing is some(due) and details.char_count() + due.size <= width {
+    expect details.ends_with(due)
+  } else if details.contains("sampled") {
+    expect spacing is some(due) and details.ends_with(due)
+  }
 }
 
 const moves_and_looks: List<Text> =

@@ -2,13 +2,12 @@
 
 ## Open questions about the spec
 - **What does an export look like?** The spec doesn't say. It's taken to be a CSV file with a column of times and a column for each series.
-- **How long is "much longer" than usual?** More than five times the median time between that series' samples. A series has one usual spacing, so if its pace drops more than fivefold for a minority of its samples, that stretch is shown as gaps. That can be most of the time: with 29 days at five minutes and the last day at ten seconds, only the last day has a line or an average. The alternative is a usual spacing for each stretch.
 - **Should a reading that's zero but for rounding show as 0?** It may show as -3.55271e-15.
 
 ## Rules that must always hold
 1. A counter reset never appears as a negative rate.
-2. No line is drawn across a gap much longer than that series' usual spacing, and every gap is marked, however short it is on the screen.
-3. The readings between the cursors come from the original samples, and are identical at every zoom.
+2. No line is drawn across an interval that's more than five times the usual spacing around it, and every other interval has its line. Every gap is marked, however short it is on the screen.
+3. The readings between the cursors come from the original samples, and are identical at every zoom. What counts as a gap never depends on the zoom, the screen or the cursors.
 4. Missing data is never taken for zero, and doesn't count toward an average.
 5. Zooming out never hides a spike.
 6. Every sample in the file is used, or the file is refused with the reason.
@@ -25,7 +24,8 @@
 - A counter's peak is dated by the end of its interval, or by the later cursor if that comes first. Of equal peaks, the earliest is shown.
 - A gauge's sample with a gap on both sides is a dot. A counter's isn't drawn.
 - A gap that's under two dots wide may show only by its mark, since blanking a column could hide a spike. With a month on 80 columns, that's an outage of up to ten hours.
-- Missing data is marked before a series' first sample and after its last, from one usual spacing away.
+- Missing data is marked before a series' first sample and after its last, from one usual spacing away: that of its first interval, or of its last.
+- With the active cursor on a sample, "sampled every" is for the interval before it, if there's one. Outside the samples, it's for the nearest interval.
 - Each scale fits what's on the screen, and a counter's starts at zero.
 - The view and the cursors stay between the file's first and last samples, and a time that's typed outside them goes to the nearer end. The closest zoom is a millisecond. The view follows a cursor that's moved.
 - A reading has six digits, or all of those before the point. It's never cut.

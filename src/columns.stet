@@ -138,12 +138,8 @@ fn between(one: Series, from: Moment, to: Moment) -> Column {
     }
   }
 
-  [earliest, ..] = one.samples else return Column { lacks_data: true }
-  latest = one.samples[one.samples.size - 1]
-
-  // Series are seldom sampled in step, so a start or an end is only late if a sample was due.
-  is_outside = from < earliest.at - one.usual_spacing or to > latest.at + one.usual_spacing
-  var column = Column { lacks_data: is_outside }
+  if one.samples.is_empty() { return Column { lacks_data: true } }
+  var column = Column { lacks_data: is_outside(one, from) or is_outside(one, to) }
   var stroke = dot(one, 0, from, to)
   (first, stop) = one.intervals_touching(from, to)
   for interval in first..stop {
@@ -179,6 +175,14 @@ fn between(one: Series, from: Moment, to: Moment) -> Column {
 
   if stroke is some(finished) { column.strokes.push(finished) }
   column
+}
+
+// Series are seldom sampled in step, so a start or an end is only late if a sample was due.
+fn is_outside(one: Series, at: Moment) -> Bool {
+  require not one.samples.is_empty()
+
+  beyond = max(one.samples[0].at - at, at - one.samples[one.samples.size - 1].at)
+  beyond > 0s and beyond > (one.usual_spacing_at(at) else 0s)
 }
 
 // A gauge's sample is drawn even if no line reaches it. A counter's has no rate by itself.

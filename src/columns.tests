@@ -1,4 +1,4 @@
-import ./fixtures { Step, generated, second, series_of }
+import ./fixtures { Step, generated, paced, second, series_of }
 import ./plain { PlainSeries }
 import ./series { Kind }
 
@@ -26,6 +26,12 @@ test "data is lacking well before the first sample and after the last, but not b
   expect not column(heat(), -10, 5).lacks_data and not column(heat(), 200, 210).lacks_data
   expect not column(heat(), 0, 20).lacks_data and not column(heat(), 100, 110).lacks_data
   expect column(series_of(:gauge, []), 0, 9) == Column { lacks_data: true }
+}
+
+test "each end of a series is late by its own pace" {
+  one = series_of(:gauge, paced(0, [(11, 60), (11, 2)]).map(at => (at, 0.0)))
+  expect not column(one, -60, 684).lacks_data
+  expect column(one, -61, 684).lacks_data and column(one, -60, 685).lacks_data
 }
 
 test "one sample of a gauge is a dot, and one of a counter is nothing" {

@@ -24,8 +24,15 @@ pub fn summary(one: Series, readings: Readings) -> List<Text> {
   ]
 }
 
-// What else is shown for the selected series, when the cursors are at `a` and `b`.
-pub fn details(one: Series, readings: Readings, a: Moment, b: Moment) -> List<Text> {
+// What else is shown for the selected series, when the cursors are at `a` and `b`. The active
+// one is at `active`.
+pub fn details(
+  one: Series,
+  readings: Readings,
+  a: Moment,
+  b: Moment,
+  active: Moment,
+) -> List<Text> {
   var items: List<Text> = [
     "A {height(one, measure.height_at(one, a))}",
     "B {height(one, measure.height_at(one, b))}",
@@ -35,8 +42,8 @@ pub fn details(one: Series, readings: Readings, a: Moment, b: Moment) -> List<Te
   if readings.covered < length { items.push("{percent(readings.covered, length)} covered") }
   if readings.resets > 0 { items.push(readings.resets.with_noun("reset", "resets")) }
   if readings.peak is some(peak) { items.push("peak at {times.in_full(peak.at)}") }
-  if one.samples.size > 1 {
-    items.push("sampled every {numbers.duration(one.usual_spacing)}")
+  if one.usual_spacing_at(active) is some(usual) {
+    items.push("sampled every {numbers.duration(usual)}")
   }
 
   items

@@ -2,7 +2,7 @@ import ./fixtures { second, series_of }
 
 fn words(one: Series, a: Int, b: Int) -> Text {
   readings = measure.between(one, second(a), second(b))
-  (summary(one, readings) + details(one, readings, second(a), second(b))).join(", ")
+  (summary(one, readings) + details(one, readings, second(a), second(b), second(a))).join(", ")
 }
 
 fn hits() -> Series {

@@ -1,8 +1,6 @@
 // A series: the original samples of one measurement, and the line that they make. The plot and the
-// readings both get that line from `segment`, so the rules about resets and gaps are only here.
-
-// An interval is a gap if it's longer than this many times the usual spacing.
-const gap_factor = 5
+// readings both get that line from `segment`, so they agree about resets and gaps.
+import ./pace
 
 // The range leaves room for sums, differences and rates, so none of them overflows.
 pub type Value = F64 where -1e50 <= it <= 1e50
@@ -15,31 +13,18 @@ pub type Series {
   pub readonly name: Text,
   pub readonly kind: Kind,
   pub readonly samples: List<Sample>,
-  pub readonly usual_spacing: Duration,  // 0 if there are fewer than two samples
+  gaps: List<Bool>,  // whether each interval is one
 }
   claim is_in_order(@samples)
   claim if @kind is :counter {
     every sample in @samples { sample.value >= 0.0 }
   }
-  claim is_median_spacing(@usual_spacing, @samples)
+  claim pace.are_gaps(@gaps, @samples)
 
 pub spec fn is_in_order(samples: [Sample]) -> Bool {
   every i in 0..samples.size {
     every j in 0..i { samples[j].at < samples[i].at }
   }
-}
-
-// The time from each sample to the next.
-spec fn spacings(samples: [Sample]) -> [Duration] {
-  range_list(0, samples.size - 1).map(i => samples[i + 1].at - samples[i].at)
-}
-
-// Fewer than half of the intervals are shorter than the median, and at least half are no longer.
-pub spec fn is_median_spacing(usual: Duration, samples: [Sample]) -> Bool {
-  if samples.size < 2 { return usual == 0s }
-  all = spacings(samples)
-  2 * all.count(length => length < usual) < all.size
-    and 2 * all.count(length => length <= usual) >= all.size
 }
 
 pub type BadSeries = two_values(at: Moment) | negative_count(at: Moment)
@@ -75,7 +60,7 @@ pub fn Series.new(name: Str, kind: Kind, take samples: List<Sample>) -> Series {
 
   samples.sort_by(sample => sample.at)
   kept = without_repeats(samples)
-  Series { name, kind, usual_spacing: median_spacing(kept), samples: kept }
+  Series { name, kind, gaps: pace.find_gaps(kept), samples: kept }
 }
 
 fn without_repeats(sorted: [Sample]) -> List<Sample> {
@@ -106,67 +91,24 @@ fn without_repeats(sorted: [Sample]) -> List<Sample> {
   kept
 }
 
-// Of two middle intervals this takes the shorter, so that one gap can't become the usual spacing.
-fn median_spacing(samples: [Sample]) -> Duration {
-  claim is_median_spacing(result, samples)
-
-  if samples.size < 2 { return 0s }
-  var intervals = List.filled_by(samples.size - 1, i => samples[i + 1].at - samples[i].at)
-  intervals.sort()
-  middle = (intervals.size - 1) / 2
-  proof rank_in_sorted(spacings(samples), intervals, middle)
-  intervals[middle]
-}
-
-proof fn rank_in_sorted(all: [Duration], sorted: [Duration], at: Int) {
-  require is_permutation(sorted, all), 0 <= at < sorted.size
-  require every i in 0..sorted.size {
-    every j in 0..i { sorted[j] <= sorted[i] }
-  }
-
-  claim all.count(length => length < sorted[at]) <= at
-  claim all.count(length => length <= sorted[at]) > at
-}
-
 // Interval i is the time from sample i to the next sample.
 pub fn Series.is_gap(self, interval: Size) -> Bool {
   require interval + 1 < @samples.size
 
-  @samples[interval + 1].at - @samples[interval].at > @usual_spacing * gap_factor
+  @gaps[interval]
 }
 
-// The rule about gaps, in the words of the README.
-pub spec fn spans_gap(one: Series, interval: Int) -> Bool { is_too_long(one.samples, interval) }
-
-spec fn is_too_long(samples: [Sample], interval: Int) -> Bool {
-  0 <= interval < samples.size - 1
-    and length_of(samples, interval) > 5 * median(lengths_around(samples, interval))
+// The rule about gaps, as pace.stet words it.
+pub spec fn spans_gap(one: Series, interval: Int) -> Bool {
+  pace.is_too_long(one.samples, interval)
 }
 
-// In microseconds.
-spec fn length_of(samples: [Sample], interval: Int) -> Int {
-  if not (0 <= interval < samples.size - 1) { return 0 }
-  samples[interval + 1].at.micros() - samples[interval].at.micros()
+// The usual spacing of the interval that leads up to a moment, or outside the samples, of the
+// nearest one. It's none if there's no interval.
+pub fn Series.usual_spacing_at(self, at: Moment) -> Duration? {
+  if @samples.size < 2 { return none }
+  pace.usual_spacing(@samples, (@count_before(at) - 1).clamp(0, @samples.size - 2))
 }
-
-// An interval, the ten before it and the ten after it. Near an end, it's the 21 at that end.
-spec fn lengths_around(samples: [Sample], interval: Int) -> [Int] {
-  count = samples.size - 1
-  (first, stop) = if count < 21 {
-    (0, count)
-  } else if interval < 10 {
-    (0, 21)
-  } else if interval + 10 >= count {
-    (count - 21, count)
-  } else {
-    (interval - 10, interval + 11)
-  }
-
-  range_list(first, stop).map(i => length_of(samples, i))
-}
-
-// Of two middle lengths, this is the shorter.
-spec fn median(lengths: [Int]) -> Int { lengths.sorted().get((lengths.size - 1) / 2) else 0 }
 
 pub fn Series.is_reset(self, interval: Size) -> Bool {
   require interval + 1 < @samples.size

@@ -1,4 +1,4 @@
-import ./fixtures { Step, generated, second, series_of }
+import ./fixtures { Step, generated, paced, second, series_of }
 
 // Returns the height at the end of each interval, or none for a gap.
 fn heights(one: Series) -> List<F64?> {
@@ -22,12 +22,19 @@ test "after a reset, a counter has climbed from zero" {
 
 test "a gap is more than five times the usual spacing" {
   one = series_of(each(Kind.all), [0, 10, 20, 30, 80, 131].map(at => (at, 0.0)))
-  expect one.usual_spacing == 10s
+  expect one.usual_spacing_at(second(131)) == 10s
   expect heights(one) == [0.0, 0.0, 0.0, 0.0, none]
 }
 
 test "one long gap doesn't become the usual spacing" {
   expect heights(series_of(:gauge, [(0, 1.0), (60, 2.0), (86_400, 3.0)])) == [2.0, none]
+}
+
+test "the usual spacing at a sample is that of the interval before it" {
+  one = series_of(:gauge, paced(0, [(11, 60), (11, 2)]).map(at => (at, 0.0)))
+  expect [-9, 0, 660, 661, 682, 999].map(at => one.usual_spacing_at(second(at)))
+    == [1m, 1m, 1m, 2s, 2s, 2s]
+  expect series_of(:gauge, [(5, 1.0)]).usual_spacing_at(second(5)) is none
 }
 
 test "a series may have one sample, or none" {

@@ -139,7 +139,8 @@ fn draw_title(edit frame: Frame, app: App, panel: Panel, color: Color) {
 }
 
 fn draw_details(edit frame: Frame, app: App, readings: Readings, color: Color) {
-  details = readout.details(app.selected_series(), readings, app.a, app.b)
+  details =
+    readout.details(app.selected_series(), readings, app.a, app.b, app.moment_of(app.active))
   frame.put(0, frame.rows - 1, readout.fit(details, frame.columns), Style { color })
 }
 

@@ -287,6 +287,39 @@ test "ten slow intervals are outages, and eleven are a pace" {
   expect not eleven.contains("covered") and gap_marks(eleven) == []
 }
 
+// Shows a gauge that's sampled every minute, with the cursors at these seconds.
+fn screen_of_gauge(values: [F64], a: Int, b: Int) -> Text {
+  one = series_of(:gauge, List.filled_by(values.size, i => (march_1 + 60 * i, values[i])))
+  screen_between(one, march_1 + a, march_1 + b)
+}
+
+test "a change of zero shows as 0" {
+  expect screen_of_gauge([20.1, 20.3, 20.2], 30, 120).contains("change 0  peak 20.3  avg 20.25\n")
+}
+
+test "an average of zero shows as 0" {
+  expect screen_of_gauge([0.1, 0.2, -0.5], 0, 120).contains("change -0.6  peak 0.2  avg 0\n")
+}
+
+test "where a line crosses zero, a cursor's value and the peak show as 0" {
+  screen = screen_of_gauge([-0.3, 0.1], 0, 45)
+  expect screen.contains("change +0.3  peak 0  avg -0.15\n") and screen.contains("A -0.3  B 0  ")
+}
+
+test "a small move at a great height still shows" {
+  expect screen_of_gauge([4e12, 4e12 + 1.0], 0, 60).contains("change +1  ")
+  expect screen_of_gauge([4e12, 4e12 + 1.0], 15, 45).contains("change +0.5  ")
+  expect screen_of_gauge([9e15, 9e15 + 1.0], 0, 60).contains("change +1  ")
+  expect screen_of_gauge([9e15, 9e15, 9e15 + 1.0, 9e15 + 1.0], 30, 150).contains("change +1  ")
+}
+
+test "a tiny series still shows, even beside a huge sample" {
+  tiny = "change +2e-18  peak 3e-18  avg 2e-18\n"
+  expect screen_of_gauge([1e-18, 3e-18], 0, 60).contains(tiny)
+  expect screen_of_gauge([-1e9, 1e-18, 3e-18, 1e9], 60, 120).contains(tiny)
+  expect screen_of_gauge([1e-18, 1e9, 3e-18], 0, 120).contains("change +2e-18  ")
+}
+
 // Any time that an export can have.
 type Millisecond = Int where time.min_millis <= it <= time.max_millis
 

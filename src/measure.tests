@@ -1,7 +1,7 @@
 import random
-import ./fixtures { SampleCount, Step, generated, second, series_of }
+import ./fixtures { SampleCount, Step, generated, pick, second, series_of }
 import ./plain { PlainSeries }
-import ./series { Kind }
+import ./series { Kind, Sample }
 
 fn readings(one: Series, a: Int, b: Int) -> Readings { between(one, second(a), second(b)) }
 
@@ -160,5 +160,64 @@ test "every reading matches the plain series', at any microsecond and size" (
     expect actual.resets == reference.resets(from, to)
     expect height_at(one, a) == reference.height_at(a)
     expect height_at(one, b) == reference.height_at(b)
+  }
+}
+
+// A gauge as a file gives it: each sample is a tick of time, and the digits of a decimal number.
+fn gauge_of_decimals(points: [(Int, Int)], exponent: Int, tick: Duration) -> Series {
+  samples = points.map(((at, digits)) => {
+    Sample { at: second(0) + tick * at, value: F64.from_decimal(digits, exponent) }
+  })
+
+  Series.new("series", :gauge, samples) catch _ { panic("the samples are valid") }
+}
+
+fn sign_of(reading: F64?) -> Int? {
+  reading.map(number => if number == 0.0 { 0 } else if number < 0.0 { -1 } else { 1 })
+}
+
+// Every wait divides 12, so twelve times the height at any tick is a whole number, and exact.
+test "a reading is zero just when the file's own numbers make it so" (seed: u64) {
+  var rng = random.new(seed)
+  tick = pick(edit rng, [1us, 7ms, 5s])
+  exponent = pick(edit rng, [-1, -1, -2, 0, -18, 23])
+  base = pick(edit rng, [0, 0, 0, 202, -999, 4_000_000_000_000])
+  stride = pick(edit rng, [1, 1, 7, 100_003])
+  var points: List<(Int, Int)> = [(0, base)], heights: List<Int> = [12 * base]
+  for _ in 0..6 {
+    (at, before) = points[points.size - 1]
+    (wait, after) = (pick(edit rng, [3, 4, 6, 12]), base + stride * rng.between(-3, 3))
+    points.push((at + wait, after))
+    for passed in 1..=wait {
+      heights.push(12 * before + (after - before) * passed * 12 / wait)
+    }
+  }
+
+  one = gauge_of_decimals(points, exponent, tick)
+  for a, height in heights {
+    expect sign_of(height_at(one, second(0) + tick * a)) == height.sign()
+    var area = 0
+    for b in a + 1..heights.size {
+      area += heights[b - 1] + heights[b]
+      actual = between(one, second(0) + tick * a, second(0) + tick * b)
+      expect sign_of(actual.change) == (heights[b] - height).sign()
+      expect sign_of(actual.peak?.height) == heights[a..b + 1].max()?.sign()
+      expect sign_of(actual.average) == area.sign()
+    }
+  }
+}
+
+test "a long average is zero if the samples cancel, and not if one is a digit off" (seed: u64) {
+  var rng = random.new(seed)
+  (level, noise) = (rng.between(1, 99_999), pick(edit rng, [0, 9, 99_999]))
+  exponent = pick(edit rng, [-3, -12, -18, 23])
+  highs = List.filled_by(rng.between(1, 3000), _ => level + rng.between(0, noise))
+
+  // The lows are other numbers than the highs, so that they aren't rounded alike.
+  lows = highs.flat_map(high => [-(high / 3), high / 3 - high])
+  for left_over in -1..=1 {
+    digits = [0] + highs + lows + [left_over, 0]
+    one = gauge_of_decimals(List.filled_by(digits.size, i => (i, digits[i])), exponent, 1m)
+    expect sign_of(readings(one, 0, 60 * digits.size).average) == left_over
   }
 }

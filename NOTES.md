@@ -2,7 +2,6 @@
 
 ## Open questions about the spec
 - **What does an export look like?** The spec doesn't say. It's taken to be a CSV file with a column of times and a column for each series.
-- **Should a reading that's zero but for rounding show as 0?** It may show as -3.55271e-15.
 
 ## Rules that must always hold
 1. A counter reset never appears as a negative rate.
@@ -11,6 +10,7 @@
 4. Missing data is never taken for zero, and doesn't count toward an average.
 5. Zooming out never hides a spike.
 6. Every sample in the file is used, or the file is refused with the reason.
+7. A reading that's zero by the file's own numbers shows as 0, with no sign. One that's truly small still shows, down to the limit in README.md.
 
 ## Other rules
 - A reading runs from the earlier cursor to the later one, whichever is A. One with no data behind it is a dash.
@@ -29,6 +29,7 @@
 - Each scale fits what's on the screen, and a counter's starts at zero.
 - The view and the cursors stay between the file's first and last samples, and a time that's typed outside them goes to the nearer end. The closest zoom is a millisecond. The view follows a cursor that's moved.
 - A reading has six digits, or all of those before the point. It's never cut.
+- When a gauge's change is tested for being only rounding, the samples that count are the two around each cursor that's partway along a slope. For an average, they're those that its lines join, and only if they're on both sides of zero. The same goes for a cursor's value, and so for a peak at a cursor.
 - A series' name and readings take as many rows as they need, while its plot keeps two. Beyond that, the name is cut short, and then the last readings are left out. `Enter` gives a series more rows.
 - The heading and the rows under the time axis leave out what doesn't fit. On 40 columns, that includes B's time and the number of series.
 - Times are kept to the microsecond, in the years 0 to 9999. A Unix time of 1e11 or more is in milliseconds, and one that's written with an exponent has only a float's digits.

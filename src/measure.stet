@@ -1,6 +1,6 @@
 // The readings between two moments. They're worked out from a series' original samples, and nothing
 // here knows about the zoom or the screen.
-import ./series { Segment, Series, count_in, falls, micros, rate_in, spans_gap }
+import ./series { Reach, Segment, Series, count_in, falls, micros, rate_in, spans_gap }
 
 part measure_terms, proofs/measure
 
@@ -58,6 +58,11 @@ pub fn between(one: Series, a: Moment, b: Moment) -> Readings {
     }
   }
 
+  // From one of a gauge's samples to another, no change is too small to be read.
+  claim if one.kind is :gauge {
+    is_sample_difference(result.change, one, min(a, b), max(a, b))
+  }
+
   // No sample of a gauge between the two moments is above the peak.
   claim if one.kind is :gauge {
     every sample in one.samples {
@@ -102,7 +107,7 @@ fn average_between(one: Series, from: Moment, to: Moment) -> (F64?, Duration) {
   }
 
   (first, stop) = one.intervals_touching(from, to)
-  (area, covered) = area_under(one, first, stop, from, to)
+  (area, covered, reach) = area_under(one, first, stop, from, to)
   prove time_with_data(one, 0, first, from, to) == 0
   prove time_with_data(one, stop, one.samples.size, from, to) == 0
   prove first <= stop
@@ -115,7 +120,8 @@ fn average_between(one: Series, from: Moment, to: Moment) -> (F64?, Duration) {
     average_is_above(area, covered, low, stop - first + 1, one.samples.size + 2)
   }
 
-  (if covered > 0s { area / micros(covered) } else { none }, covered)
+  if covered == 0s { return (none, covered) }
+  (reach.without_residue(area / micros(covered)), covered)
 }
 
 // Returns none in a gap, and outside the samples. At a counter's sample, it's the rate that the
@@ -168,10 +174,16 @@ fn area_of(part: Segment) -> F64 {
   (part.first + part.last) / 2.0 * micros(part.end - part.start)
 }
 
-// Returns the area under the line in the intervals from `first` up to `stop`, and for how long
-// there is a line. A long range is added up in halves, since one running total would be rounded so
-// often that the last digits of a large average came out wrong.
-fn area_under(one: Series, first: Size, stop: Size, from: Moment, to: Moment) -> (F64, Duration) {
+// Returns the area under the line in the intervals from `first` up to `stop`, for how long there is
+// a line, and the reach of the samples that it joins. A long range is added up in halves, since one
+// running total would be rounded so often that the last digits of a large average came out wrong.
+fn area_under(
+  one: Series,
+  first: Size,
+  stop: Size,
+  from: Moment,
+  to: Moment,
+) -> (F64, Duration, Reach) {
   require first <= stop, stop == 0 or stop < one.samples.size
 
   claim if one.kind is :counter { result.0 >= 0.0 }
@@ -181,6 +193,10 @@ fn area_under(one: Series, first: Size, stop: Size, from: Moment, to: Moment) ->
     <= if first < stop { one.samples[stop].at - one.samples[first].at } else { 0s }
   claim every low: F64 {
     if stays_above(one, low, from, to) { is_area_above(result.0, result.1, low, stop - first + 1) }
+  }
+
+  claim every low: F64 {
+    if stays_above(one, low, from, to) { result.2.low >= 0.0 }
   }
 
   if stop - first > longest_running_total {
@@ -197,10 +213,10 @@ fn area_under(one: Series, first: Size, stop: Size, from: Moment, to: Moment) ->
       sum_is_above(earlier.0, earlier.1, later.0, later.1, low, stop - first)
     }
 
-    return (earlier.0 + later.0, earlier.1 + later.1)
+    return (earlier.0 + later.0, earlier.1 + later.1, earlier.2.joined(later.2))
   }
 
-  var area = 0.0, covered = 0s
+  var area = 0.0, covered = 0s, reach = Reach.of(0.0, 0.0)
 
   for interval in first..stop {
     invariant if one.kind is :counter { area >= 0.0 }
@@ -231,9 +247,10 @@ fn area_under(one: Series, first: Size, stop: Size, from: Moment, to: Moment) ->
 
     area += area_of(part)
     covered += part.end - part.start
+    reach = reach.joined(Reach.of(one.samples[interval].value, one.samples[interval + 1].value))
   }
 
-  (area, covered)
+  (area, covered, reach)
 }
 
 // Returns the first and the last point at which a gauge is known. They're at `from` and `to`,
@@ -259,8 +276,22 @@ fn point_at(one: Series, at: Moment) -> Point? { Point { at, height: try height_
 fn gauge_change(gauge: Series, from: Moment, to: Moment) -> F64? {
   require from <= to
 
+  claim if gauge.kind is :gauge { is_sample_difference(result, gauge, from, to) }
+
   (first, last) = try known_ends(gauge, from, to)
-  if first.at < last.at { last.height - first.height } else { none }
+  if first.at >= last.at { return none }
+  largest = max(largest_on_slope(gauge, first.at), largest_on_slope(gauge, last.at))
+  series.without_residue(last.height - first.height, largest)
+}
+
+// If a moment is partway along a slope, returns how far from zero its two samples go. Any other
+// height is a sample's own, with no rounding to allow for, and this is 0.
+fn largest_on_slope(gauge: Series, at: Moment) -> F64 {
+  next = gauge.count_before(at)
+  (some(before), some(after)) =
+    (gauge.samples.get(next - 1), gauge.samples.get(next)) else return 0.0
+  if after.at == at or after.value == before.value { return 0.0 }
+  max(before.value.abs(), after.value.abs())
 }
 
 fn gauge_peak(gauge: Series, from: Moment, to: Moment) -> Point? {

@@ -31,6 +31,15 @@ spec fn is_on_gauge(point: Point, gauge: Series, from: Moment, to: Moment) -> Bo
   from <= point.at <= to and has_height(gauge, point.at, point.height)
 }
 
+// If there's a sample at each of two moments, whether this is the later one less the earlier.
+spec fn is_sample_difference(change: F64?, gauge: Series, from: Moment, to: Moment) -> Bool {
+  every j, later in gauge.samples {
+    every earlier in gauge.samples[..j] {
+      if earlier.at == from and later.at == to { change == later.value - earlier.value }
+    }
+  }
+}
+
 // Whether there's no sample between two moments, and no line either.
 spec fn is_blank(one: Series, from: Moment, to: Moment) -> Bool {
   (every sample in one.samples { sample.at < from or to < sample.at })

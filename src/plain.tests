@@ -60,8 +60,19 @@ fn ratio(part: Duration, whole: Duration) -> F64 { F64(part.micros()) / F64(whol
 pub fn Interval.height_at(self, at: Moment) -> F64 {
   if at <= @start { return @first }
   if at >= @end { return @last }
-  @first + (@last - @first) * ratio(at - @start, @end - @start)
+  height = @first + (@last - @first) * ratio(at - @start, @end - @start)
+  if straddle_zero([@first, @last]) { zero_if_slight(height, [@first, @last]) } else { height }
 }
+
+fn straddle_zero(values: [F64]) -> Bool {
+  values.any(value => value < 0.0) and values.any(value => value > 0.0)
+}
+
+fn zero_if_slight(reading: F64, behind: [F64]) -> F64 {
+  if behind.any(value => reading.abs() <= value.abs() * 2e-15) { 0.0 } else { reading }
+}
+
+fn ends_of(lines: [Interval]) -> List<F64> { lines.flat_map(line => [line.first, line.last]) }
 
 fn Interval.time_between(self, from: Moment, to: Moment) -> Duration {
   max(min(@end, to) - max(@start, from), 0s)
@@ -102,7 +113,11 @@ pub fn PlainSeries.peak(self, from: Moment, to: Moment) -> (Moment, F64)? {
 pub fn PlainSeries.change(self, from: Moment, to: Moment) -> F64? {
   if @kind is :gauge {
     [first, .., last] = @points(from, to) else return none
-    return if first.0 < last.0 { last.1 - first.1 } else { none }
+    slopes = @intervals.filter(line => {
+      line.first != line.last and [first.0, last.0].any(at => line.start < at < line.end)
+    })
+
+    return if first.0 < last.0 { zero_if_slight(last.1 - first.1, ends_of(slopes)) } else { none }
   }
 
   shares = @counted(from, to).map(part => {
@@ -123,9 +138,12 @@ pub fn PlainSeries.covered(self, from: Moment, to: Moment) -> Duration {
 pub fn PlainSeries.average(self, from: Moment, to: Moment) -> F64? {
   covered = @covered(from, to)
   if covered == 0s { return none }
-  @lines(from, to).sum(line => {
+  mean = @lines(from, to).sum(line => {
     (line.height_at(from) + line.height_at(to)) / 2.0 * ratio(line.time_between(from, to), covered)
   })
+
+  behind = ends_of(@lines(from, to))
+  if straddle_zero(behind) { zero_if_slight(mean, behind) } else { mean }
 }
 
 // How far from zero the line gets.

@@ -186,6 +186,35 @@ pub fn Series.segment(self, interval: Size) -> Segment? {
   }
 }
 
+// Floats round decimals, so numbers that cancel may leave up to this share of the largest of them.
+const residue_share = 2e-15
+
+// Returns 0 for a reading that may be only rounding. `largest` is how far from zero the samples
+// behind it go.
+pub fn without_residue(reading: F64, largest: F64) -> F64 {
+  if reading.abs() <= largest * residue_share { 0.0 } else { reading }
+}
+
+// How low and how high some samples go.
+pub data Reach { low: F64, high: F64 }
+
+pub fn Reach.of(a: F64, b: F64) -> Reach {
+  Reach { low: a, high: a }.joined(Reach { low: b, high: b })
+}
+
+// This runs for each sample between the cursors, where `min` and `max` would slow a key down.
+pub fn Reach.joined(self, other: Reach) -> Reach {
+  Reach {
+    low: if other.low < @low { other.low } else { @low },
+    high: if other.high > @high { other.high } else { @high },
+  }
+}
+
+// In a mean of the samples, they only cancel if they're on both sides of zero.
+pub fn Reach.without_residue(self, mean: F64) -> F64 {
+  if @low < 0.0 < @high { without_residue(mean, max(-@low, @high)) } else { mean }
+}
+
 pub fn micros(length: Duration) -> F64 { F64(length.micros()) }
 
 pub spec fn Segment.is_bounded(self) -> Bool { @first.abs() <= 1e57 and @last.abs() <= 1e57 }
@@ -209,7 +238,8 @@ pub fn Segment.height_at(self, at: Moment) -> F64 {
   height = @first + (@last - @first) * (micros(at - @start) / micros(@end - @start))
 
   // Rounding mustn't take the line past its ends.
-  height.clamp(min(@first, @last), max(@first, @last))
+  reach = Reach.of(@first, @last)
+  reach.without_residue(height.clamp(reach.low, reach.high))
 }
 
 // Returns the part of this segment that's between two moments, which may be a single point.

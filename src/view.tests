@@ -317,6 +317,7 @@ test "a tiny series still shows, even beside a huge sample" {
   tiny = "change +2e-18  peak 3e-18  avg 2e-18\n"
   expect screen_of_gauge([1e-18, 3e-18], 0, 60).contains(tiny)
   expect screen_of_gauge([-1e9, 1e-18, 3e-18, 1e9], 60, 120).contains(tiny)
+  expect screen_of_gauge([-1e9, -1e-18, 3e-18, 1e9], 60, 120).contains("avg 1e-18\n")
   expect screen_of_gauge([1e-18, 1e9, 3e-18], 0, 120).contains("change +2e-18  ")
 }
 

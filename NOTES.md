@@ -1,7 +1,7 @@
 # Notes
 
 ## Open questions about the spec
-- **What does an export look like?** The spec doesn't say. It's taken to be a CSV file with a column of times and a column for each series.
+- **May a long file's column of times have a blank heading?** A wide file's may. The ticket refuses a long file for any blank or repeated heading, so that's taken to include the first.
 
 ## Rules that must always hold
 1. A counter reset never appears as a negative rate.
@@ -9,8 +9,10 @@
 3. The readings between the cursors come from the original samples, and are identical at every zoom. What counts as a gap never depends on the zoom, the screen or the cursors.
 4. Missing data is never taken for zero, and doesn't count toward an average.
 5. Zooming out never hides a spike.
-6. Every sample in the file is used, or the file is refused with the reason.
+6. Every sample in every file is used, in its own series and no other, or nothing opens and the reason is given.
 7. A reading that's zero by the file's own numbers shows as 0, with no sign. One that's truly small still shows, down to the limit in README.md.
+8. Once they're accepted, the same samples give each series the same plot, marks and readings, however they're divided among files, in either layout and any order.
+9. A search never moves the view or a cursor, and changes no reading.
 
 ## Other rules
 - A reading runs from the earlier cursor to the later one, whichever is A. One with no data behind it is a dash.
@@ -27,16 +29,25 @@
 - Missing data is marked before a series' first sample and after its last, from one usual spacing away: that of its first interval, or of its last.
 - With the active cursor on a sample, "sampled every" is for the interval before it, if there's one. Outside the samples, it's for the nearest interval.
 - Each scale fits what's on the screen, and a counter's starts at zero.
-- The view and the cursors stay between the file's first and last samples, and a time that's typed outside them goes to the nearer end. The closest zoom is a millisecond. The view follows a cursor that's moved.
+- The view and the cursors stay between the first and the last sample of all, and a time that's typed outside them goes to the nearer end. The closest zoom is a millisecond. The view follows a cursor that's moved.
 - A reading has six digits, or all of those before the point. It's never cut.
 - When a gauge's change is tested for being only rounding, the samples that count are the two around each cursor that's partway along a slope. For an average, they're those that its lines join, and only if they're on both sides of zero. The same goes for a cursor's value, and so for a peak at a cursor.
 - A series' name and readings take as many rows as they need, while its plot keeps two. Beyond that, the name is cut short, and then the last readings are left out. `Enter` gives a series more rows.
-- The heading and the rows under the time axis leave out what doesn't fit. On 40 columns, that includes B's time and the number of series.
+- The heading and the rows under the time axis leave out what doesn't fit. On 40 columns, that includes B's time and the number of series. During a search, the heading gives up the search's text first, and then the span of time, to keep the number of matches.
+- A search's dialog opens empty. Its text is taken as typed, spaces included, and is looked for in the whole name, with its labels and any file.
 - Times are kept to the microsecond, in the years 0 to 9999. A Unix time of 1e11 or more is in milliseconds, and one that's written with an exponent has only a float's digits.
 - If most of the times that are numbers in a file's first 1,000 rows are dates from 1900 to 2099, of 8, 12 or 14 digits, then all of them have to be. Otherwise they're Unix times.
 - A time of ten digits, such as 2026030112, is Unix seconds, and so is a bare year.
-- A number that's typed as a cursor's time is a Unix time if that's within the file. Otherwise it has to be such a date.
+- A number that's typed as a cursor's time is a Unix time if that's within the samples. Otherwise it has to be such a date.
 - Cells may be separated by commas, semicolons, tabs or bars. Rows may be in any order, and a repeated sample is kept once. Labels in braces after a name are ignored when looking for `_total`.
+- Spaces around a heading, a name or a label are dropped. Only an empty label is left out, so `NA` and `-` are labels like any other.
+- A label's heading keeps its case, and headings are sorted by their bytes, so `Zone` comes before `host`. A quote or a backslash in one gets a backslash, as in a label's value.
+- A second `value` or name column is a repeated heading in any case. `host` and `Host` are two labels.
+- A series that's named but has no samples is still stacked, as with a wide file that has only a header, or a long file's rows with missing values.
+- `--counter` or `--gauge` with a name that covers no series in any file is refused, with exit code 1. One that gives labels has to give them all, just as they're shown.
+- Files are compared two at a time, by their samples alone, so a missing cell is no shared time. A third file doesn't reconcile two that are refused.
+- `--apart` puts the file in each name even if there's only one, and a file that's given twice is then stacked twice.
+- With several files, any message about one of them begins with its name. A file with no header is refused, even beside others.
 - The last row needs no line end. So a file that was cut in the middle of a counter's value reads as a reset.
 - Values are 64-bit floats.
 - A file is refused, with exit code 1, for a row or a cell that can't be read, a value beyond ±1e50, a negative counter, or two different values of a series at one time.

@@ -1,13 +1,11 @@
 // Reads an export: a CSV file whose first column has times, and whose other columns are series.
 import csv
+import ./kinds { Kinds }
 import ./series { BadSeries, Kind, Sample, Series, Value }
 import ./times
 
 // The message is for the person who gave the file.
 pub data BadExport { message: Text }
-
-// The columns whose kinds the user has named.
-pub data Kinds { counters: List<Text> = [], gauges: List<Text> = [] }
 
 const missing_marks = ["", "-", "nan", "null", "na", "n/a"]
 
@@ -18,8 +16,8 @@ pub fn read(text: Str, kinds: Kinds = Kinds {}) -> List<Series> {
   var rows = csv.reader(text, csv.guess_separator(text))
   if not next_row(edit rows) { fail BadExport { message: "the file is empty" } }
   names = series_names(rows.row)
-  for name in kinds.counters + kinds.gauges {
-    if not names.has(name) { fail BadExport { message: "no series is named \"{name}\"" } }
+  if kinds.unused(names) is some(name) {
+    fail BadExport { message: "no series is named \"{name}\"" }
   }
 
   numbers = times.guess_numbers(first_times(copy rows))
@@ -107,13 +105,6 @@ fn parse_value(name: Str, cell: Str) -> Value? {
   }
 
   Value.of(number) else fail BadExport { message: "{name}: {cell} is beyond ±1e50" }
-}
-
-// A name may be followed by Prometheus's labels, as in requests_total{code="200"}.
-fn Kinds.of(self, name: Str) -> Kind {
-  if @gauges.has(name) { return :gauge }
-  (metric, _) = name.cut('{')
-  if @counters.has(name) or metric.ends_with("_total") { :counter } else { :gauge }
 }
 
 fn to_series(name: Str, kind: Kind, take samples: List<Sample>) -> Series {

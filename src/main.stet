@@ -9,14 +9,16 @@ import terminal
 import extra/term_ui as ui
 import ./app { App }
 import ./export
+import ./kinds { Kinds }
 import ./series { Series }
 import ./view
 
 // Plots the measurements in FILE, a CSV file with a column of times and a column for each series.
 data Options {
   file: cli.File,
-  counters: List<Text>,  // treat this series as a counter, as if its name ended in _total
-  gauges: List<Text>,    // treat this series as a gauge, whatever its name
+  // treat this series as a counter, with any labels, as if it ended in _total
+  counters: List<Text>,
+  gauges: List<Text>,  // treat this series as a gauge, with any labels, whatever its name
 } where not counters.any(name => gauges.has(name)), "a series can't be both a counter and a gauge"
 
 Options is cli.Cli {
@@ -27,7 +29,7 @@ Options is cli.Cli {
 const time_to_stop = 5s
 
 fn load(options: Options) -> List<Series> {
-  kinds = export.Kinds { counters: options.counters, gauges: options.gauges }
+  kinds = Kinds { counters: options.counters, gauges: options.gauges }
   export.read(io.read_text(options.file.path()), kinds)
 }
 

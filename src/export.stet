@@ -1,6 +1,8 @@
-// Reads an export: a CSV file whose first column has times, and whose other columns are series.
+// Reads an export: a CSV file whose first column has times. In a wide one, each other column is a
+// series. In a long one, each row is a sample.
 import csv
 import ./kinds { Kinds }
+import ./long
 import ./series { BadSeries, Kind, Sample, Series, Value }
 import ./times
 
@@ -11,33 +13,76 @@ const missing_marks = ["", "-", "nan", "null", "na", "n/a"]
 
 const rows_to_guess_from = 1000
 
-// Returns a series for each column, at least one of which has a sample.
+// The samples of each series, by its name, in the order that the names first appear.
+type Found = Map<Text, List<Sample>>
+
+// Returns each series in the file, at least one of which has a sample.
 pub fn read(text: Str, kinds: Kinds = Kinds {}) -> List<Series> {
   var rows = csv.reader(text, csv.guess_separator(text))
   if not next_row(edit rows) { fail BadExport { message: "the file is empty" } }
-  names = series_names(rows.row)
-  if kinds.unused(names) is some(name) {
+  headings = headings_of(rows.row)
+  var found = match long.Layout.of(headings) {
+    some(layout) => read_long(edit rows, headings, layout)
+    none => read_wide(edit rows, headings)
+  }
+
+  if kinds.unused(found.keys()) is some(name) {
     fail BadExport { message: "no series is named \"{name}\"" }
   }
 
-  numbers = times.guess_numbers(first_times(copy rows))
-  var columns = List.filled(names.size, List<Sample>())
-  while next_row(edit rows) {
-    add_row(edit columns, names, numbers, rows.row) catch e {
-      fail BadExport { message: "line {rows.line}: {e.message}" }
-    }
-  }
-
-  if columns.all(samples => samples.is_empty()) {
+  if found.all((_, samples) => samples.is_empty()) {
     fail BadExport { message: "the file has no measurements" }
   }
 
-  var all = List<Series>()
-  for i, name in names {
-    all.push(to_series(name, kinds.of(name), replace(edit columns[i], [])))
+  found.keys().map(name => to_series(name, kinds.of(name), replace(edit found[name], [])))
+}
+
+fn read_wide(edit rows: csv.Reader, headings: [Text]) -> Found {
+  check_headings(headings, first: 1)
+  names = headings[1..]
+  var columns = List.filled(names.size, List<Sample>())
+  each_row(edit rows, headings.size, (at, row) => {
+    for i, name in names {
+      if parse_value(name, row[i + 1].trim()) is some(value) {
+        columns[i].push(Sample { at, value })
+      }
+    }
+  })
+
+  var found = Map<Text, List<Sample>>()
+  for i, samples in take columns { found[names[i]] = samples }
+  found
+}
+
+fn read_long(edit rows: csv.Reader, headings: [Text], layout: long.Layout) -> Found {
+  check_headings(headings, first: 0)
+
+  // These two are found in any case, so a second in another case is a repeat and not a label.
+  for heading in [headings[layout.name], headings[layout.value]] {
+    if headings.count(other => other.equals_no_case_ascii(heading)) > 1 { fail repeated(heading) }
   }
 
-  all
+  var found = Map<Text, List<Sample>>()
+  each_row(edit rows, headings.size, (at, row) => {
+    name = layout.series_of(row) else fail BadExport { message: "the row has no name" }
+    edit samples = found.get_or_insert(name, [])
+    if parse_value(name, row[layout.value].trim()) is some(value) {
+      samples.push(Sample { at, value })
+    }
+  })
+
+  found
+}
+
+// Passes on the time and the cells of each row that isn't blank. A failure is given the row's line.
+fn each_row(edit rows: csv.Reader, width: Size, add: fn(Moment, [Text]) fails BadExport) {
+  numbers = times.guess_numbers(first_times(copy rows))
+  while next_row(edit rows) {
+    if rows.row.all(cell => cell.is_blank()) { continue }
+    add(time_of(rows.row, width, numbers), rows.row) catch e {
+      fail BadExport { message: "line {rows.line}: {e.message}" }
+    }
+  }
 }
 
 fn next_row(edit rows: csv.Reader) -> Bool {
@@ -51,26 +96,28 @@ fn first_times(take rows: csv.Reader) -> List<Text> {
   cells
 }
 
-fn series_names(header: [Text]) -> List<Text> {
+fn headings_of(header: [Text]) -> List<Text> {
   if header.size < 2 or looks_like_samples(header) {
     fail BadExport { message: "the first line must name the columns, as in time,temperature" }
   }
 
-  var names = List<Text>()
-  for cell in header[1..] {
-    name = cell.trim()
-    if name.is_empty() {
-      fail BadExport { message: "column {names.size + 2} has no name" }
+  header.map(cell => Text(cell.trim()))
+}
+
+// Refuses a blank or a repeated heading, from the column `first` on.
+fn check_headings(headings: [Text], first: Size) {
+  for column in first..headings.size {
+    heading = headings[column]
+    if heading.is_empty() {
+      fail BadExport { message: "column {column + 1} has no name" }
     }
 
-    if names.has(name) {
-      fail BadExport { message: "two columns are named \"{name}\"" }
-    }
-
-    names.push(name)
+    if headings[first..column].has(heading) { fail repeated(heading) }
   }
+}
 
-  names
+fn repeated(heading: Str) -> BadExport {
+  BadExport { message: "two columns are named \"{heading}\"" }
 }
 
 // A row of samples would be lost if it were taken for the header, even one whose time is mistyped.
@@ -82,19 +129,12 @@ fn looks_like_samples(row: [Text]) -> Bool {
   times.parse(time) is not none or (has_value and time.get(0) is some('0'..='9'))
 }
 
-fn add_row(edit columns: List<List<Sample>>, names: [Text], numbers: times.Numbers, row: [Text]) {
-  require columns.size == names.size
-
-  if row.all(cell => cell.is_blank()) { return }
-  if row.size != names.size + 1 {
-    fail BadExport { message: "expected {names.size + 1} cells, but found {row.size}" }
+fn time_of(row: [Text], width: Size, numbers: times.Numbers) -> Moment {
+  if row.size != width {
+    fail BadExport { message: "expected {width} cells, but found {row.size}" }
   }
 
-  at = times.parse(row[0].trim(), numbers)
-    else fail BadExport { message: "\"{row[0]}\" isn't a time" }
-  for i, name in names {
-    if parse_value(name, row[i + 1].trim()) is some(value) { columns[i].push(Sample { at, value }) }
-  }
+  times.parse(row[0].trim(), numbers) else fail BadExport { message: "\"{row[0]}\" isn't a time" }
 }
 
 // Returns none for a cell that says that nothing was measured.

@@ -225,3 +225,52 @@ test "seconds since a start aren't taken for dates, even as they pass one" (seed
   seconds = List.filled_by(100, i => first + i * wait)
   expect times_read_from(seconds.map(n => "{n}")) == seconds.map(n => fixtures.second(n))
 }
+
+test "a long file has a row for each sample" {
+  text = "time,name,value\n0,temp,20\n0,hits_total,100\n60,hits_total,160\n60,temp,22\n0,temp,20\n"
+  expect summary(text) == ["temp gauge 0=20 60=22", "hits_total counter 0=100 60=160"]
+  expect summary("time; VALUE ;Metric\n0;1; heat \n;;\n") == ["heat gauge 0=1"]
+}
+
+test "a file without both a value and a name after its times is wide" {
+  expect summary("time,value\n0,1\n") == ["value gauge 0=1"]
+  expect summary("time,name,metric\n0,1,2\n") == ["name gauge 0=1", "metric gauge 0=2"]
+  expect summary("name,value\n0,1\n") == ["value gauge 0=1"]
+  expect summary("value,name\n0,1\n") == ["name gauge 0=1"]
+}
+
+test "a long file's other columns are labels, sorted by their headings" {
+  expect summary("time,Metric,zone,host,Value\n0,bytes,eu,web1,1\n0,bytes,,web2,2\n0,bytes, ,,3\n")
+    == [`bytes{host="web1",zone="eu"} gauge 0=1`, `bytes{host="web2"} gauge 0=2`, "bytes gauge 0=3"]
+  expect summary("time,metric,name,value\n0,m,n,1\n") == [`n{metric="m"} gauge 0=1`]
+  expect summary("time,name,value,a1,a,A\n0,n,1,x,NA,-\n") == [`n{A="-",a="NA",a1="x"} gauge 0=1`]
+}
+
+test "a quote or a backslash in a label is escaped" {
+  expect summary("time,name,value,path\n" + `0,n,1,"C:\""a"""`) == [`n{path="C:\\\"a\""} gauge 0=1`]
+}
+
+test "one label can't pass for two" {
+  header = `time,name,value,a,b,"a=""1"",b"`
+  expect summary([header, "0,n,1,1,2,", `0,n,2,"1"",b=""2",,`, "0,n,3,,,2"].join("\n"))
+    == [`n{a="1",b="2"} gauge 0=1`, `n{a="1\",b=\"2"} gauge 0=2`, `n{a=\"1\",b="2"} gauge 0=3`]
+}
+
+test "a missing value in a long file names its series, but isn't a sample" {
+  expect summary("time,name,value\n0,a,{each("", "NaN")}\n0,b,1\n") == ["a gauge ", "b gauge 0=1"]
+}
+
+test "a long file that can't be used whole is refused, with the reason" {
+  expect refusal("time,name,value\n0,a,1\n5, ,{each("2", "")}\n") == "line 3: the row has no name"
+  expect refusal("time,name,value,\n0,a,1,\n") == "column 4 has no name"
+  expect refusal(",name,value\n0,a,1\n") == "column 1 has no name"
+  expect refusal("time,name,value,host,host\n") == `two columns are named "host"`
+  expect refusal("time,name,value,Value\n") == `two columns are named "value"`
+  expect refusal("time,Metric,value,metric\n") == `two columns are named "Metric"`
+  expect refusal("time,name,value\n0,a\n") == "line 2: expected 3 cells, but found 2"
+  expect refusal("time,name,value\nsoon,a,1\n") == `line 2: "soon" isn't a time`
+  expect refusal("time,name,value,host\n0,a,x,web1\n")
+    == `line 2: a{host="web1"}: "x" isn't a number`
+  expect refusal("time,name,value\n5,a,1\n5,a,2\n")
+    == "a has two different values at 1970-01-01 00:00:05"
+}

@@ -16,7 +16,7 @@ const rows_to_guess_from = 1000
 // The samples of each series, by its name, in the order that the names first appear.
 type Found = Map<Text, List<Sample>>
 
-// Returns each series in the file, at least one of which has a sample.
+// Returns each series that the file names, even one with no samples.
 pub fn read(text: Str, kinds: Kinds = Kinds {}) -> List<Series> {
   var rows = csv.reader(text, csv.guess_separator(text))
   if not next_row(edit rows) { fail BadExport { message: "the file is empty" } }
@@ -24,14 +24,6 @@ pub fn read(text: Str, kinds: Kinds = Kinds {}) -> List<Series> {
   var found = match long.Layout.of(headings) {
     some(layout) => read_long(edit rows, headings, layout)
     none => read_wide(edit rows, headings)
-  }
-
-  if kinds.unused(found.keys()) is some(name) {
-    fail BadExport { message: "no series is named \"{name}\"" }
-  }
-
-  if found.all((_, samples) => samples.is_empty()) {
-    fail BadExport { message: "the file has no measurements" }
   }
 
   found.keys().map(name => to_series(name, kinds.of(name), replace(edit found[name], [])))

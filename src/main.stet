@@ -1,6 +1,6 @@
-// stackplot FILE
+// stackplot FILE...
 //
-// Plots the series in a CSV export, until the user quits.
+// Plots the series in some CSV exports, until the user quits.
 import cli
 import io
 import screen_io { ScreenIo }
@@ -9,20 +9,24 @@ import terminal
 import extra/term_ui as ui
 import ./app { App }
 import ./export
+import ./files
 import ./kinds { Kinds }
 import ./series { Series }
 import ./view
 
-// Plots the measurements in FILE, a CSV file with a column of times and a column for each series.
+// Plots the measurements in CSV files, on one time axis. A file has a column of times, and then a
+// column for each series, or else a name, any labels and a value.
 data Options {
-  file: cli.File,
+  files: Files,
   // treat this series as a counter, with any labels, as if it ended in _total
   counters: List<Text>,
   gauges: List<Text>,  // treat this series as a gauge, with any labels, whatever its name
 } where not counters.any(name => gauges.has(name)), "a series can't be both a counter and a gauge"
 
+type Files = List<cli.File> where it.size > 0
+
 Options is cli.Cli {
-  file as "FILE", counters as "-c --counter NAME", gauges as "-g --gauge NAME"
+  files as "FILE", counters as "-c --counter NAME", gauges as "-g --gauge NAME"
 }
 
 // How long the program has to finish after a signal such as SIGTERM.
@@ -30,7 +34,8 @@ const time_to_stop = 5s
 
 fn load(options: Options) -> List<Series> {
   kinds = Kinds { counters: options.counters, gauges: options.gauges }
-  export.read(io.read_text(options.file.path()), kinds)
+  names = options.files.map(file => Text(file.text()))
+  files.open(names, kinds, i => io.read_text(options.files[i].path()))
 }
 
 // Takes over the terminal, runs the view until it ends, and then puts the terminal back.

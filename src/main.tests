@@ -65,3 +65,24 @@ test "a series can't be named as both kinds" {
   Env.arguments = ["export.csv", "--counter", "hits", "--gauge", "hits"]
   expect main() == 2
 }
+
+test "several files open on one time axis" {
+  run_as_written()
+  Fs.files["later.csv"] = copy "time;name;value\n180;heat;30\n".bytes
+  Env.arguments = ["later.csv", "export.csv"]
+  Stdin.after(1s, "eq")
+  expect main() == 0 and Stdout.out.contains("1970-01-01 00:00:00 – 00:03:00 UTC")
+}
+
+test "nothing opens if one of the files is bad or missing" {
+  Fs.files["bad.csv"] = copy "time,name,value\n0,a,1\n60,,2\n".bytes
+  (file, reason) =
+    each(("bad.csv", "bad.csv: line 3: the row has no name"), ("other.csv", "other.csv"))
+  Env.arguments = ["export.csv", file]
+  expect main() == 1 and Stdout.out.is_empty() and Log.lines.any(line => line.contains(reason))
+}
+
+test "there has to be a file" {
+  Env.arguments = []
+  expect main() == 2
+}

@@ -1,6 +1,7 @@
 // Types into the built program, PROGRAM, on a terminal of its own, and checks what it draws.
 //
-// The export is a month of samples a second apart, which is more than the other tests can afford.
+// The exports are a month of samples a second apart, and a month of 50 series in two long files.
+// That's more than the other tests can afford.
 import exec
 import io
 import net
@@ -36,20 +37,19 @@ fn expect_month_readings(terminal: net.Conn, edit screen: tui.Pane) {
   wait_for(terminal, edit screen, "change +18,748,793  peak 7/s  avg 7/s")
 }
 
-fn main() {
-  program = settings.program("PROGRAM") else panic("PROGRAM isn't set")
-  options = exec.Start {
-    input: :terminal,
-    output: :terminal,
-    rows: 24,
-    columns: 80,
-    input_permit: exec.any_input(),
-  }
+// Host n counts n + 1 jobs a second, and is sampled every minute.
+fn save_long(path: Path, first_minute: Int, last_minute: Int) {
+  io.save_with(path, add => {
+    add("time,name,host,value\n")
+    for minute in first_minute..=last_minute {
+      for host in 0..50 {
+        add("{march_2026 + 60 * minute},jobs_total,web{host},{60 * minute * (host + 1)}\n")
+      }
+    }
+  })
+}
 
-  save_month()
-  :started(child) = exec.start("{program} export.csv", options) else panic("it didn't start")
-  terminal = Exec.stream(child, :input) else panic("it has no terminal")
-  var screen = tui.Pane.new(80, 24, 0)
+fn explore_month(terminal: net.Conn, edit screen: tui.Pane) {
   wait_for(terminal, edit screen, "2026-03-01 00:00 – 2026-03-31 23:59 UTC")
   wait_for(terminal, edit screen, "100 ┤")  // The scale makes room for the spike.
 
@@ -60,10 +60,45 @@ fn main() {
   terminal.add("++++++++++".bytes)
   wait_for(terminal, edit screen, "2026-03-01 00:00:00 – 00:43:35 UTC")
   expect_month_readings(terminal, edit screen)
+}
 
+fn explore_hosts(terminal: net.Conn, edit screen: tui.Pane) {
+  wait_for(terminal, edit screen, "2026-03-01 00:00 – 2026-03-31 23:59 UTC   series 1–3 of 50")
+
+  terminal.add("e".bytes)
+  wait_for(terminal, edit screen, "change +2,678,340  peak 1/s  avg 1/s")
+}
+
+// Starts the program, lets `explore` type into it, and then quits it.
+fn run<E>(command: exec.Command, explore: fn(net.Conn, edit tui.Pane) fails E) {
+  options = exec.Start {
+    input: :terminal,
+    output: :terminal,
+    rows: 24,
+    columns: 80,
+    input_permit: exec.any_input(),
+  }
+
+  :started(child) = exec.start(command, options) else panic("it didn't start")
+  terminal = Exec.stream(child, :input) else panic("it has no terminal")
+  var screen = tui.Pane.new(80, 24, 0)
+  explore(terminal, edit screen)
   terminal.add("q".bytes)
 
   // Read to the end, since it can't end while the terminal's buffer is full.
   while tasks.limit_waits(60s, () => terminal.next()) is not none {}
   if not exec.wait_for_end(child) is :exited(0) { panic("it didn't end cleanly") }
+}
+
+fn main() {
+  program = settings.program("PROGRAM") else panic("PROGRAM isn't set")
+  save_month()
+  run("{program} export.csv", (terminal, edit screen) => explore_month(terminal, edit screen))
+
+  save_long("early.csv", 0, 16 * 1440)
+  save_long("late.csv", 15 * 1440, 31 * 1440 - 1)
+  run(
+    "{program} late.csv early.csv",
+    (terminal, edit screen) => explore_hosts(terminal, edit screen),
+  )
 }

@@ -1,0 +1,39 @@
+// Opens all of the files that the user gave, or none of them.
+import ./export { BadExport }
+import ./join { Clash, Part }
+import ./kinds { Kinds }
+import ./series { Series }
+import ./times
+
+// Returns the series to stack, at least one of which has a sample. The files' names are as they
+// were typed. `text_of` reads the file at a position, so only one file's text is held at a time.
+pub fn open<E>(names: [Text], kinds: Kinds, text_of: fn(Size) -> Text fails E) -> List<Series> {
+  var parts = List<Part>()
+  for i, file in names {
+    text = text_of(i)
+    found = export.read(text, kinds) catch e {
+      fail if names.size > 1 { BadExport { message: "{file}: {e.message}" } } else { e }
+    }
+
+    for series in take found { parts.push(Part { file, series }) }
+  }
+
+  if kinds.unused(parts.map(part => part.series.name)) is some(name) {
+    fail BadExport { message: "no series is named \"{name}\"" }
+  }
+
+  if parts.all(part => part.series.samples.is_empty()) {
+    subject = if names.size > 1 { "the files have" } else { "the file has" }
+    fail BadExport { message: "{subject} no measurements" }
+  }
+
+  join.by_name(parts) catch clash { fail BadExport { message: explain(clash) } }
+}
+
+fn explain(clash: Clash) -> Text {
+  (first, second) = clash.files
+  match clash.reason {
+    :two_values(at) =>
+      "{clash.series} has different values in {first} and {second} at {times.in_full(at)}"
+  }
+}

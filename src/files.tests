@@ -1,0 +1,135 @@
+import ./fixtures
+import ./measure
+import ./readout
+
+// Each file is its name and its text.
+fn opened(given: [(Text, Text)], kinds: Kinds = Kinds {}) -> List<Series> {
+  open(given.map(file => file.0), kinds, i => given[i].1)
+}
+
+fn refusal(given: [(Text, Text)], kinds: Kinds = Kinds {}) -> Text {
+  _ = opened(given, kinds) catch e { return e.message }
+  "accepted"
+}
+
+// Returns each series' name and its readings, from the first sample of all to the last.
+fn readings(given: [(Text, Text)], kinds: Kinds = Kinds {}) -> List<Text> {
+  all = opened(given, kinds)
+  moments = all.flat_map(one => one.samples.map(sample => sample.at))
+  (some(first), some(last)) = (moments.min(), moments.max()) else panic("there's a sample")
+  all.map(one => {
+    found = measure.between(one, first, last)
+    more = readout.details(one, found, first, last, first)
+      .filter(item => item.ends_with("covered") or item.contains("reset"))
+    ([one.name] + readout.summary(one, found) + more).join("  ")
+  })
+}
+
+test "a long file's series take turns" {
+  text = """
+    time,name,value
+    2026-03-01T00:00:00Z,temp,20
+    2026-03-01T00:00:00Z,requests_total,100
+    2026-03-01T00:01:00Z,temp,22
+    2026-03-01T00:01:00Z,requests_total,160
+    2026-03-01T00:02:00Z,temp,21
+    2026-03-01T00:02:00Z,requests_total,30
+    """
+  expect readings([("long.csv", text)]) == [
+    "temp  change +1  peak 22  avg 21.25",
+    "requests_total  change +90  peak 1/s  avg 0.75/s  1 reset",
+  ]
+}
+
+test "the options decide the kinds of labelled series" {
+  text = """
+    time,Metric,zone,host,Value
+    2026-03-01T00:00:00Z,bytes,eu,web1,0
+    2026-03-01T00:00:00Z,bytes,,web2,0
+    2026-03-01T00:01:00Z,bytes,eu,web1,600
+    2026-03-01T00:01:00Z,bytes,,web2,1200
+    """
+  web1 = `bytes{host="web1",zone="eu"}  change +600  peak 10/s  avg 10/s`
+  expect readings([("long.csv", text)], Kinds { counters: ["bytes"] })
+    == [web1, `bytes{host="web2"}  change +1,200  peak 20/s  avg 20/s`]
+  expect readings([("long.csv", text)], Kinds {
+    counters: ["bytes"],
+    gauges: [`bytes{host="web2"}`],
+  }) == [web1, `bytes{host="web2"}  change +1,200  peak 1,200  avg 600`]
+}
+
+const a_csv = """
+  time,jobs_total
+  2026-03-01T00:00:00Z,0
+  2026-03-01T00:01:00Z,60
+  2026-03-01T00:02:00Z,120
+  """
+
+// `first` is the value at 00:02, if there's a row for that.
+fn b_csv(first: Int?) -> Text {
+  seam = first.map(value => "1772323320;jobs_total;{value}\n") else ""
+  "time;name;value\n{seam}1772323380;jobs_total;300\n1772323440;jobs_total;360\n"
+}
+
+test "the seam between two files is an interval like any other" {
+  given: List<(Text, Text)> = [("a.csv", a_csv), ("b.csv", b_csv(each(some(120), none)))]
+  expect readings(each(given, given.reversed())) == ["jobs_total  change +360  peak 3/s  avg 1.5/s"]
+}
+
+test "two values at one time are refused, and the two files that differ are named" {
+  given: List<(Text, Text)> = [
+    ("early.csv", "time,jobs_total\n1772323200,0\n"),
+    ("a.csv", a_csv),
+    ("same.csv", b_csv(120)),
+    ("b.csv", b_csv(121)),
+  ]
+
+  expect refusal(given)
+    == "jobs_total has different values in a.csv and b.csv at 2026-03-01 00:02:00"
+}
+
+// A file in which `temp` has one value, at these seconds of 1 March 2026.
+fn temps(value: Int, seconds: [Int]) -> Text {
+  "time,temp\n" + seconds.map(second => "{1_772_323_200 + second},{value}\n").join("")
+}
+
+test "one file can fill another's gap" {
+  month = temps(10, fixtures.paced(0, [(10, 60), (1, 600), (10, 60)]))
+  fill = temps(20, fixtures.paced(660, [(8, 60)]))
+  expect readings([("month.csv", month)]) == ["temp  change 0  peak 10  avg 10  66% covered"]
+  expect readings([("month.csv", month), ("fill.csv", fill)]) == ["temp  change 0  peak 20  avg 13"]
+}
+
+test "series are stacked in the order that they first appear" {
+  given: List<(Text, Text)> = [
+    ("1.csv", "time,c,a\n5,,1\n"),
+    ("2.csv", "time,name,value\n9,d,1\n0,a,1\n0,b,1\n0,c,1\n"),
+  ]
+  expect opened(given).map(one => one.name) == ["c", "a", "d", "b"]
+}
+
+test "a file with only a header is fine, if another has samples" {
+  header: Text = each("time,jobs_total", "time;name;value\n", "time|metric|host|value\r\n")
+  expect readings([("header.csv", header), ("a.csv", a_csv)]) == readings([("a.csv", a_csv)])
+  expect refusal([("1.csv", header), ("2.csv", header)]) == "the files have no measurements"
+  expect refusal([("1.csv", each(header, "time,a\n0,\n"))]) == "the file has no measurements"
+}
+
+test "an option has to name a series in one of the files" {
+  given: List<(Text, Text)> = [("1.csv", "time,a\n0,1\n"), ("2.csv", "time,b\n0,1\n")]
+  expect opened(given, Kinds { counters: ["b"] }).map(one => one.kind) == [:gauge, :counter]
+  expect refusal(given, Kinds { counters: ["d"] }) == `no series is named "d"`
+}
+
+test "one bad file has them all refused, and it's named if there are several" {
+  good: (Text, Text) = ("good.csv", "time,value\n2026-03-01T00:00:00Z,1\n2026-03-01T00:01:00Z,3\n")
+  expect readings([good]) == ["value  change +2  peak 3  avg 2"]
+
+  (text, reason): (Text, Text) = each(
+    ("time,name,value\n0,a,1\n60,,2\n", "line 3: the row has no name"),
+    ("", "the file is empty"),
+    ("time,a\n5,1\n5,2\n", "a has two different values at 1970-01-01 00:00:05"),
+  )
+  expect refusal([good, ("bad.csv", text)]) == "bad.csv: {reason}"
+  expect refusal([("bad.csv", text)]) == reason
+}

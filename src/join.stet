@@ -1,0 +1,52 @@
+// Joins the series that several files have under one name.
+import ./series { Sample, Series }
+
+// What one file has of a series.
+pub data Part { file: Text, series: Series }
+
+// Two files whose parts of a series seem to come from two machines.
+pub data Clash { series: Text, files: (Text, Text), reason: Reason }
+
+pub type Reason = two_values(at: Moment)
+
+// Returns a series for each name, in the order that the names first appear. Parts with one name
+// have to be of one kind.
+pub fn by_name(take parts: List<Part>) -> List<Series> {
+  var groups = Map<Text, List<Part>>()
+  for part in take parts {
+    name = copy part.series.name
+    groups.get_or_insert(name, []).push(part)
+  }
+
+  groups.keys().map(name => joined(replace(edit groups[name], [])))
+}
+
+fn joined(take parts: List<Part>) -> Series {
+  require not parts.is_empty()
+
+  // A series that's in one file is neither copied nor sorted again.
+  if parts.size == 1 { return parts.remove(0).series }
+
+  var samples = List<Sample>()
+  for part in parts { samples.extend(part.series.samples) }
+  Series.new(parts[0].series.name, parts[0].series.kind, samples) catch e {
+    :two_values(at) = e else panic("the parts are of one kind")
+    fail disagreement(parts, at)
+  }
+}
+
+fn disagreement(parts: [Part], at: Moment) -> Clash {
+  first = parts.first_where(part => value_at(part.series, at) is not none)
+    else panic("a part has that time")
+  second = parts.first_where(part => {
+    value_at(part.series, at) is some(value) and value != value_at(first.series, at)
+  }) else panic("another part has another value")
+
+  Clash { series: first.series.name, files: (first.file, second.file), reason: :two_values(at) }
+}
+
+// Returns none unless there's a sample at just that time.
+fn value_at(one: Series, at: Moment) -> F64? {
+  sample = try one.samples.get(one.count_before(at))
+  if sample.at == at { sample.value } else { none }
+}

@@ -5,20 +5,23 @@ import ./kinds { Kinds }
 import ./series { Series }
 import ./times
 
+// If `is_apart`, each file's series stay separate, and are named with the file.
+pub data Choices { kinds: Kinds = Kinds {}, is_apart: Bool = false }
+
 // Returns the series to stack, at least one of which has a sample. The files' names are as they
 // were typed. `text_of` reads the file at a position, so only one file's text is held at a time.
-pub fn open<E>(names: [Text], kinds: Kinds, text_of: fn(Size) -> Text fails E) -> List<Series> {
+pub fn open<E>(names: [Text], choices: Choices, text_of: fn(Size) -> Text fails E) -> List<Series> {
   var parts = List<Part>()
   for i, file in names {
     text = text_of(i)
-    found = export.read(text, kinds) catch e {
+    found = export.read(text, choices.kinds) catch e {
       fail if names.size > 1 { BadExport { message: "{file}: {e.message}" } } else { e }
     }
 
     for series in take found { parts.push(Part { file, series }) }
   }
 
-  if kinds.unused(parts.map(part => part.series.name)) is some(name) {
+  if choices.kinds.unused(parts.map(part => part.series.name)) is some(name) {
     fail BadExport { message: "no series is named \"{name}\"" }
   }
 
@@ -27,13 +30,16 @@ pub fn open<E>(names: [Text], kinds: Kinds, text_of: fn(Size) -> Text fails E) -
     fail BadExport { message: "{subject} no measurements" }
   }
 
+  if choices.is_apart { return join.apart(parts) }
   join.by_name(parts) catch clash { fail BadExport { message: explain(clash) } }
 }
 
 fn explain(clash: Clash) -> Text {
   (first, second) = clash.files
-  match clash.reason {
+  reason = match clash.reason {
     :two_values(at) =>
       "{clash.series} has different values in {first} and {second} at {times.in_full(at)}"
   }
+
+  "{reason}. If they're from two machines, add --apart"
 }

@@ -3,18 +3,18 @@ import ./measure
 import ./readout
 
 // Each file is its name and its text.
-fn opened(given: [(Text, Text)], kinds: Kinds = Kinds {}) -> List<Series> {
-  open(given.map(file => file.0), kinds, i => given[i].1)
+fn opened(given: [(Text, Text)], choices: Choices = Choices {}) -> List<Series> {
+  open(given.map(file => file.0), choices, i => given[i].1)
 }
 
-fn refusal(given: [(Text, Text)], kinds: Kinds = Kinds {}) -> Text {
-  _ = opened(given, kinds) catch e { return e.message }
+fn refusal(given: [(Text, Text)], choices: Choices = Choices {}) -> Text {
+  _ = opened(given, choices) catch e { return e.message }
   "accepted"
 }
 
 // Returns each series' name and its readings, from the first sample of all to the last.
-fn readings(given: [(Text, Text)], kinds: Kinds = Kinds {}) -> List<Text> {
-  all = opened(given, kinds)
+fn readings(given: [(Text, Text)], choices: Choices = Choices {}) -> List<Text> {
+  all = opened(given, choices)
   moments = all.flat_map(one => one.samples.map(sample => sample.at))
   (some(first), some(last)) = (moments.min(), moments.max()) else panic("there's a sample")
   all.map(one => {
@@ -50,12 +50,12 @@ test "the options decide the kinds of labelled series" {
     2026-03-01T00:01:00Z,bytes,,web2,1200
     """
   web1 = `bytes{host="web1",zone="eu"}  change +600  peak 10/s  avg 10/s`
-  expect readings([("long.csv", text)], Kinds { counters: ["bytes"] })
+  expect readings([("long.csv", text)], Choices { kinds: Kinds { counters: ["bytes"] } })
     == [web1, `bytes{host="web2"}  change +1,200  peak 20/s  avg 20/s`]
-  expect readings([("long.csv", text)], Kinds {
-    counters: ["bytes"],
-    gauges: [`bytes{host="web2"}`],
-  }) == [web1, `bytes{host="web2"}  change +1,200  peak 1,200  avg 600`]
+
+  kinds = Kinds { counters: ["bytes"], gauges: [`bytes{host="web2"}`] }
+  expect readings([("long.csv", text)], Choices { kinds })
+    == [web1, `bytes{host="web2"}  change +1,200  peak 1,200  avg 600`]
 }
 
 const a_csv = """
@@ -85,7 +85,26 @@ test "two values at one time are refused, and the two files that differ are name
   ]
 
   expect refusal(given)
-    == "jobs_total has different values in a.csv and b.csv at 2026-03-01 00:02:00"
+    == "jobs_total has different values in a.csv and b.csv at 2026-03-01 00:02:00" + advice
+}
+
+const advice = ". If they're from two machines, add --apart"
+
+test "--apart keeps each file's series separate" {
+  expect readings([("a.csv", a_csv), ("b.csv", b_csv(121))], Choices { is_apart: true }) == [
+    "a.csv: jobs_total  change +120  peak 1/s  avg 1/s  50% covered",
+    "b.csv: jobs_total  change +239  peak 2.98333/s  avg 1.99167/s  50% covered",
+  ]
+}
+
+test "with --apart, the name without the file decides the kind" {
+  file: Text = `./{1}.csv`
+  given: List<(Text, Text)> = [(file, "time,a_total,b_total,c\{x=1}\n0,1,2,3\n")]
+  kinds = Kinds { counters: ["c"], gauges: ["b_total"] }
+  expect opened(given, Choices { kinds, is_apart: true }).map(one => "{one.name} {one.kind.name}")
+    == ["{file}: a_total counter", "{file}: b_total gauge", "{file}: c\{x=1} counter"]
+  expect refusal(given, Choices { kinds: Kinds { gauges: ["{file}: a_total"] }, is_apart: true })
+    == "no series is named \"{file}: a_total\""
 }
 
 // A file in which `temp` has one value, at these seconds of 1 March 2026.
@@ -117,8 +136,9 @@ test "a file with only a header is fine, if another has samples" {
 
 test "an option has to name a series in one of the files" {
   given: List<(Text, Text)> = [("1.csv", "time,a\n0,1\n"), ("2.csv", "time,b\n0,1\n")]
-  expect opened(given, Kinds { counters: ["b"] }).map(one => one.kind) == [:gauge, :counter]
-  expect refusal(given, Kinds { counters: ["d"] }) == `no series is named "d"`
+  expect opened(given, Choices { kinds: Kinds { counters: ["b"] } }).map(one => one.kind)
+    == [:gauge, :counter]
+  expect refusal(given, Choices { kinds: Kinds { counters: ["d"] } }) == `no series is named "d"`
 }
 
 test "one bad file has them all refused, and it's named if there are several" {

@@ -1,4 +1,4 @@
-// Joins the series that several files have under one name.
+// Joins the series that several files have under one name, or keeps them apart.
 import ./series { Sample, Series }
 
 // What one file has of a series.
@@ -8,6 +8,17 @@ pub data Part { file: Text, series: Series }
 pub data Clash { series: Text, files: (Text, Text), reason: Reason }
 
 pub type Reason = two_values(at: Moment)
+
+// Returns each part as a series of its own, as in "web1.csv: jobs_total".
+pub fn apart(take parts: List<Part>) -> List<Series> {
+  var all = List<Series>()
+  for part in take parts {
+    name = "{part.file}: {part.series.name}"
+    all.push(part.series.renamed(name))
+  }
+
+  all
+}
 
 // Returns a series for each name, in the order that the names first appear. Parts with one name
 // have to be of one kind.

@@ -21,6 +21,7 @@ data Options {
   // treat this series as a counter, with any labels, as if it ended in _total
   counters: List<Text>,
   gauges: List<Text>,  // treat this series as a gauge, with any labels, whatever its name
+  apart: Bool,         // keep each file's series separate, even if they have the same name
 } where not counters.any(name => gauges.has(name)), "a series can't be both a counter and a gauge"
 
 type Files = List<cli.File> where it.size > 0
@@ -35,7 +36,11 @@ const time_to_stop = 5s
 fn load(options: Options) -> List<Series> {
   kinds = Kinds { counters: options.counters, gauges: options.gauges }
   names = options.files.map(file => Text(file.text()))
-  files.open(names, kinds, i => io.read_text(options.files[i].path()))
+  files.open(
+    names,
+    files.Choices { kinds, is_apart: options.apart },
+    i => io.read_text(options.files[i].path()),
+  )
 }
 
 // Takes over the terminal, runs the view until it ends, and then puts the terminal back.

@@ -86,3 +86,15 @@ test "there has to be a file" {
   Env.arguments = []
   expect main() == 2
 }
+
+test "two machines' files are refused, and then open with --apart" {
+  run_as_written()
+  Fs.files["web2.csv"] = copy "time,heat\n60,35\n".bytes
+  Env.arguments = ["export.csv", "web2.csv"]
+  expect main() == 1 and Stdout.out.is_empty() and Log.lines.any(line => line.contains("--apart"))
+
+  Env.arguments = ["export.csv", "--apart", "web2.csv"]
+  Stdin.after(1s, "q")
+  expect main() == 0
+  expect Stdout.out.contains("export.csv: heat") and Stdout.out.contains("web2.csv: heat")
+}

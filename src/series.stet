@@ -91,6 +91,8 @@ fn without_repeats(sorted: [Sample]) -> List<Sample> {
   kept
 }
 
+pub fn Series.renamed(take self, name: Str) -> Series { Series { ..self, name } }
+
 // Interval i is the time from sample i to the next sample.
 pub fn Series.is_gap(self, interval: Size) -> Bool {
   require interval + 1 < @samples.size

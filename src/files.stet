@@ -39,6 +39,7 @@ fn explain(clash: Clash) -> Text {
   reason = match clash.reason {
     :two_values(at) =>
       "{clash.series} has different values in {first} and {second} at {times.in_full(at)}"
+    :interleaved => "{clash.series} overlaps in {first} and {second}, but never at the same time"
   }
 
   "{reason}. If they're from two machines, add --apart"

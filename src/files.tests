@@ -112,6 +112,16 @@ fn temps(value: Int, seconds: [Int]) -> Text {
   "time,temp\n" + seconds.map(second => "{1_772_323_200 + second},{value}\n").join("")
 }
 
+test "two files whose samples take turns are refused" {
+  given: List<(Text, Text)> = [
+    ("web1.csv", temps(20, [0, 60, 120])),
+    ("web2.csv", temps(60, [30, 90, 150])),
+  ]
+  expect refusal(given)
+    == "temp overlaps in web1.csv and web2.csv, but never at the same time" + advice
+  expect opened(given, Choices { is_apart: true }).size == 2
+}
+
 test "one file can fill another's gap" {
   month = temps(10, fixtures.paced(0, [(10, 60), (1, 600), (10, 60)]))
   fill = temps(20, fixtures.paced(660, [(8, 60)]))

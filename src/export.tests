@@ -1,6 +1,7 @@
 import random { Rng }
 import zone
 import ./fixtures { SampleCount, pick }
+import ./writing { any_csv, any_missing_mark, any_spelling }
 
 // Returns each series as its name, its kind and its samples, with their times in seconds.
 fn summary(text: Str, kinds: Kinds = Kinds {}) -> List<Text> {
@@ -69,27 +70,6 @@ test "every value that's written is read back" (cells: List<(Value?, Value?)>) {
   expect all[1].samples[1..].map(sample => sample.value) == cells.filter_map(pair => pair.1)
 }
 
-// Writes a number of microseconds exactly, in a unit that leaves this many places after the point.
-fn unix_time(micros: Int, places: Int) -> Text {
-  (size, unit) = (micros.abs(), 10.pow(places))
-  digits = "{size / unit}.{(size % unit).zero_pad(places)}".without_trailing_zeros()
-  if micros < 0 { "-{digits}" } else { digits }
-}
-
-fn any_spelling(edit rng: Rng, at: Moment) -> Text {
-  iso = "%Y-%m-%dT%H:%M:%S%.f"
-  var spellings: List<Text> = [
-    unix_time(at.micros(), 6),
-    zone.format(iso, at).replace("T", " "),
-    zone.format(iso, at) + "Z",
-    zone.format(iso, at + 5h + 30m) + "+05:30",
-    zone.format(iso, at - 8h) + "-0800",
-  ]
-
-  if at.micros().abs() >= 100_000_000_000_000 { spellings.push(unix_time(at.micros(), 3)) }
-  pick(edit rng, spellings)
-}
-
 const made_up: List<(Text, Kind)> = [
   ("heat", :gauge),
   (`hits_total{path="/a;b|c",code="200"}`, :counter),
@@ -112,7 +92,7 @@ fn any_table(edit rng: Rng, count: Size) -> Table {
             and (i == column or rng.chance(0.7)) {
           row.push("{found.value}")
         } else {
-          row.push(pick(edit rng, ["", " ", "-", "NaN", "null", "NA", "N/A"]))
+          row.push(any_missing_mark(edit rng))
         }
       }
 
@@ -124,22 +104,9 @@ fn any_table(edit rng: Rng, count: Size) -> Table {
   Table { samples, rows }
 }
 
-// Writes a header and the rows, with any separator, quoting, padding and line ends.
 fn any_file(edit rng: Rng, rows: [List<Text>]) -> Text {
-  separator = pick(edit rng, [",", ";", "\t", "|"])
-  line_end = pick(edit rng, ["\n", "\r\n"])
   header: List<Text> = ["time"] + made_up.map(column => column.0)
-  var lines = List<Text>()
-  for row in [header] + rows {
-    cells = row.map(cell => {
-      padded = if not cell.is_empty() and rng.chance(0.1) { " {cell} " } else { cell }
-      if cell.has('"') or rng.chance(0.1) { "\"{padded.replace(`"`, `""`)}\"" } else { padded }
-    })
-
-    lines.push(cells.join(separator))
-  }
-
-  pick(edit rng, ["", "\u{feff}"]) + lines.join(line_end) + pick(edit rng, ["", line_end])
+  any_csv(edit rng, [header] + rows)
 }
 
 test "every sample is read back at its time, however it's written" (count: SampleCount, seed: u64) {

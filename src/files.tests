@@ -1,6 +1,9 @@
-import ./fixtures
+import random { Rng }
+import ./fixtures { SampleCount, pick }
 import ./measure
 import ./readout
+import ./series { Kind, Sample }
+import ./writing { any_csv, any_missing_mark, any_spelling }
 
 // Each file is its name and its text.
 fn opened(given: [(Text, Text)], choices: Choices = Choices {}) -> List<Series> {
@@ -162,4 +165,99 @@ test "one bad file has them all refused, and it's named if there are several" {
   )
   expect refusal([good, ("bad.csv", text)]) == "bad.csv: {reason}"
   expect refusal([("bad.csv", text)]) == reason
+}
+
+// A made-up series, as a wide file names it and as a long one does.
+table Made | full: Str                                | metric: Str  | host: Str | zone: Str | kind: Kind {
+  bare     | `heat`                                   | "heat"       | ""        | ""        | :gauge
+  by_host  | `heat{host="eu"}`                        | "heat"       | "eu"      | ""        | :gauge
+  by_zone  | `heat{zone="eu"}`                        | "heat"       | ""        | "eu"      | :gauge
+  odd      | `hits_total{host="a,b;c|d",zone="\\\""}` | "hits_total" | "a,b;c|d" | `\"`      | :counter
+}
+
+data Row { series: Made, sample: Sample }
+
+// Deals a series' samples into files, in a way that has to be accepted: in stretches that may
+// overlap, or with one file filling a hole in another.
+fn any_division(edit rng: Rng, samples: [Sample], files: Size) -> List<List<Sample>> {
+  cuts = List.filled_by(files + 1, _ => rng.between(0, samples.size)).sorted()
+  var shares = List.filled_by(files, i => {
+    first = if i == 0 { 0 } else { max(cuts[i] - pick(edit rng, [0, 0, 1, 9]), 0) }
+    copy samples[first..if i == files - 1 { samples.size } else { cuts[i + 1] }]
+  })
+
+  if files >= 3 and rng.chance(0.3) { shares[0] += replace(edit shares[2], []) }
+  rng.shuffle(edit shares)
+  shares
+}
+
+fn any_long_file(edit rng: Rng, rows: [Row]) -> Text {
+  var order: List<Size> = [0, 1, 2, 3]
+  rng.shuffle(edit order)
+  headings: List<Text> = [
+    pick(edit rng, ["name", "Metric"]),
+    "host",
+    "zone",
+    pick(edit rng, ["value", "VALUE"]),
+  ]
+  var lines: List<List<Text>> = [["time"] + order.map(i => headings[i])]
+  for row in rows {
+    cells: List<Text> = [row.series.metric, row.series.host, row.series.zone, "{row.sample.value}"]
+    lines.push([any_spelling(edit rng, row.sample.at)] + order.map(i => cells[i]))
+  }
+
+  any_csv(edit rng, lines)
+}
+
+fn any_wide_file(edit rng: Rng, rows: [Row]) -> Text {
+  var order = Made.all.map(made => made)
+  rng.shuffle(edit order)
+  var lines: List<List<Text>> = [["time"] + order.map(made => Text(made.full))]
+  for at, together in rows.group_by(row => row.sample.at) {
+    cells = order.map(made => {
+      row = together.first_where(other => other.series == made)
+        else return any_missing_mark(edit rng)
+      "{row.sample.value}"
+    })
+
+    lines.push([any_spelling(edit rng, at)] + cells)
+  }
+
+  any_csv(edit rng, lines)
+}
+
+// Everything that's drawn or read comes from a Series, so equal ones have equal plots and readings.
+test "the same samples make the same series, however they're divided among files" (
+  count: SampleCount,
+  seed: u64,
+) {
+  var rng = random.new(seed)
+  pace = fixtures.any_pace(edit rng)
+  var whole = List<Series>(), files = List.filled(rng.between(1, 4), List<Row>())
+  for series in Made.all {
+    samples = fixtures.any_samples(edit rng, series.kind, pace, count / 2 + 1)
+    whole.push(Series.new(series.full, series.kind, samples))
+    for i, share in any_division(edit rng, samples, files.size) {
+      files[i] += share.map(sample => Row { series, sample })
+    }
+  }
+
+  var given = List<(Text, Text)>()
+  for i, edit rows in files {
+    rng.shuffle(edit rows)
+    text = if rng.chance(0.5) {
+      any_long_file(edit rng, rows)
+    } else {
+      any_wide_file(edit rng, rows)
+    }
+
+    given.push(("{i}.csv", text))
+  }
+
+  expect opened(given).sorted_by(one => one.name[..]) == whole.sorted_by(one => one.name[..])
+}
+
+test "zero is one value, whichever sign each file gives it" {
+  given: List<(Text, Text)> = [("1.csv", "time,a\n0,-0\n9,-0\n"), ("2.csv", "time,a\n0,0\n9,0\n")]
+  expect readings(each(given, given.reversed())) == ["a  change 0  peak 0  avg 0"]
 }

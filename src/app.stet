@@ -42,6 +42,8 @@ pub type CursorAction =
 pub type App {
   pub readonly series: Frozen<List<Series>>,
   pub readonly window: Window,
+  pub readonly search: Text = "",
+  pub readonly matches: List<Size>,  // the positions of the series that the search lets through
   pub readonly selected: Size = 0,
   pub readonly is_alone: Bool = false,  // whether the selected series has the screen to itself
   pub readonly a: Moment,
@@ -69,7 +71,32 @@ pub fn App.new(take all: List<Series>) -> App {
   third = window.span() / 3
   a = (window.start + third).round_down(cursor_step(window))
   b = (window.end - third).round_up(cursor_step(window))
-  App { measured: List.filled(all.size, none), series: Frozen.of(all), window, a, b }
+  matches = matching(all, "")
+  App { measured: List.filled(all.size, none), series: Frozen.of(all), window, matches, a, b }
+}
+
+fn matching(all: [Series], text: Str) -> List<Size> {
+  wanted = text.lower_ascii()
+  var found = List<Size>()
+  for i, one in all {
+    if one.name.lower_ascii().contains(wanted) { found.push(i) }
+  }
+
+  found
+}
+
+// Shows only the series whose names contain the text. If none does, it returns false.
+pub fn App.search_for(edit self, text: Str) -> Bool {
+  found = matching(@series.value, text)
+  if found.is_empty() { return false }
+  if not found.has(@selected) { @selected = found[0] }
+  (@search, @matches) = (text, found)
+  true
+}
+
+// The selected series' position among the matches.
+pub fn App.selected_match(self) -> Size {
+  @matches.find(@selected) else panic("the selected series matches")
 }
 
 // A cursor stops at multiples of this, so it lands on round times.
@@ -124,7 +151,8 @@ fn App.change_view(edit self, action: ViewAction) {
       border = (@b - @a).abs() / 10
       @window = @window.showing(min(@a, @b) - border, max(@a, @b) + border)
     }
-    :select(direction) => @selected = (@selected + direction.sign).clamp(0, @series.value.size - 1)
+    :select(direction) =>
+      @selected = @matches[(@selected_match() + direction.sign).clamp(0, @matches.size - 1)]
     :toggle_alone => @is_alone = not @is_alone
   }
 }

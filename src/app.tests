@@ -50,3 +50,11 @@ test "the cursors never leave the data" (actions: List<Action>) {
   app = after(actions)
   expect [app.a, app.b].all(at => second(0) <= at <= second(7200))
 }
+
+test "a search ignores the case of ASCII letters, and no others" {
+  var app =
+    App.new(["Heat", "HEATER", "Été", "été"].map(name => series_of(:gauge, [(0, 1.0)], name)))
+  expect app.search_for("hEaT") and app.matches == [0, 1]
+  expect app.search_for("ÉT") and app.matches == [2]
+  expect not app.search_for("heat ") and app.matches == [2] and app.search == "ÉT"
+}

@@ -74,18 +74,20 @@ pub fn draw(edit frame: Frame, edit app: App, edit last_plots: Frozen<Plots>?) {
   draw_cursor_times(edit frame, app)
 }
 
-// Shares the rows among the series. If they don't all fit, it shows the selected one's page.
+// Shares the rows among the matching series. If they don't all fit, it shows the selected one's
+// page.
 fn arrange(edit app: App, columns: Size, rows: Size) -> List<Panel> {
-  total = app.series.value.size
+  total = app.matches.size
   count = if app.is_alone { 1 } else { min(max(rows / readable_panel_rows, 1), total) }
-  first = min(app.selected / count * count, total - count)
+  first = min(app.selected_match() / count * count, total - count)
   List.filled_by(count, i => {
     (top, bottom) = (rows * i / count, rows * (i + 1) / count - baseline_rows)
-    readings = app.readings(first + i)
-    one = app.series.value[first + i]
+    index = app.matches[first + i]
+    readings = app.readings(index)
+    one = app.series.value[index]
     heading = title.rows(one, readout.summary(one, readings), columns, bottom - top - min_plot_rows)
     Panel {
-      index: first + i,
+      index,
       top: rows_above_panels + top + heading.size,
       rows: bottom - top - heading.size,
       title: heading,
@@ -118,15 +120,29 @@ fn plots_for(app: App, shapes: [Shape], columns: Size, last: Frozen<Plots>?) -> 
 }
 
 fn draw_heading(edit frame: Frame, app: App, panels: [Panel]) {
-  window = app.window
-  total = app.series.value.size
-  (first, last) = (panels[0].index + 1, panels[0].index + panels.size)
-  var parts: List<Text> = ["{times.rough_range(window.start, window.end)} UTC"]
-  if panels.size < total {
-    parts.push("series {if first < last { "{first}–{last}" } else { "{first}" }} of {total}")
+  span = "{times.rough_range(app.window.start, app.window.end)} UTC"
+  first = app.matches.count(index => index <= panels[0].index)
+  page = if panels.size > 1 { "{first}–{first + panels.size - 1}" } else { "{first}" }
+  is_paged = panels.size < app.matches.size
+  heading = if not app.search.is_empty() {
+    search_heading(app, span, if is_paged { ", showing {page}" } else { "" }, frame.columns)
+  } else if is_paged {
+    "{span}   series {page} of {app.matches.size}"
+  } else {
+    span
   }
 
-  frame.put(0, 0, tui.truncate(parts.join("   "), frame.columns), Style { bold: true })
+  frame.put(0, 0, tui.truncate(heading, frame.columns), Style { bold: true })
+}
+
+// A narrow screen still has to say that series are hidden, so there the search comes first.
+fn search_heading(app: App, span: Str, page: Str, width: Size) -> Text {
+  count = "{app.matches.size} of {app.series.value.size} match{page}"
+  for heading in ["{span}   search \"{app.search}\": {count}", "{span}   search: {count}"] {
+    if tui.display_width(heading) <= width { return heading }
+  }
+
+  "search: {count}   {span}"
 }
 
 fn draw_title(edit frame: Frame, app: App, panel: Panel, color: Color) {

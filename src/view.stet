@@ -9,8 +9,9 @@ import ./window { Window }
 
 pub data State { app: App, dialog: Dialog = :closed, plots: Frozen<stack.Plots>? = none }
 
-pub type Dialog = closed | help | time(TimeEntry)
+pub type Dialog = closed | help | time(TimeEntry) | search(SearchEntry)
 pub data TimeEntry { typed: Text, was_refused: Bool = false }
+pub data SearchEntry { typed: Text = "", unmatched: Text? = none }
 
 const hints = "? help  q quit  ←→ pan  +- zoom  ↑↓ series  ,.<> move cursor  Tab other cursor"
 
@@ -22,6 +23,7 @@ const key_help: List<(Text, Text)> = [
   ("0  z", "show everything, or zoom to the cursors"),
   ("↑ ↓  k j", "select a series"),
   ("Enter", "show it alone, or show them all again"),
+  ("/", "search for series by name"),
   ("Tab  a b", "choose the active cursor"),
   (", .  < >", "move it by a step, or by ten"),
   ("[ ]", "move it to the previous or the next sample"),
@@ -67,6 +69,7 @@ pub fn show(edit state: State) {
 
   if ui.is_pressed(:char('q')) { ui.quit() }
   if ui.is_pressed(:char('?')) { state.dialog = :help }
+  if ui.is_pressed(:char('/')) { state.dialog = :search(SearchEntry {}) }
   if ui.is_pressed(:char('t')) {
     state.dialog = :time(TimeEntry { typed: times.in_full(state.app.moment_of(state.app.active)) })
   }
@@ -81,6 +84,7 @@ pub fn show(edit state: State) {
     :closed => false
     :help => help_dialog()
     :time(entry) => time_dialog(edit state.app, edit entry)
+    :search(entry) => search_dialog(edit state.app, edit entry)
   }
 
   if is_done { state.dialog = :closed }
@@ -135,4 +139,22 @@ fn typed_time(window: Window, text: Str) -> Moment? {
   }
 
   times.parse(text, :dates)
+}
+
+// Returns true when the user has found something, or given up.
+fn search_dialog(edit app: App, edit entry: SearchEntry) -> Bool {
+  var is_done = false
+  ui.dialog("search", "Search (empty shows all)", () => {
+    if ui.text_input("search", edit entry.typed) {
+      if app.search_for(entry.typed) { is_done = true } else { entry.unmatched = entry.typed }
+    }
+
+    if entry.unmatched is some(text) {
+      ui.label("Nothing matches \"{text}\".", style: Style { color: :red })
+    }
+
+    if ui.is_pressed(:escape) { is_done = true }
+  })
+
+  is_done
 }

@@ -376,6 +376,7 @@ fn check_screen(screen: Str, width: Size, app: App, all: [PlainSeries]) {
   panels = readback.panels(screen, width)
   expect panels.any(panel => panel.title.starts_with(" n{app.selected} "))
   for panel in panels {
+    expect panel.title[1..3].contains(app.search.lower_ascii())
     one = all[panel.title[2..3].to_int() else panic("a title begins with its series' name")]
     expect panel.wrong_dots(one, first, last) == []
     expect panel.baseline.all(mark => mark is '─' | '┬' | '░' | '↺' | '↯')
@@ -432,6 +433,9 @@ test "after any keys, the screen shows all of the data and nothing else" (
     }
 
     for _ in 0..2 { session.send_keys(pick(edit rng, moves_and_looks)) }
+    if rng.chance(0.3) {
+      session.send_keys("/{pick(edit rng, ["", "N", "0", "n1", "2"])}\r")
+    }
   }
 }
 
@@ -471,4 +475,80 @@ test "a title is whole wherever there's room, and never has part of a reading" (
     expect shown_name == without_spaces(name) or shown_name.trim_suffix("/s").ends_with("…")
     expect [0, 1, 2, 3].any(n => shown == shown_name + without_spaces(readings[..n].join("")))
   }
+}
+
+const web1 = `bytes{host="web1",zone="eu"}`
+const web2 = `bytes{host="web2"}`
+
+fn two_hosts() -> App {
+  App.new([
+    series_of(:gauge, [(march_1, 0.0), (march_1 + 60, 600.0)], web1),
+    series_of(:gauge, [(march_1, 0.0), (march_1 + 60, 1200.0)], web2),
+  ])
+}
+
+fn hosts_after(keys: Str) -> Text {
+  var app = two_hosts()
+  render(edit app, (80, 24), "e{keys}")
+}
+
+test "a search leaves only the series that match, with the same readings, view and cursors" {
+  before = hosts_after("j")
+  screen = hosts_after("/WEB2\r")
+  expect screen.contains(web2) and not screen.contains("web1")
+  expect screen.lines()[0] == before.lines()[0] + `   search "WEB2": 1 of 2 match`
+  expect readings_on(screen) == readings_on(before)[1..]
+  expect screen.contains("change +1,200  peak 1,200  avg 600\n")
+}
+
+test "a search that finds nothing says so and stays open, and Esc changes nothing" {
+  expect hosts_after("/WEB2\r/web9\r").contains(`Nothing matches "web9".`)
+  expect hosts_after("/WEB2\r/{each("web9\r", "web1", "", "q+.")}{escape}")
+    == hosts_after("/WEB2\r")
+  expect hosts_after("/web9\r\x7f2\r") == hosts_after("/web2\r")
+}
+
+test "an empty search shows them all again" { expect hosts_after("/WEB2\r/\r") == hosts_after("j") }
+
+test "the help lists the search" {
+  expect screen_after("?").contains("search for series by name")
+}
+
+// A month of series named "n0 even", "n1 odd" and so on.
+fn many_series() -> App {
+  App.new(List.filled_by(24, i => {
+    name = "n{i} {if i % 2 == 0 { "even" } else { "odd" }}"
+    series_of(:gauge, [(march_1, 1.0), (march_1 + 30 * day, 2.0)], name)
+  }))
+}
+
+// Returns the first word of each name on the screen, and that of the selected one.
+fn names_after(keys: Str) -> (Text, Text) {
+  var app = many_series()
+  panels = readback.panels(render(edit app, (80, 24), keys), 80)
+  (panels.map(panel => Text(panel.title.trim().cut(' ').0)).join(" "), "n{app.selected}")
+}
+
+test "the selected series stays selected if it matches, and otherwise the first match is" {
+  expect names_after("jjj/odd\r") == ("n1 n3 n5", "n3")
+  expect names_after("jjjj/odd\r") == ("n1 n3 n5", "n1")
+  expect names_after("/2 e\r") == ("n2 n12 n22", "n2")
+}
+
+test "the arrows and Enter work among the matches" {
+  expect names_after("/odd\rk") == ("n1 n3 n5", "n1")
+  expect names_after("/odd\r{down}jj") == ("n7 n9 n11", "n7")
+  expect names_after("/even\r{"j".repeat(15)}") == ("n18 n20 n22", "n22")
+  expect names_after("/odd\r\rj") == ("n3", "n3")
+}
+
+test "the heading has the number of matches, however narrow the screen is" {
+  month = "2026-03-01 00:00 – 2026-03-31 00:00 UTC"
+  (width, heading): (Int, Text) = each(
+    (100, "{month}   search \"odd\": 12 of 24 match, showing 4–6"),
+    (80, "{month}   search: 12 of 24 match, showing 4–6"),
+    (40, "search: 12 of 24 match, showing 4–6   2…"),
+  )
+  var app = many_series()
+  expect render(edit app, (width, 24), "/odd\rjjj").lines()[0] == heading
 }

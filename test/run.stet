@@ -67,6 +67,10 @@ fn explore_hosts(terminal: net.Conn, edit screen: tui.Pane) {
 
   terminal.add("e".bytes)
   wait_for(terminal, edit screen, "change +2,678,340  peak 1/s  avg 1/s")
+
+  terminal.add("/WEB49\r".bytes)
+  wait_for(terminal, edit screen, "1 of 50 match")
+  wait_for(terminal, edit screen, "change +133,917,000  peak 50/s  avg 50/s")
 }
 
 // Starts the program, lets `explore` type into it, and then quits it.

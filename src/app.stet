@@ -56,6 +56,22 @@ pub type App {
   claim every i, kept in @measured {
     if kept is some(known) { identical(known, measure.between(@series.value[i], @a, @b)) }
   }
+  claim are_matches(@matches, @series.value, @search) and @matches.has(@selected)
+
+spec fn is_match(one: Series, text: Str) -> Bool {
+  one.name.lower_ascii().contains(text.lower_ascii())
+}
+
+// These are the positions of all the series that match and no others, in order.
+spec fn are_matches(found: [Size], all: [Series], text: Str) -> Bool {
+  (every index in found { index < all.size and is_match(all[index], text) })
+    and (every index in 0..all.size {
+      if is_match(all[index], text) { found.has(index) }
+    })
+    and every i in 0..found.size {
+      every j in 0..i { found[j] < found[i] }
+    }
+}
 
 const pans_per_window = 8
 const most_steps_per_window = 120
@@ -72,10 +88,13 @@ pub fn App.new(take all: List<Series>) -> App {
   a = (window.start + third).round_down(cursor_step(window))
   b = (window.end - third).round_up(cursor_step(window))
   matches = matching(all, "")
+  prove appears_at(all[0].name.lower_ascii(), "".lower_ascii(), 0)
   App { measured: List.filled(all.size, none), series: Frozen.of(all), window, matches, a, b }
 }
 
 fn matching(all: [Series], text: Str) -> List<Size> {
+  claim are_matches(result, all, text)
+
   wanted = text.lower_ascii()
   var found = List<Size>()
   for i, one in all {
@@ -87,6 +106,16 @@ fn matching(all: [Series], text: Str) -> List<Size> {
 
 // Shows only the series whose names contain the text. If none does, it returns false.
 pub fn App.search_for(edit self, text: Str) -> Bool {
+  claim result == any one in @series.value { is_match(one, text) }
+  claim if result { @search == text } else { identical(self, old self) }
+  claim if result {
+    @selected
+      == if is_match(@series.value[old @selected], text) { old @selected } else { @matches[0] }
+  }
+
+  // A search never moves the view or a cursor, and changes no reading.
+  claim identical(self, App { ..old self, search: @search, matches: @matches, selected: @selected })
+
   found = matching(@series.value, text)
   if found.is_empty() { return false }
   if not found.has(@selected) { @selected = found[0] }

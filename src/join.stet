@@ -1,6 +1,8 @@
 // Joins the series that several files have under one name, or keeps them apart.
 import ./series { Sample, Series }
 
+part join_terms
+
 // What one file has of a series.
 pub data Part { file: Text, series: Series }
 
@@ -11,6 +13,11 @@ pub type Reason = two_values(at: Moment) | interleaved
 
 // Returns each part as a series of its own, as in "web1.csv: jobs_total".
 pub fn apart(take parts: List<Part>) -> List<Series> {
+  claim result.size == (old parts).size
+  claim every i, part in old parts {
+    identical(result[i].samples, part.series.samples) and result[i].kind == part.series.kind
+  }
+
   var all = List<Series>()
   for part in take parts {
     name = "{part.file}: {part.series.name}"
@@ -23,17 +30,71 @@ pub fn apart(take parts: List<Part>) -> List<Series> {
 // Returns a series for each name, in the order that the names first appear. Parts with one name
 // have to be of one kind.
 pub fn by_name(take parts: List<Part>) -> List<Series> {
+  claim succeeds == can_join(old parts)
+
+  // Every sample is used, in its own series and no other.
+  claim if succeeds {
+    every part in old parts {
+      any one in result { includes(one, part) }
+    }
+  }
+
+  claim if succeeds {
+    every one in result { comes_from(one, old parts) }
+  }
+
+  claim if succeeds {
+    every i in 0..result.size {
+      every j in 0..i { result[j].name != result[i].name }
+    }
+  }
+
+  var groups = grouped(parts), all = List<Series>()
+  names = groups.keys()
+  spec before = groups
+  proof groups_decide(old parts, before)
+  for i, name in names {
+    invariant all.size == i
+    invariant every k in 0..i { can_join(before[names[k]]) }
+    invariant every k in i..names.size {
+      groups.get(names[k]) is some(group) and identical(group, before[names[k]])
+    }
+
+    invariant every k in 0..i {
+      all[k].name == names[k] and is_join(all[k], before[names[k]])
+    }
+
+    all.push(joined(replace(edit groups[name], [])))
+  }
+
+  prove every _, group in before { can_join(group) }
+  prove every name, group in before {
+    any one in all { one.name == name and is_join(one, group) }
+  }
+
+  all
+}
+
+// This moves the parts, where `group_by` would copy their samples.
+fn grouped(take parts: List<Part>) -> Map<Text, List<Part>> {
+  claim are_groups(result, old parts)
+
   var groups = Map<Text, List<Part>>()
   for part in take parts {
     name = copy part.series.name
     groups.get_or_insert(name, []).push(part)
   }
 
-  groups.keys().map(name => joined(replace(edit groups[name], [])))
+  groups
 }
 
 fn joined(take parts: List<Part>) -> Series {
   require not parts.is_empty()
+  proved require every part in parts { part.series.name == parts[0].series.name }
+
+  claim succeeds == can_join(old parts)
+  claim if succeeds { result.name == (old parts)[0].series.name }
+  claim if succeeds { is_join(result, old parts) }
 
   // A series that's in one file is neither copied nor sorted again.
   if parts.size == 1 { return parts.remove(0).series }
@@ -48,9 +109,7 @@ fn joined(take parts: List<Part>) -> Series {
     }
   }
 
-  var samples = List<Sample>()
-  for part in parts { samples.extend(part.series.samples) }
-  Series.new(parts[0].series.name, parts[0].series.kind, samples) catch e {
+  Series.new(parts[0].series.name, parts[0].series.kind, samples_of(parts)) catch e {
     :two_values(at) = e else panic("the parts are of one kind")
     fail disagreement(parts, at)
   }
@@ -59,19 +118,39 @@ fn joined(take parts: List<Part>) -> Series {
 // Two exports of one machine share a time where they overlap, unless one only fills the other's
 // gap.
 fn are_interleaved(a: Series, b: Series) -> Bool {
+  claim result == take_turns(a, b)
+
   reaches_into(a, b) and reaches_into(b, a) and not share_a_time(a, b)
 }
 
 // Whether one series has a sample strictly between the other's first and last.
 fn reaches_into(one: Series, other: Series) -> Bool {
+  claim result == has_sample_inside(one, other)
+
   (some(first), some(last)) = (other.samples.first(), other.samples.last()) else return false
   one.count_through(first.at) < one.count_before(last.at)
 }
 
 // This starts where they overlap, since that's usually the first time that they share.
 fn share_a_time(a: Series, b: Series) -> Bool {
+  claim result == have_shared_time(a, b)
+
   first = b.samples.first() else return false
   a.samples[a.count_before(first.at)..].any(sample => value_at(b, sample.at) is not none)
+}
+
+fn samples_of(parts: [Part]) -> List<Sample> {
+  claim every part in parts {
+    every sample in part.series.samples { result.has(sample) }
+  }
+
+  claim every sample in result {
+    any part in parts { part.series.samples.has(sample) }
+  }
+
+  var samples = List<Sample>()
+  for part in parts { samples.extend(part.series.samples) }
+  samples
 }
 
 fn disagreement(parts: [Part], at: Moment) -> Clash {
@@ -86,6 +165,8 @@ fn disagreement(parts: [Part], at: Moment) -> Clash {
 
 // Returns none unless there's a sample at just that time.
 fn value_at(one: Series, at: Moment) -> F64? {
+  claim (result is not none) == any own in one.samples { own.at == at }
+
   sample = try one.samples.get(one.count_before(at))
   if sample.at == at { sample.value } else { none }
 }

@@ -91,6 +91,30 @@ fn without_repeats(sorted: [Sample]) -> List<Sample> {
   kept
 }
 
+// So the samples decide a series, whichever files they came from and in whatever order.
+pub proof fn samples_decide(a: Series, b: Series) {
+  require every sample in a.samples { b.samples.has(sample) }
+  require every sample in b.samples { a.samples.has(sample) }
+
+  claim a.samples == b.samples
+  claim every i in 0..a.samples.size - 1 { spans_gap(a, i) == spans_gap(b, i) }
+
+  same_start(a.samples, b.samples, min(a.samples.size, b.samples.size))
+}
+
+proof fn same_start(a: [Sample], b: [Sample], count: Int) {
+  require is_in_order(a), is_in_order(b), 0 <= count <= min(a.size, b.size)
+  require every sample in a { b.has(sample) }
+  require every sample in b { a.has(sample) }
+
+  claim every i in 0..count { a[i] == b[i] }
+
+  if count > 0 {
+    same_start(a, b, count - 1)
+    prove b.has(a[count - 1]) and a.has(b[count - 1])
+  }
+}
+
 pub fn Series.renamed(take self, name: Str) -> Series { Series { ..self, name } }
 
 // Interval i is the time from sample i to the next sample.

@@ -109,10 +109,7 @@ proof fn same_start(a: [Sample], b: [Sample], count: Int) {
 
   claim every i in 0..count { a[i] == b[i] }
 
-  if count > 0 {
-    same_start(a, b, count - 1)
-    prove b.has(a[count - 1]) and a.has(b[count - 1])
-  }
+  if count > 0 { same_start(a, b, count - 1) }
 }
 
 pub fn Series.renamed(take self, name: Str) -> Series { Series { ..self, name } }

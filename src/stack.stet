@@ -125,7 +125,7 @@ fn draw_heading(edit frame: Frame, app: App, panels: [Panel]) {
   page = if panels.size > 1 { "{first}–{first + panels.size - 1}" } else { "{first}" }
   is_paged = panels.size < app.matches.size
   heading = if not app.search.is_empty() {
-    search_heading(app, span, if is_paged { ", showing {page}" } else { "" }, frame.columns)
+    search_heading(app, span, if is_paged { ", series {page}" } else { "" }, frame.columns)
   } else if is_paged {
     "{span}   series {page} of {app.matches.size}"
   } else {

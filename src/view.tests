@@ -545,9 +545,9 @@ test "the arrows and Enter work among the matches" {
 test "the heading has the number of matches, however narrow the screen is" {
   month = "2026-03-01 00:00 – 2026-03-31 00:00 UTC"
   (width, heading): (Int, Text) = each(
-    (100, "{month}   search \"odd\": 12 of 24 match, showing 4–6"),
-    (80, "{month}   search: 12 of 24 match, showing 4–6"),
-    (40, "search: 12 of 24 match, showing 4–6   2…"),
+    (100, "{month}   search \"odd\": 12 of 24 match, series 4–6"),
+    (80, "{month}   search: 12 of 24 match, series 4–6"),
+    (40, "search: 12 of 24 match, series 4–6   20…"),
   )
   var app = many_series()
   expect render(edit app, (width, 24), "/odd\rjjj").lines()[0] == heading

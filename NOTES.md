@@ -1,18 +1,20 @@
 # Notes
 
 ## Open questions about the spec
-- **May a long file's column of times have a blank heading?** A wide file's may. The ticket refuses a long file for any blank or repeated heading, so that's taken to include the first.
+- **What should a line do where it leaves a fixed scale?** The ticket doesn't say. Leaving it out would hide a spike and look like missing data, against rules 2 and 5. So it's kept on the plot's edge, highlighted and marked, as README.md describes.
 
 ## Rules that must always hold
 1. A counter reset never appears as a negative rate.
 2. No line is drawn across an interval that's more than five times the usual spacing around it, and every other interval has its line. Every gap is marked, however short it is on the screen.
 3. The readings between the cursors come from the original samples, and are identical at every zoom. What counts as a gap never depends on the zoom, the screen or the cursors.
 4. Missing data is never taken for zero, and doesn't count toward an average.
-5. Zooming out never hides a spike.
+5. Zooming out never hides a spike. One that goes off a fixed scale is drawn as far as the plot's edge.
 6. Every sample in every file is used, in its own series and no other, or nothing opens and the reason is given.
 7. A reading that's zero by the file's own numbers shows as 0, with no sign. One that's truly small still shows, down to the limit in README.md.
 8. Once they're accepted, the same samples give each series the same plot, marks and readings, however they're divided among files, in either layout and any order.
 9. A search never moves the view or a cursor, and changes no reading.
+10. A fixed scale stays as it was set until the user changes it, through every pan, zoom, search and resize, and when its series is shown alone.
+11. Fixing or freeing a scale moves neither the view nor a cursor, and changes no reading.
 
 ## Other rules
 - A reading runs from the earlier cursor to the later one, whichever is A. One with no data behind it is a dash.
@@ -28,11 +30,15 @@
 - A gap that's under two dots wide may show only by its mark, since blanking a column could hide a spike. With a month on 80 columns, that's an outage of up to ten hours.
 - Missing data is marked before a series' first sample and after its last, from one usual spacing away: that of its first interval, or of its last.
 - With the active cursor on a sample, "sampled every" is for the interval before it, if there's one. Outside the samples, it's for the nearest interval.
-- Each scale fits what's on the screen, and a counter's starts at zero.
+- A scale that isn't fixed fits what's on the screen, and a counter's starts at zero.
+- A fixed scale has two labels, which are never rounded, and keeps them where there's no data. They share a suffix and a number of places, unless that makes them longer, as with `1` and `1G`.
+- A label is in the middle of its row, so a line can go half a row beyond a fixed scale before it's off the plot.
+- A scale's numbers are within ±1e50, and may be negative even for a counter. Spaces around them are dropped, so spaces alone are empty text.
+- `Y` sets every match even while one series is shown alone.
 - The view and the cursors stay between the first and the last sample of all, and a time that's typed outside them goes to the nearer end. The closest zoom is a millisecond. The view follows a cursor that's moved.
 - A reading has six digits, or all of those before the point. It's never cut.
 - When a gauge's change is tested for being only rounding, the samples that count are the two around each cursor that's partway along a slope. For an average, they're those that its lines join, and only if they're on both sides of zero. The same goes for a cursor's value, and so for a peak at a cursor.
-- A series' name and readings take as many rows as they need, while its plot keeps two. Beyond that, the name is cut short, and then the last readings are left out. `Enter` gives a series more rows.
+- A series' name and readings take as many rows as they need, while its plot keeps two. Beyond that, the name is cut short, and then the last readings are left out. `Enter` gives a series more rows. "fixed scale" may take a row too, but is left out unless the whole title then fits.
 - The heading and the rows under the time axis leave out what doesn't fit. On 40 columns, that includes B's time and the number of series. During a search, the heading gives up the search's text first, and then the span of time, to keep the number of matches.
 - A search's dialog opens empty. Its text is taken as typed, spaces included, and is looked for in the whole name, with its labels and any file.
 - Times are kept to the microsecond, in the years 0 to 9999. A Unix time of 1e11 or more is in milliseconds, and one that's written with an exponent has only a float's digits.

@@ -47,7 +47,8 @@ fn read_wide(edit rows: csv.Reader, headings: [Text]) -> Found {
 }
 
 fn read_long(edit rows: csv.Reader, headings: [Text], layout: long.Layout) -> Found {
-  check_headings(headings, first: 0)
+  // The column of times needs no heading. If it has one, no other column may repeat it.
+  check_headings(headings, first: if headings[0].is_empty() { 1 } else { 0 })
 
   // These two are found in any case, so a second in another case is a repeat and not a label.
   for heading in [headings[layout.name], headings[layout.value]] {

@@ -225,10 +225,16 @@ test "a missing value in a long file names its series, but isn't a sample" {
   expect summary("time,name,value\n0,a,{each("", "NaN")}\n0,b,1\n") == ["a gauge ", "b gauge 0=1"]
 }
 
+test "a long file's column of times may have a blank heading" {
+  expect summary("{each("", " ")},name,host,value\n0,cpu,web1,10\n60,cpu,web1,20\n")
+    == [`cpu{host="web1"} gauge 0=10 60=20`]
+}
+
 test "a long file that can't be used whole is refused, with the reason" {
   expect refusal("time,name,value\n0,a,1\n5, ,{each("2", "")}\n") == "line 3: the row has no name"
   expect refusal("time,name,value,\n0,a,1,\n") == "column 4 has no name"
-  expect refusal(",name,value\n0,a,1\n") == "column 1 has no name"
+  expect refusal("{each("time", "")},name,,value\n0,a,b,1\n") == "column 3 has no name"
+  expect refusal("host,name,host,value\n") == `two columns are named "host"`
   expect refusal("time,name,value,host,host\n") == `two columns are named "host"`
   expect refusal("time,name,value,Value\n") == `two columns are named "value"`
   expect refusal("time,Metric,value,metric\n") == `two columns are named "Metric"`

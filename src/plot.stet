@@ -1,7 +1,8 @@
 // Draws one series: its line in Braille dots, its scale on the left and a baseline underneath.
 import extra/tui { Color, Frame, Style }
 import ./columns { Column, Stroke }
-import ./scale { Label, Rows, Scale }
+import ./labels { Label }
+import ./scale { Rows, Scale }
 import ./series { Series }
 import ./window { Window }
 
@@ -47,7 +48,7 @@ pub fn Plot.new(one: Series, window: Window, width: Size, rows: Rows) -> Plot {
 fn Plot.labels(self) -> List<Label> { @scale?.labels() else [] }
 
 // How many columns are needed to the left of the line.
-pub fn Plot.margin(self) -> Size { scale.width(@labels()) + 2 }
+pub fn Plot.margin(self) -> Size { labels.width(@labels()) + 2 }
 
 // `left` and `top` are the first cell for the line. The positions in `ticks`, and those that
 // `color_at` is given, are counted from `left`. A cell with no dots is left as it is.

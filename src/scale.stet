@@ -1,5 +1,6 @@
 // A plot's vertical scale. A label can only be drawn in the middle of a row, so the scale is chosen
 // to put round numbers exactly there.
+import ./labels { Label, Level }
 
 part proofs/scale
 
@@ -18,9 +19,6 @@ const round_digits = [1, 2, 5]
 // are smaller than `negligible`.
 const finest_range = 1e-12
 const negligible = 1e-280
-
-// Labels of this size are easier to read as they are than with a suffix.
-const short_label = 5
 
 // Returns the scale that shows the range from `low` to `high` largest, with enough labels.
 pub fn Scale.new(low: F64, high: F64, rows: Rows) -> Scale {
@@ -94,54 +92,8 @@ pub proof fn keeps_order(scale: Scale, low: F64, high: F64) {
   rounding_keeps_order(low, high, scale.step.per_row(), F64(scale.bottom))
 }
 
-// `row` counts up from the bottom.
-pub data Label { row: Int, text: Text }
-
 pub fn Scale.labels(self) -> List<Label> {
-  plain = @labels_in_units_of(0)
-  scaled = @labels_in_units_of(@magnitude().floor_div(3) * 3)
-  if width(plain) <= max(width(scaled), short_label) { plain } else { scaled }
-}
-
-pub fn width(labels: [Label]) -> Size { labels.map(label => label.text.size).max() else 0 }
-
-// The power of ten of the largest label's first digit.
-fn Scale.magnitude(self) -> Int {
-  largest = @labeled_rows().map(row => @multiple_at(row).abs()).max() else panic("it has labels")
-  "{largest}".size - 1 + @step.exponent
-}
-
-// A row's label is this many times ten to the power of the step's exponent.
-fn Scale.multiple_at(self, row: Int) -> Int { (@bottom + row) / @step.rows * @step.digit }
-
-fn Scale.labels_in_units_of(self, power: Int) -> List<Label> {
-  @labeled_rows().map(row => {
-    multiple = @multiple_at(row)
-    text = if multiple == 0 {
-      "0"
-    } else {
-      decimal(multiple, @step.exponent - power) + suffix(power)
-    }
-
-    Label { row, text }
-  })
-}
-
-// Writes `digits` times ten to the power `exponent`, exactly.
-fn decimal(digits: Int, exponent: Int) -> Text {
-  if exponent >= 0 { return "{digits}{"0".repeat(exponent)}" }
-  padded = digits.abs().zero_pad(1 - exponent)
-  point = padded.size + exponent
-  "{if digits < 0 { "-" } else { "" }}{padded[..point]}.{padded[point..]}"
-}
-
-fn suffix(power: Int) -> Text {
-  match power {
-    0 => ""
-    3 => "k"
-    6 => "M"
-    9 => "G"
-    12 => "T"
-    else => "e{power}"
-  }
+  labels.alike(@labeled_rows().map(row => {
+    Level { row, digits: (@bottom + row) / @step.rows * @step.digit, exponent: @step.exponent }
+  }))
 }

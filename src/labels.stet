@@ -6,6 +6,11 @@ pub data Label { row: Int, text: Text }
 // A row that stands for `digits` times ten to the power `exponent`.
 pub data Level { row: Int, digits: Int, exponent: Int }
 
+pub fn Level.of(row: Int, height: F64) -> Level {
+  (digits, exponent) = height.decimal_digits() else panic("the height is finite")
+  Level { row, digits, exponent }
+}
+
 // Labels of this size are easier to read as they are than with a suffix.
 const short_label = 5
 
@@ -17,6 +22,11 @@ pub fn alike(levels: [Level]) -> List<Label> {
   plain = levels.map(level => level.label(0, last_place))
   scaled = levels.map(level => level.label(magnitude.floor_div(3) * 3, last_place))
   unless_longer(plain, scaled)
+}
+
+// Numbers as far apart as 1e-9 and 1e40 wouldn't fit on the screen if they were written alike.
+pub fn short(levels: [Level]) -> List<Label> {
+  unless_longer(alike(levels), levels.flat_map(level => alike([level])))
 }
 
 fn unless_longer(take preferred: List<Label>, take other: List<Label>) -> List<Label> {

@@ -2,7 +2,7 @@
 import extra/tui { Color, Frame, Style }
 import ./columns { Column, Stroke }
 import ./labels { Label }
-import ./scale { Rows, Scale }
+import ./scale { Bounds, Rows, Scale }
 import ./series { Series }
 import ./window { Window }
 
@@ -21,28 +21,37 @@ pub const reset_mark = "↺"
 // An outage often ends in a restart, and its mark may be all that shows of a short gap.
 pub const gap_and_reset_mark = "↯"
 
+// These tell where the line goes off a fixed scale.
+pub const above_mark = "▲"
+pub const below_mark = "▼"
+pub const above_and_below_mark = "◆"
+
 const axis_style = Style { dim: true }
 
-// `width` and `rows` are the cells for the line. `scale` is none if there's nothing to draw.
+// `width` and `rows` are the cells for the line. `scale` is none if it isn't fixed and there's
+// nothing to fit it to.
 pub type Plot { width: Size, pub readonly rows: Rows, columns: List<Column>, scale: Scale? }
   claim @columns.size == 2 * @width
-  claim if @scale is some(fitted) {
-    fitted.rows == @rows
+  claim if @scale is some(axis) {
+    axis.rows == @rows
   } else {
     every column in @columns { column.strokes.is_empty() }
   }
 
-// The scale fits what's in the window. A counter's starts at zero.
-pub fn Plot.new(one: Series, window: Window, width: Size, rows: Rows) -> Plot {
+// Unless it's fixed, the scale fits what's in the window, and a counter's starts at zero.
+pub fn Plot.new(one: Series, window: Window, width: Size, rows: Rows, fixed: Bounds?) -> Plot {
   claim result.width == width and result.rows == rows
   claim every x, column in result.columns { columns.keeps_rules(column, one, window, x, 2 * width) }
 
   summed = columns.across(one, window, width * 2)
-  fitted = columns.range(summed).map(range => {
-    Scale.new(if one.kind is :counter { 0.0 } else { range.low }, range.high, rows)
-  })
+  axis = match fixed {
+    some(bounds) => Scale.fixed(bounds, rows)
+    none => columns.range(summed).map(range => {
+      Scale.new(if one.kind is :counter { 0.0 } else { range.low }, range.high, rows)
+    })
+  }
 
-  Plot { width, rows, columns: summed, scale: fitted }
+  Plot { width, rows, columns: summed, scale: axis }
 }
 
 fn Plot.labels(self) -> List<Label> { @scale?.labels() else [] }
@@ -62,18 +71,42 @@ pub fn Plot.draw(
 ) {
   @draw_scale(edit frame, left, top)
   @draw_baseline(edit frame, left, top + @rows, ticks)
-  if @scale is none {
+  if @columns.all(column => column.strokes.is_empty()) {
     frame.put(left + (@width - "no data".size) / 2, top + @rows / 2, "no data", axis_style)
     return
   }
 
   for x in 0..@width {
+    overflow = @overflow(x)
     for row, dots in @cells(x) {
       if dots == 0 { continue }
       braille = Char.of(blank_braille + dots) else panic("every pattern of dots is a character")
-      frame.put(left + x, top + @rows - 1 - row, "{braille}", Style { color: color_at(x) })
+      is_cut = (overflow.is_below and row == 0) or (overflow.is_above and row == @rows - 1)
+      style = Style { color: color_at(x), reverse: is_cut }
+      frame.put(left + x, top + @rows - 1 - row, "{braille}", style)
     }
   }
+}
+
+// Whether the line goes off the top of the plot, and off its bottom.
+data Overflow { is_above: Bool = false, is_below: Bool = false }
+
+fn Plot.overflow(self, x: Size) -> Overflow {
+  require x < @width
+
+  axis = @scale else return Overflow {}
+  strokes = @columns[2 * x].strokes + @columns[2 * x + 1].strokes
+  Overflow {
+    is_above: strokes.any(stroke => axis.position(stroke.high) >= F64(@rows)),
+    is_below: strokes.any(stroke => axis.position(stroke.low) < 0.0),
+  }
+}
+
+table overflow_mark(is_above: Bool, is_below: Bool) -> Str? {
+  true  | true  => above_and_below_mark
+  true  | false => above_mark
+  false | true  => below_mark
+  false | false => none
 }
 
 // Returns the dots of each cell in column `x` of the screen, from the bottom up.
@@ -85,33 +118,32 @@ fn Plot.cells(self, x: Size) -> List<u8> {
   claim every side in 0..2 {
     every y: Int {
       has_dot(result, side, y)
-        == (@scale is some(fitted) and covers(@columns[2 * x + side].strokes, fitted, y))
+        == (@scale is some(axis) and covers(@columns[2 * x + side].strokes, axis, y))
     }
   }
 
-  claim if @scale is some(fitted) {
-    have_rows(@columns[2 * x].strokes, fitted) and have_rows(@columns[2 * x + 1].strokes, fitted)
+  claim if @scale is some(axis) {
+    have_rows(@columns[2 * x].strokes, axis) and have_rows(@columns[2 * x + 1].strokes, axis)
   }
 
   var cells = List.filled(@rows, u8(0))
-  fitted = @scale else return cells
-  add_strokes(edit cells, 0, @columns[2 * x].strokes, fitted)
-  add_strokes(edit cells, 1, @columns[2 * x + 1].strokes, fitted)
+  axis = @scale else return cells
+  add_strokes(edit cells, 0, @columns[2 * x].strokes, axis)
+  add_strokes(edit cells, 1, @columns[2 * x + 1].strokes, axis)
   cells
 }
 
-fn add_strokes(edit cells: List<u8>, side: Side, strokes: [Stroke], fitted: Scale) {
-  claim have_rows(strokes, fitted)
+fn add_strokes(edit cells: List<u8>, side: Side, strokes: [Stroke], axis: Scale) {
+  claim have_rows(strokes, axis)
   claim cells.size == (old cells).size
   claim every s in 0..2 {
     every y: Int {
-      has_dot(cells, s, y)
-        == (has_dot(old cells, s, y) or (s == side and covers(strokes, fitted, y)))
+      has_dot(cells, s, y) == (has_dot(old cells, s, y) or (s == side and covers(strokes, axis, y)))
     }
   }
 
   for stroke in strokes {
-    add_dots(edit cells, side, dot_row(fitted, stroke.low), dot_row(fitted, stroke.high))
+    add_dots(edit cells, side, dot_row(axis, stroke.low), dot_row(axis, stroke.high))
   }
 }
 
@@ -140,10 +172,11 @@ fn add_dot(edit cells: List<u8>, side: Side, row: Int) {
   cells[row / 4] |= dot_bits[side][row % 4]
 }
 
-fn dot_row(fitted: Scale, height: F64) -> Int {
-  claim row_of(fitted, height) == result
+fn dot_row(axis: Scale, height: F64) -> Int {
+  claim row_of(axis, height) == result
 
-  (fitted.position(height) * 4.0).floor().to_int() else panic("the scale was fitted to the line")
+  (axis.drawn_position(height) * 4.0).floor().to_int()
+    else panic("the scale was fitted to the line")
 }
 
 fn Plot.draw_scale(self, edit frame: Frame, left: Int, top: Int) {
@@ -160,11 +193,14 @@ fn Plot.draw_baseline(self, edit frame: Frame, left: Int, row: Int, ticks: [Size
   for x in 0..@width {
     pair = @columns[2 * x..2 * x + 2]
     lacks_data = pair.any(column => column.lacks_data)
+    overflow = @overflow(x)
     if pair.any(column => column.has_reset) {
       mark = if lacks_data { gap_and_reset_mark } else { reset_mark }
       frame.put(left + x, row, mark, Style { color: :red, bold: true })
     } else if lacks_data {
       frame.put(left + x, row, gap_mark, Style { color: :red })
+    } else if overflow_mark(overflow.is_above, overflow.is_below) is some(mark) {
+      frame.put(left + x, row, mark, Style { color: :red })
     } else {
       frame.put(left + x, row, if ticks.has(x) { "┬" } else { "─" }, axis_style)
     }

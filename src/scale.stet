@@ -20,6 +20,7 @@ pub type Scale { pub readonly rows: Rows, basis: Basis }
 type Basis = fitted(Grid) | fixed(Bounds)
 
 const round_digits = [1, 2, 5]
+const half_a_dot = 0.125  // in rows
 
 // Floats are too coarse to plot a range that's less than this share of its values, or values that
 // are smaller than `negligible`.
@@ -123,11 +124,20 @@ pub fn Scale.position(self, height: F64) -> F64 {
   }
 }
 
+// Where a height is drawn. One that's off a fixed scale is kept just inside the plot's edge, or a
+// spike would vanish and look like missing data.
+pub fn Scale.drawn_position(self, height: F64) -> F64 {
+  match @basis {
+    :fitted(_) => @position(height)
+    :fixed(_) => @position(height).clamp(0.0, F64(@rows) - half_a_dot)
+  }
+}
+
 // A greater height is never lower on the plot.
 pub proof fn keeps_order(scale: Scale, low: F64, high: F64) {
   require low <= high
 
-  claim scale.position(low) <= scale.position(high)
+  claim scale.drawn_position(low) <= scale.drawn_position(high)
 
   if scale.basis is :fitted(grid) {
     int_is_finite(grid.bottom)

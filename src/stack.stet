@@ -107,7 +107,7 @@ fn plots_for(app: App, shapes: [Shape], columns: Size, last: Frozen<Plots>?) -> 
   var left = usual_margin
   loop {
     plots = shapes.map(shape => {
-      Plot.new(app.series.value[shape.index], app.window, columns - left, shape.rows)
+      Plot.new(app.series.value[shape.index], app.window, columns - left, shape.rows, none)
     })
 
     needed = plots.map(each_plot => each_plot.margin()).max() else panic("there's a panel")

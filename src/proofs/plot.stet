@@ -12,18 +12,18 @@ proof fn sets_one_dot(cell: u8, side: Side, row: Int) {
   }
 }
 
-proof fn shown_height_is_covered(strokes: [Stroke], fitted: Scale, height: F64) {
-  require columns.shows(strokes, height), have_rows(strokes, fitted)
+proof fn shown_height_is_covered(strokes: [Stroke], axis: Scale, height: F64) {
+  require columns.shows(strokes, height), have_rows(strokes, axis)
 
-  claim row_of(fitted, height) is some(y) and covers(strokes, fitted, y)
+  claim row_of(axis, height) is some(y) and covers(strokes, axis, y)
 
   if strokes.first_where(stroke => stroke.low <= height <= stroke.high) is some(drawn) {
-    scale.keeps_order(fitted, drawn.low, height)
-    scale.keeps_order(fitted, height, drawn.high)  // So it's between the stroke's ends on the plot.
+    scale.keeps_order(axis, drawn.low, height)
+    scale.keeps_order(axis, height, drawn.high)  // So it's between the stroke's ends on the plot.
     rows_keep_order(
-      fitted.position(drawn.low),
-      fitted.position(height),
-      fitted.position(drawn.high),
+      axis.drawn_position(drawn.low),
+      axis.drawn_position(height),
+      axis.drawn_position(drawn.high),
     )
   }
 }

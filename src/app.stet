@@ -1,5 +1,6 @@
 // What the user is looking at, and what she can do. This knows nothing about the screen's size.
 import ./measure { Readings }
+import ./scale { Bounds }
 import ./series { Series }
 import ./time_axis
 import ./window { Window }
@@ -37,6 +38,9 @@ pub type CursorAction =
   | to_middle
   | to_edges
 
+// Which series a scale is for.
+pub type Target = selected | matches
+
 // The series are shared, since the interface copies the App for each key. A cursor is a moment and
 // not a column, so it means the same at every zoom.
 pub type App {
@@ -46,6 +50,7 @@ pub type App {
   pub readonly matches: List<Size>,  // the positions of the series that the search lets through
   pub readonly selected: Size = 0,
   pub readonly is_alone: Bool = false,  // whether the selected series has the screen to itself
+  pub readonly scales: List<Bounds?>,   // each series' scale, if the user has fixed it
   pub readonly a: Moment,
   pub readonly b: Moment,
   pub readonly active: Cursor = :a,  // the one that the keys move
@@ -53,6 +58,7 @@ pub type App {
   measured: List<Readings?>,
 }
   claim @selected < @series.value.size and @measured.size == @series.value.size
+  claim @scales.size == @series.value.size
   claim every i, kept in @measured {
     if kept is some(known) { identical(known, measure.between(@series.value[i], @a, @b)) }
   }
@@ -89,7 +95,15 @@ pub fn App.new(take all: List<Series>) -> App {
   b = (window.end - third).round_up(cursor_step(window))
   matches = matching(all, "")
   prove appears_at(all[0].name.lower_ascii(), "".lower_ascii(), 0)
-  App { measured: List.filled(all.size, none), series: Frozen.of(all), window, matches, a, b }
+  App {
+    scales: List.filled(all.size, none),
+    measured: List.filled(all.size, none),
+    series: Frozen.of(all),
+    window,
+    matches,
+    a,
+    b,
+  }
 }
 
 fn matching(all: [Series], text: Str) -> List<Size> {
@@ -121,6 +135,14 @@ pub fn App.search_for(edit self, text: Str) -> Bool {
   if not found.has(@selected) { @selected = found[0] }
   (@search, @matches) = (text, found)
   true
+}
+
+// With no bounds, it gives the scales back to the plotter.
+pub fn App.set_scale(edit self, target: Target, bounds: Bounds?) {
+  match target {
+    :selected => @scales[@selected] = bounds
+    :matches => for index in @matches { @scales[index] = bounds }
+  }
 }
 
 // The selected series' position among the matches.

@@ -56,6 +56,11 @@ test "a bad file is reported before the screen opens" {
   expect Log.lines == [`stackplot: line 2: heat: "warm" isn't a number`]
 }
 
+test "a label with a blank heading refuses the file" {
+  Fs.files["export.csv"] = copy "time,name,,value\n0,cpu,web1,10\n".bytes
+  expect main() == 1 and Log.lines == ["stackplot: column 3 has no name"]
+}
+
 test "a missing file is reported" {
   Env.arguments = ["other.csv"]
   expect main() == 1 and Log.lines.any(line => line.contains("no such file"))

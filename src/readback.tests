@@ -52,6 +52,11 @@ fn Panel.has_dot(self, x: Size, y: Size) -> Bool {
   cell is '\u{2800}'..='⣿' and ((Int(cell) >> (number - 1)) & 1) == 1
 }
 
+// Returns the rows of dots that the line has in a column, counted from the bottom.
+pub fn Panel.dots_in(self, x: Size) -> List<Int> {
+  List.filled_by(4 * @cells.size, y => y).filter(y => @has_dot(x, y))
+}
+
 // Returns the lowest and the highest row of dots that a height may be in. They only differ if it's
 // on the edge between two, to within a float's rounding.
 fn Panel.dot_rows(self, height: F64) -> (Int, Int) {
@@ -94,11 +99,11 @@ fn pieces(one: PlainSeries, from: Moment, to: Moment) -> List<(F64, F64)> {
 // Returns what's wrong with the dots, if the screen shows the time from `start` to `end`. There has
 // to be one wherever the line goes, and none anywhere else.
 pub fn Panel.wrong_dots(self, one: PlainSeries, start: Moment, end: Moment) -> List<Text> {
-  (width, height) = (2 * @baseline.size, 4 * @cells.size)
+  width = 2 * @baseline.size
   var wrong = List<Text>()
   for x in 0..width {
     (from, to) = part_of(start, end, x, width)
-    dots = List.filled_by(height, y => y).filter(y => @has_dot(x, y))
+    dots = @dots_in(x)
     spans = pieces(one, from, to).map(((low, high)) => (@dot_rows(low), @dot_rows(high)))
     for (low, high) in spans {
       has_ends = [low, high].all(rows => dots.any(y => rows.0 <= y <= rows.1))

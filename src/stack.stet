@@ -5,6 +5,7 @@ import ./measure { Readings }
 import ./numbers
 import ./plot { Plot }
 import ./readout
+import ./scale { Bounds }
 import ./time_axis { Tick }
 import ./times
 import ./title
@@ -29,8 +30,8 @@ const usual_margin = 7
 // `index` is the series' position. `top` and `rows` are its plot's, and the title is above them.
 data Panel { index: Size, title: List<title.Row>, top: Int, rows: Int }
 
-// Which series a plot shows, and how tall it is.
-data Shape { index: Size, rows: Int }
+// Which series a plot shows, how tall it is, and its scale if that's fixed.
+data Shape { index: Size, rows: Int, fixed: Bounds? }
 
 // The plots of these shapes, whose lines begin at the column `left`. Making them reads every
 // sample in the window, so they're kept from one frame to the next.
@@ -43,7 +44,12 @@ pub fn draw(edit frame: Frame, edit app: App, edit last_plots: Frozen<Plots>?) {
   }
 
   panels = arrange(edit app, frame.columns, frame.rows - rows_around_panels)
-  shapes = panels.map(panel => Shape { index: panel.index, rows: panel.rows })
+  shapes = panels.map(panel => Shape {
+    index: panel.index,
+    rows: panel.rows,
+    fixed: app.scales[panel.index],
+  })
+
   current = plots_for(app, shapes, frame.columns, last_plots)
   last_plots = current
   left = current.left
@@ -107,7 +113,7 @@ fn plots_for(app: App, shapes: [Shape], columns: Size, last: Frozen<Plots>?) -> 
   var left = usual_margin
   loop {
     plots = shapes.map(shape => {
-      Plot.new(app.series.value[shape.index], app.window, columns - left, shape.rows, none)
+      Plot.new(app.series.value[shape.index], app.window, columns - left, shape.rows, shape.fixed)
     })
 
     needed = plots.map(each_plot => each_plot.margin()).max() else panic("there's a panel")

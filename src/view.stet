@@ -1,17 +1,19 @@
 // What the screen shows, and what each key does.
 import extra/term_ui as ui
 import extra/tui { Key, Style }
-import ./app { Action, App }
+import ./app { Action, App, Target }
 import ./plot
+import ./scale { BadBounds, Bounds }
 import ./stack
 import ./times
 import ./window { Window }
 
 pub data State { app: App, dialog: Dialog = :closed, plots: Frozen<stack.Plots>? = none }
 
-pub type Dialog = closed | help | time(TimeEntry) | search(SearchEntry)
+pub type Dialog = closed | help | time(TimeEntry) | search(SearchEntry) | scale(ScaleEntry)
 pub data TimeEntry { typed: Text, was_refused: Bool = false }
 pub data SearchEntry { typed: Text = "", unmatched: Text? = none }
+pub data ScaleEntry { target: Target, typed: Text = "", refusal: BadBounds? = none }
 
 const hints = "? help  q quit  ←→ pan  +- zoom  ↑↓ series  ,.<> move cursor  Tab other cursor"
 
@@ -24,6 +26,8 @@ const key_help: List<(Text, Text)> = [
   ("↑ ↓  k j", "select a series"),
   ("Enter", "show it alone, or show them all again"),
   ("/", "search for series by name"),
+  ("y", "fix the selected series' scale, or free it"),
+  ("Y", "do that for all series, or a search's matches"),
   ("Tab  a b", "choose the active cursor"),
   (", .  < >", "move it by a step, or by ten"),
   ("[ ]", "move it to the previous or the next sample"),
@@ -32,6 +36,10 @@ const key_help: List<(Text, Text)> = [
   (plot.gap_mark, "marks missing data"),
   (plot.reset_mark, "marks a counter's reset"),
   (plot.gap_and_reset_mark, "marks a reset and missing data together"),
+  (
+    "{plot.above_mark} {plot.below_mark} {plot.above_and_below_mark}",
+    "mark a line above its scale, below it, or both",
+  ),
 ]
 
 table action_for(key: Key) -> Action? {
@@ -70,6 +78,8 @@ pub fn show(edit state: State) {
   if ui.is_pressed(:char('q')) { ui.quit() }
   if ui.is_pressed(:char('?')) { state.dialog = :help }
   if ui.is_pressed(:char('/')) { state.dialog = :search(SearchEntry {}) }
+  if ui.is_pressed(:char('y')) { state.dialog = :scale(ScaleEntry { target: :selected }) }
+  if ui.is_pressed(:char('Y')) { state.dialog = :scale(ScaleEntry { target: :matches }) }
   if ui.is_pressed(:char('t')) {
     state.dialog = :time(TimeEntry { typed: times.in_full(state.app.moment_of(state.app.active)) })
   }
@@ -85,6 +95,7 @@ pub fn show(edit state: State) {
     :help => help_dialog()
     :time(entry) => time_dialog(edit state.app, edit entry)
     :search(entry) => search_dialog(edit state.app, edit entry)
+    :scale(entry) => scale_dialog(edit state.app, edit entry)
   }
 
   if is_done { state.dialog = :closed }
@@ -153,6 +164,34 @@ fn search_dialog(edit app: App, edit entry: SearchEntry) -> Bool {
       ui.label("Nothing matches \"{text}\".", style: Style { color: :red })
     }
 
+    if ui.is_pressed(:escape) { is_done = true }
+  })
+
+  is_done
+}
+
+// Returns true when the user has fixed or freed the scale, or given up.
+fn scale_dialog(edit app: App, edit entry: ScaleEntry) -> Bool {
+  whose = match entry.target {
+    :selected => "this series"
+    :matches => if app.search.is_empty() { "every series" } else { "every match" }
+  }
+
+  var is_done = false
+  ui.dialog("scale", "Scale of {whose} (empty frees)", () => {
+    if ui.text_input("scale", edit entry.typed) {
+      {
+        app.set_scale(
+          entry.target,
+          if entry.typed.is_blank() { none } else { Bounds.parse(entry.typed) },
+        )
+        is_done = true
+      } catch refusal {
+        entry.refusal = refusal
+      }
+    }
+
+    if entry.refusal is some(refusal) { ui.text(refusal.message, style: Style { color: :red }) }
     if ui.is_pressed(:escape) { is_done = true }
   })
 

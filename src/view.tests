@@ -2,11 +2,12 @@
 import random
 import time
 import ./app { Cursor }
+import ./export
 import ./fixtures { SampleCount, paced, pick, series_of }
 import ./measure
 import ./numbers
 import ./plain { PlainSeries }
-import ./readback { reading }
+import ./readback { Panel, reading }
 import ./readout
 import ./series { Kind, Sample, Series, Value }
 
@@ -551,4 +552,126 @@ test "the heading has the number of matches, however narrow the screen is" {
   )
   var app = many_series()
   expect render(edit app, (width, 24), "/odd\rjjj").lines()[0] == heading
+}
+
+const loads = """
+  time,name,host,value
+  2026-03-01T00:00:00Z,cpu,web1,10
+  2026-03-01T00:01:00Z,cpu,web1,20
+  2026-03-01T00:02:00Z,cpu,web1,30
+  2026-03-01T00:00:00Z,cpu,web2,60
+  2026-03-01T00:01:00Z,cpu,web2,80
+  2026-03-01T00:02:00Z,cpu,web2,70
+  2026-03-01T00:00:00Z,jobs_total,,0
+  2026-03-01T00:01:00Z,jobs_total,,60
+  2026-03-01T00:02:00Z,jobs_total,,180
+  """
+
+fn loads_after(keys: Str, size: (Int, Int) = (100, 32), file: Str = loads) -> Text {
+  var app = App.new(export.read(file))
+  render(edit app, size, "e{keys}")
+}
+
+fn load_panels(keys: Str) -> List<Panel> { readback.panels(loads_after(keys), 100) }
+
+// The lowest and the highest label of each plot.
+fn scales_after(keys: Str) -> List<(F64, F64)> {
+  load_panels(keys).map(panel => (panel.labels[0].1, panel.labels[panel.labels.size - 1].1))
+}
+
+fn Panel.runs_between(self, low: F64, high: F64) -> Bool {
+  @labels == [(0, low), (@cells.size - 1, high)]
+}
+
+// How far up the plot each dot is, from 0 to 1, from the column of dots `first` on.
+fn Panel.heights(self, first: Size = 0) -> List<F64> {
+  List
+    .filled_by(2 * @baseline.size - first, x => first + x)
+    .flat_map(x => @dots_in(x))
+    .map(y => F64(y) / F64(4 * @cells.size))
+}
+
+test "y fixes the selected series' scale, and no other" {
+  web = load_panels("y0 100\r")[0]
+  expect web.runs_between(0.0, 100.0) and web.heights().max() is some(top) and top < 0.5
+  expect web.title.ends_with("change +20  peak 30  avg 20")
+  expect scales_after("y0 100\r") == [(0.0, 100.0), (60.0, 80.0), (0.0, 2.0)]
+}
+
+test "a fixed scale stays through every pan, zoom, search and resize" {
+  var state = State { app: App.new(export.read(loads)) }, session = ui.Session.new((100, 32))
+  for i, keys in ["ey0 100\r", "+++", right, "\r", "\r", "", "/web2\r/\r", "0"] {
+    size = if i < 5 { (100, 32) } else { (80, 24) }
+    session.resize(size)
+    session.send_keys(keys)
+    frame = session.render((edit provider) => with ui.View = edit provider { show(edit state) })
+    web = readback.panels(frame.text(), size.0)[0]
+    expect web.title.contains("web1") and web.runs_between(0.0, 100.0)
+  }
+}
+
+const fix_both_hosts = "/cpu\rY0 100\r/\r"
+
+test "Y fixes the scale of each series that matches the search" {
+  expect scales_after(fix_both_hosts) == [(0.0, 100.0), (0.0, 100.0), (0.0, 2.0)]
+  panels = load_panels(fix_both_hosts)
+  expect panels[0].heights().max() is some(top) and top < 0.5
+  expect panels[1].heights().min() is some(bottom) and bottom >= 0.5
+  expect panels[1].title.ends_with("change +10  peak 80  avg 72.5")
+}
+
+test "Y reaches the series that are off the screen" {
+  var app = many_series()
+  _ = render(edit app, (80, 24), "{each("", "\r")}Y0 5\r/odd\rY0 9\r")
+  expect app.scales.map(fixed => fixed?.high else 0.0) == List.filled_by(24, i => [5.0, 9.0][i % 2])
+}
+
+test "empty text frees the scales that the key would fix" {
+  freed = load_panels("{fix_both_hosts}y{each("", " ")}\r")
+  expect freed[0] == load_panels("")[0] and freed[1].runs_between(0.0, 100.0)
+  expect loads_after("{fix_both_hosts}y\rY\r") == loads_after("")
+  expect scales_after("Y0 100\r/web2\rY\r/\r") == [(0.0, 100.0), (60.0, 80.0), (0.0, 100.0)]
+}
+
+test "a counter's scale is in rates" {
+  jobs = load_panels("jjy0 4\r")[2]
+  expect jobs.runs_between(0.0, 4.0) and jobs.title.ends_with("change +180  peak 2/s  avg 1.5/s")
+  second_minute = jobs.heights(first: jobs.baseline.size + 1)
+  expect second_minute == List.filled(jobs.baseline.size - 1, 0.5)
+}
+
+test "other text keeps the dialog open with a reason, and Esc changes nothing" {
+  (text, reason) = each(
+    ("5 5", "has to be below"),
+    ("100 0", "has to be below"),
+    ("7", "Write two numbers"),
+    ("0 50 100", "Write two numbers"),
+    ("0 high", "Write two numbers"),
+    ("0 NaN", "Write two numbers"),
+    ("0 1e51", "beyond ±1e50"),
+    ("1 1.0000000000001", "too close together"),
+  )
+  keys = "y0 100\r{each("y", "Y")}{text}\r"
+  expect loads_after(keys).contains(reason) and loads_after(keys).contains("Scale of")
+  expect loads_after(keys + escape) == loads_after("y0 100\r")
+}
+
+test "the scale's dialog opens empty, and only Enter changes the scale" {
+  expect load_panels("y0 100\ry-50   1.5e2\r")[0].runs_between(-50.0, 150.0)
+  expect loads_after("y0 100\ry{each("", "0 5")}{escape}") == loads_after("y0 100\r")
+  expect loads_after("y0\r 100\r") == loads_after("y0 100\r")
+}
+
+test "the scale's dialog has room for its reason on the smallest screen" {
+  screen = loads_after("Y7\r", (40, 10))
+  expect screen.contains("Write two numbers") and screen.contains("0 100.")
+}
+
+test "the help lists both keys for scales" {
+  expect screen_after("?").contains("y           fix the selected series' scale")
+  expect screen_after("?").contains("Y           do that for all series")
+}
+
+test "a blank heading over the times opens the same screen" {
+  expect loads_after("", file: loads.trim_prefix("time")) == loads_after("")
 }

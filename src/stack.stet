@@ -91,7 +91,14 @@ fn arrange(edit app: App, columns: Size, rows: Size) -> List<Panel> {
     index = app.matches[first + i]
     readings = app.readings(index)
     one = app.series.value[index]
-    heading = title.rows(one, readout.summary(one, readings), columns, bottom - top - min_plot_rows)
+    is_fixed = app.scales[index] is not none
+    heading = title.rows(
+      one,
+      readout.summary(one, readings),
+      is_fixed,
+      columns,
+      bottom - top - min_plot_rows,
+    )
     Panel {
       index,
       top: rows_above_panels + top + heading.size,

@@ -11,9 +11,28 @@ const shortest_cut = 8
 
 pub data Row { name: Text = "", readings: Text = "" }
 
+const fixed_note = "fixed scale"
+const unlimited_rows = 1 << 32
+
+// A fixed scale is only noted if that leaves room for the whole name and every reading.
+pub fn rows(
+  one: Series,
+  readings: [Text],
+  is_fixed: Bool,
+  width: Size,
+  most_rows: Size,
+) -> List<Row> {
+  if is_fixed {
+    noted = laid_out(one, [fixed_note] + readings, width, unlimited_rows)
+    if noted.size <= most_rows { return noted }
+  }
+
+  laid_out(one, readings, width, most_rows)
+}
+
 // Takes as many rows as the whole title needs. Only if that's more than `most_rows` is the name cut
 // short, and then the last readings are left out.
-pub fn rows(one: Series, readings: [Text], width: Size, most_rows: Size) -> List<Row> {
+fn laid_out(one: Series, readings: [Text], width: Size, most_rows: Size) -> List<Row> {
   require most_rows > 0
 
   name = in_one_line(one.name)

@@ -466,7 +466,9 @@ test "a title is whole wherever there's room, and never has part of a reading" (
 
   var app = App.new(all)
   has_room = height >= 24 and (all.size == 1 or width >= 80)
-  for i, panel in readback.panels(render(edit app, (width, height), "e"), width) {
+  fitted = readback.panels(render(edit app, (width, height), "e"), width)
+  fixed = readback.panels(render(edit app, (width, height), "Y0 1\r"), width)
+  for i, panel in fitted {
     name = all[i].name + if all[i].kind is :counter { "/s" } else { "" }
     readings = readout.summary(all[i], app.readings(i))
     shown = without_spaces(panel.title)
@@ -475,6 +477,13 @@ test "a title is whole wherever there's room, and never has part of a reading" (
     (shown_name, _) = shown.cut_text("change")
     expect shown_name == without_spaces(name) or shown_name.trim_suffix("/s").ends_with("…")
     expect [0, 1, 2, 3].any(n => shown == shown_name + without_spaces(readings[..n].join("")))
+
+    if fixed[i].title.contains("fixed scale") {
+      expect without_spaces(fixed[i].title)
+        == without_spaces(name + "fixed scale" + readings.join(""))
+    } else {
+      expect fixed[i].title == panel.title and not (height >= 24 and all.size == 1)
+    }
   }
 }
 
@@ -596,6 +605,21 @@ test "y fixes the selected series' scale, and no other" {
   expect web.runs_between(0.0, 100.0) and web.heights().max() is some(top) and top < 0.5
   expect web.title.ends_with("change +20  peak 30  avg 20")
   expect scales_after("y0 100\r") == [(0.0, 100.0), (60.0, 80.0), (0.0, 2.0)]
+}
+
+fn fixed_titles(keys: Str) -> List<Bool> {
+  load_panels(keys).map(panel => panel.title.contains("fixed scale"))
+}
+
+test "a title says that its scale is fixed" {
+  expect load_panels("y0 100\r")[0].title.ends_with("fixed scale  change +20  peak 30  avg 20")
+  expect fixed_titles("y0 100\r") == [true, false, false]
+  expect fixed_titles(fix_both_hosts) == [true, true, false]
+}
+
+test "it takes a row to say so, but never the place of a name or a reading" {
+  expect loads_after("y0 100\r", (50, 24)).contains("fixed scale")
+  expect loads_after("y0 100\r", (50, 10)).lines()[2] == loads_after("", (50, 10)).lines()[2]
 }
 
 test "a fixed scale stays through every pan, zoom, search and resize" {

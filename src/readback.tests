@@ -67,6 +67,12 @@ fn Panel.dot_rows(self, height: F64) -> (Int, Int) {
   ((y - rounding).floor().to_int_clamped(-1, 999), (y + rounding).floor().to_int_clamped(-1, 999))
 }
 
+fn Panel.drawn_rows(self, height: F64, is_fixed: Bool) -> (Int, Int) {
+  (low, high) = @dot_rows(height)
+  top = 4 * @cells.size - 1
+  if is_fixed { (low.clamp(0, top), high.clamp(0, top)) } else { (low, high) }
+}
+
 // The first and the last microsecond of one of `count` equal parts of the time on the screen.
 fn part_of(start: Moment, end: Moment, part: Size, count: Size) -> (Moment, Moment) {
   length = i128((end - start).micros()) + 1
@@ -97,14 +103,22 @@ fn pieces(one: PlainSeries, from: Moment, to: Moment) -> List<(F64, F64)> {
 }
 
 // Returns what's wrong with the dots, if the screen shows the time from `start` to `end`. There has
-// to be one wherever the line goes, and none anywhere else.
-pub fn Panel.wrong_dots(self, one: PlainSeries, start: Moment, end: Moment) -> List<Text> {
+// to be one wherever the line goes, and none anywhere else. Only on a fixed scale may the line go
+// off the plot, and there it has to be on the edge.
+pub fn Panel.wrong_dots(
+  self,
+  one: PlainSeries,
+  start: Moment,
+  end: Moment,
+  is_fixed: Bool,
+) -> List<Text> {
   width = 2 * @baseline.size
   var wrong = List<Text>()
   for x in 0..width {
     (from, to) = part_of(start, end, x, width)
     dots = @dots_in(x)
-    spans = pieces(one, from, to).map(((low, high)) => (@dot_rows(low), @dot_rows(high)))
+    spans = pieces(one, from, to)
+      .map(((low, high)) => (@drawn_rows(low, is_fixed), @drawn_rows(high, is_fixed)))
     for (low, high) in spans {
       has_ends = [low, high].all(rows => dots.any(y => rows.0 <= y <= rows.1))
       if not has_ends or dots.count(y => low.1 <= y <= high.0) <= high.0 - low.1 {
@@ -120,6 +134,31 @@ pub fn Panel.wrong_dots(self, one: PlainSeries, start: Moment, end: Moment) -> L
   }
 
   wrong
+}
+
+// Returns the cells of the baseline that are wrong about whether the line goes off the plot. One
+// that tells of a gap or a reset has no room to say.
+pub fn Panel.wrong_overflow_marks(self, one: PlainSeries, start: Moment, end: Moment) -> List<Int> {
+  height = 4 * @cells.size
+  List.filled_by(@baseline.size, x => x).filter(x => {
+    mark = @baseline[x]
+    if mark is '░' | '↺' | '↯' { return false }
+    (from, to) = part_of(start, end, x, @baseline.size)
+    ends = pieces(one, from, to).flat_map(((low, high)) => [@dot_rows(low), @dot_rows(high)])
+    is_top_right = if mark is '▲' | '◆' {
+      ends.any(rows => rows.1 >= height)
+    } else {
+      ends.all(rows => rows.0 < height)
+    }
+
+    is_bottom_right = if mark is '▼' | '◆' {
+      ends.any(rows => rows.0 < 0)
+    } else {
+      ends.all(rows => rows.1 >= 0)
+    }
+
+    not (is_top_right and is_bottom_right)
+  })
 }
 
 // The cells of a baseline that tell of missing data, and those that tell of a reset.

@@ -370,17 +370,21 @@ fn is_shown_as(shown: F64?, exact: F64?, largest: F64 = 0.0) -> Bool {
   (a - b).abs() <= b.abs() * 5.1e-6 + largest * 1e-13
 }
 
-// Checks every dot, mark and reading on a screen. Series i is named "n{i}".
-fn check_screen(screen: Str, width: Size, app: App, all: [PlainSeries]) {
+// Checks every dot, mark and reading on a screen. Series i is named "n{i}", and `fixed[i]` has the
+// numbers that were last typed for its scale.
+fn check_screen(screen: Str, width: Size, app: App, all: [PlainSeries], fixed: [(F64, F64)?]) {
   (first, last) = (app.window.start, app.window.end)
   (from, to) = (min(app.a, app.b), max(app.a, app.b))
   panels = readback.panels(screen, width)
   expect panels.any(panel => panel.title.starts_with(" n{app.selected} "))
   for panel in panels {
     expect panel.title[1..3].contains(app.search.lower_ascii())
-    one = all[panel.title[2..3].to_int() else panic("a title begins with its series' name")]
-    expect panel.wrong_dots(one, first, last) == []
-    expect panel.baseline.all(mark => mark is '─' | '┬' | '░' | '↺' | '↯')
+    index = panel.title[2..3].to_int() else panic("a title begins with its series' name")
+    (one, is_fixed) = (all[index], fixed[index] is not none)
+    if fixed[index] is some((low, high)) { expect panel.runs_between(low, high) }
+    expect panel.wrong_dots(one, first, last, is_fixed) == []
+    expect panel.wrong_overflow_marks(one, first, last) == []
+    expect panel.baseline.all(mark => mark is '─' | '┬' | '░' | '↺' | '↯' | '▲' | '▼' | '◆')
     expect panel.marks() == readback.expected_marks(one, first, last, panel.baseline.size)
 
     // A screen that's both narrow and short may leave readings out.
@@ -408,6 +412,14 @@ fn check_screen(screen: Str, width: Size, app: App, all: [PlainSeries]) {
 const moves_and_looks: List<Text> =
   "+ ++ ++++ - h l lll \x1b[6~ {end} z j k \r \t ] [[ > < e".split(' ').map(keys => Text(keys))
 
+// These are often inside the series' range, so that its line goes off the plot.
+fn any_bounds(edit rng: random.Rng, one: Series) -> (F64, F64)? {
+  if rng.chance(0.2) { return none }
+  low = pick(edit rng, [0.0, -1e-9, rng.choice(one.samples)?.value else 5.0])
+  size = max(low.abs(), rng.choice(one.samples)?.value.abs() else 0.0) + 1e-9
+  (low, low + size * pick(edit rng, [1e-6, 0.01, 1.0, 3.0]))
+}
+
 test "after any keys, the screen shows all of the data and nothing else" (
   count: SampleCount,
   seed: u64,
@@ -423,11 +435,21 @@ test "after any keys, the screen shows all of the data and nothing else" (
     loaded.push(Series.new("n{i}", kind, samples))
   }
 
-  var size = (100, 24)
+  var size = (100, 24), fixed: List<(F64, F64)?> = [none, none, none]
   var state = State { app: App.new(loaded) }, session = ui.Session.new(size)
   for _ in 0..6 {
     frame = session.render((edit provider) => with ui.View = edit provider { show(edit state) })
-    check_screen(frame.text(), size.0, state.app, all)
+    check_screen(frame.text(), size.0, state.app, all, fixed)
+    if rng.chance(0.3) {
+      key = pick(edit rng, ["y", "Y"])
+      bounds = any_bounds(edit rng, state.app.selected_series())
+      session.send_keys("{key}{bounds.map(((low, high)) => "{low} {high}") else ""}\r")
+      for i in 0..3 {
+        is_match = "n{i}".contains(state.app.search.lower_ascii())
+        if i == state.app.selected or (key == "Y" and is_match) { fixed[i] = bounds }
+      }
+    }
+
     if rng.chance(0.3) {
       size = (pick(edit rng, [40, 61, 100, 133]), rng.between(10, 40))
       session.resize(size)
@@ -438,6 +460,22 @@ test "after any keys, the screen shows all of the data and nothing else" (
       session.send_keys("/{pick(edit rng, ["", "N", "0", "n1", "2"])}\r")
     }
   }
+}
+
+test "the most extreme scales can be explored too" {
+  bounds = each(
+    "-1e50 1e50",
+    "0 1e-280",
+    "-1.2345678901234567e-280 1.2345678901234567e49",
+    "9.9999999999e49 1e50",
+  )
+  points: List<(Millisecond, Value)> = [(0, 0.0), (1, 1e50), (2, -1e50), (3, 5e-324)]
+  var app = App.new([odd_series("n", each(Kind.all), points)])
+  size = each((40, 10), (200, 60))
+  panel = readback.panels(render(edit app, size, "y{bounds}\r"), size.0)[0]
+  typed = bounds.words().filter_map(word => word.to_float())
+  expect panel.runs_between(typed[0], typed[1])
+  expect List.filled_by(2 * panel.baseline.size, x => x).all(x => not panel.dots_in(x).is_empty())
 }
 
 fn without_spaces(text: Str) -> Text { text.words().list().join("") }

@@ -87,6 +87,8 @@ const steps_per_leap = 10
 pub fn App.new(take all: List<Series>) -> App {
   require not all.is_empty()
 
+  claim every fixed in result.scales { fixed is none }
+
   earliest = all.filter_map(one => one.samples.first()?.at).min() else panic("there's a sample")
   latest = all.filter_map(one => one.samples.last()?.at).max() else panic("there's a sample")
   window = Window.new(earliest, latest)
@@ -127,7 +129,7 @@ pub fn App.search_for(edit self, text: Str) -> Bool {
       == if is_match(@series.value[old @selected], text) { old @selected } else { @matches[0] }
   }
 
-  // A search never moves the view or a cursor, and changes no reading.
+  // A search never moves the view or a cursor, and changes no reading or fixed scale.
   claim identical(self, App { ..old self, search: @search, matches: @matches, selected: @selected })
 
   found = matching(@series.value, text)
@@ -139,9 +141,36 @@ pub fn App.search_for(edit self, text: Str) -> Bool {
 
 // With no bounds, it gives the scales back to the plotter.
 pub fn App.set_scale(edit self, target: Target, bounds: Bounds?) {
+  claim every i, one in @series.value {
+    is_meant = match target {
+      :selected => i == @selected
+      :matches => @search.is_empty() or is_match(one, @search)
+    }
+
+    identical(@scales[i], if is_meant { bounds } else { (old @scales)[i] })
+  }
+
+  // It moves neither the view nor a cursor, and changes no reading.
+  claim identical(self, App { ..old self, scales: @scales })
+
+  prove if @search.is_empty() {
+    every one in @series.value { is_match(one, @search) }
+  } by {
+    prove every one in @series.value {
+      appears_at(one.name.lower_ascii(), @search.lower_ascii(), 0)
+    }
+  }
+
   match target {
     :selected => @scales[@selected] = bounds
-    :matches => for index in @matches { @scales[index] = bounds }
+    :matches => for done, index in @matches {
+      invariant @scales.size == (old @scales).size
+      invariant every i, fixed in @scales {
+        identical(fixed, if @matches[..done].has(i) { bounds } else { (old @scales)[i] })
+      }
+
+      @scales[index] = bounds
+    }
   }
 }
 
@@ -178,8 +207,8 @@ pub fn App.readings(edit self, index: Size) -> Readings {
 }
 
 pub fn App.apply(edit self, action: Action) {
-  // Nothing changes the samples, and no pan or zoom moves a cursor.
-  claim identical(@series, old @series)
+  // Nothing changes the samples or a fixed scale, and no pan or zoom moves a cursor.
+  claim identical(@series, old @series) and identical(@scales, old @scales)
   claim if action is :view(_) { @a == old @a and @b == old @b }
 
   match action {
@@ -247,6 +276,8 @@ fn next_sample(one: Series, at: Moment, direction: Direction) -> Moment? {
 
 // Moves the active cursor, which stops at the ends of the data. The window follows it.
 pub fn App.move_cursor(edit self, to: Moment) {
+  claim identical(@scales, old @scales)
+
   at = min(max(to, @window.earliest), @window.latest)
   match @active {
     :a => @set_cursors(at, @b)

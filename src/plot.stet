@@ -42,6 +42,9 @@ pub type Plot { width: Size, pub readonly rows: Rows, columns: List<Column>, sca
 pub fn Plot.new(one: Series, window: Window, width: Size, rows: Rows, fixed: Bounds?) -> Plot {
   claim result.width == width and result.rows == rows
   claim every x, column in result.columns { columns.keeps_rules(column, one, window, x, 2 * width) }
+  claim if fixed is some(bounds) {
+    result.scale is some(axis) and identical(axis, Scale.fixed(bounds, rows))
+  }
 
   summed = columns.across(one, window, width * 2)
   axis = match fixed {

@@ -143,6 +143,29 @@ pub proof fn keeps_order(scale: Scale, low: F64, high: F64) {
     int_is_finite(grid.bottom)
     rounding_keeps_order(low, high, grid.step.per_row(), F64(grid.bottom))
   }
+
+  if scale.basis is :fixed(bounds) { bounds_keep_order(bounds, scale.rows, low, high) }
+}
+
+// The bounds are in the middle of the end rows. What's between them is drawn where it belongs, and
+// nothing is drawn outside the plot, on any screen that a terminal can have.
+pub proof fn keeps_bounds(bounds: Bounds, rows: Rows, height: F64) {
+  require rows < 1 << 16, not height.is_nan()
+
+  spec scale = Scale.fixed(bounds, rows)
+  claim scale.position(bounds.low) == 0.5 and scale.position(bounds.high) == F64(rows - 1) + 0.5
+  claim if bounds.low <= height <= bounds.high {
+    scale.drawn_position(height) == scale.position(height)
+  }
+
+  claim 0.0 <= scale.drawn_position(height) < F64(rows)
+
+  bounds_are_on_rows(bounds, rows)
+  bounds_keep_order(bounds, rows, height, height)
+  if bounds.low <= height <= bounds.high {
+    bounds_keep_order(bounds, rows, bounds.low, height)
+    bounds_keep_order(bounds, rows, height, bounds.high)
+  }
 }
 
 pub fn Scale.labels(self) -> List<Label> {

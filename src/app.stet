@@ -155,16 +155,11 @@ pub fn App.set_scale(edit self, target: Target, bounds: Bounds?) {
 
   prove if @search.is_empty() {
     every one in @series.value { is_match(one, @search) }
-  } by {
-    prove every one in @series.value {
-      appears_at(one.name.lower_ascii(), @search.lower_ascii(), 0)
-    }
   }
 
   match target {
     :selected => @scales[@selected] = bounds
     :matches => for done, index in @matches {
-      invariant @scales.size == (old @scales).size
       invariant every i, fixed in @scales {
         identical(fixed, if @matches[..done].has(i) { bounds } else { (old @scales)[i] })
       }

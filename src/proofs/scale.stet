@@ -21,13 +21,8 @@ proof fn bounds_keep_order(bounds: Bounds, rows: Rows, low: F64, high: F64) {
 
   claim bounds.position(low, rows) <= bounds.position(high, rows)
 
-  span_is_positive(bounds)
-  int_is_finite(rows - 1)
-  prove F64(rows - 1) >= 1.0
   stretching_keeps_order(low, high, bounds.low, bounds.high - bounds.low, F64(rows - 1))
 }
-
-proof fn span_is_positive(bounds: Bounds) { claim 0.0 < bounds.high - bounds.low < F64.infinity() }
 
 proof fn stretching_keeps_order(low: F64, high: F64, base: F64, span: F64, steps: F64) {
   require low <= high, base.is_finite(), 0.0 < span < F64.infinity(), 1.0 <= steps < F64.infinity()
@@ -45,10 +40,7 @@ proof fn bounds_are_on_rows(bounds: Bounds, rows: Rows) {
   claim bounds.position(bounds.low, rows) == 0.5
   claim bounds.position(bounds.high, rows) == F64(rows - 1) + 0.5
 
-  span_is_positive(bounds)
   ends_are_exact(bounds.high - bounds.low, F64(rows - 1))
-  prove bounds.low - bounds.low == 0.0
-  prove F64(rows - 1) + 0.5 <= F64(rows) - half_a_dot
 }
 
 proof fn ends_are_exact(span: F64, steps: F64) {
@@ -56,6 +48,4 @@ proof fn ends_are_exact(span: F64, steps: F64) {
 
   claim 0.0 / span * steps + 0.5 == 0.5
   claim span / span * steps + 0.5 == steps + 0.5
-
-  prove span / span == 1.0
 }

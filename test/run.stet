@@ -57,8 +57,14 @@ fn explore_month(terminal: net.Conn, edit screen: tui.Pane) {
   wait_for(terminal, edit screen, "96% covered  peak at 2026-03-18 00:00:01")
   expect_month_readings(terminal, edit screen)
 
+  terminal.add("Y0 40\r".bytes)
+  wait_for(terminal, edit screen, "fixed scale  change +18,748,793")
+  wait_for(terminal, edit screen, "▲")  // The spike is off this scale, and still shows.
+  expect_month_readings(terminal, edit screen)
+
   terminal.add("++++++++++".bytes)
   wait_for(terminal, edit screen, "2026-03-01 00:00:00 – 00:43:35 UTC")
+  wait_for(terminal, edit screen, " 40 ┤")
   expect_month_readings(terminal, edit screen)
 }
 

@@ -160,6 +160,10 @@ pub proof fn keeps_bounds(bounds: Bounds, rows: Rows, height: F64) {
 
   claim 0.0 <= scale.drawn_position(height) < F64(rows)
 
+  // What's off the plot is in the outermost row of dots, on its own side.
+  claim if scale.position(height) < 0.0 { scale.drawn_position(height) < 0.25 }
+  claim if scale.position(height) >= F64(rows) { scale.drawn_position(height) >= F64(rows) - 0.25 }
+
   bounds_are_on_rows(bounds, rows)
   bounds_keep_order(bounds, rows, height, height)
   if bounds.low <= height <= bounds.high {

@@ -47,3 +47,47 @@ All of it was typed into the built program, on a pseudo-terminal.
 - About 30 forms of time, the years 0 and 9999, a single sample, a byte-order mark, CRLF, tabs and semicolons, stray quotes, control characters in names, and a repeated header.
 - The same file twice, a link, a folder, SIGTERM and SIGHUP. A file that's piped to `/dev/stdin` is refused, with "can't use the terminal".
 - 300,000 series in a long file, and 30,000 in a wide one. Each opens in under a second.
+
+## 2027-01-06, a second review, at 9ff1ce3
+
+One new bug, a small one: a peak can be given the wrong time. I saw no panic. The code hasn't changed since the review above, so I didn't try its bug or its questions again.
+
+### Bug: a counter with decimals doesn't show the earliest of equal peaks
+
+Open this file, and press `e`:
+
+    time,cpu_seconds_total
+    2026-03-01 00:00,0.1
+    2026-03-01 00:01,0.2
+    2026-03-01 00:02,0.3
+    2026-03-01 00:03,0.4
+
+It should say `peak at 2026-03-01 00:01:00`. Each minute counts exactly 0.1, and NOTES.md says "Of equal peaks, the earliest is shown". README.md lists that as proved for counters, with no exception for decimals.
+
+It says **`peak at 2026-03-01 00:03:00`**, which is the last of them. With 1, 2, 3 and 4, it says 00:01:00.
+
+In a month, it can be days out. A counter that starts at 0 and gains exactly 12.3 at 02:00 on each night of March has its peak on **8 March**. With 123 a night, it's on 1 March. The peak's height is right in all of these.
+
+### For the owner to decide
+
+The rules allow each of these, or don't cover it, but it can mislead a user. The readings are after `e`.
+
+1. **Local times that run through the autumn clock change can give false resets.** A counter starts at 1,000,000 and gains 60 every 60.001 s, for 300 rows with no offset, in which 02:00 to 03:00 comes twice. The two hours are shuffled together, giving 59 resets, change +59,757,800 and peak 60,000/s. The truth is no reset, +17,940 and 1/s. With samples exactly on the minute, the file is refused. Should rows that are in order but for one jump back get a warning?
+2. **One shared sample joins two machines, however much the rest disagree.** Two files' counters are both 0 at 00:00. For an hour, one counts 1/s and is sampled on the minute, and the other counts 10/s and is sampled on the half minute. They open as one series, with 60 resets and peak 1,072/s.
+3. **Some dates in digits are taken for Unix times, which makes the rates wrong.** A counter of 1/s at `2026030122`, `2026030123` and `2026030200` opens in 2034, at 3,600/s. At `20260301125800.000`, `20260301125900.000` and `20260301130000.000`, it opens in 2612, at 600/s. Each gets a false gap too.
+4. **A long file with other headings can be misread without a word.** Under `time,sensor,value`, sensor 1 is always 20 and sensor 2 always 80, at different times. The file opens as wide, with one `value` that zigzags between them and avg 50. Under `time,metric,name,value`, the metric `cpu_total` of `web` becomes the gauge `web{metric="cpu_total"}`, so 1000, 1060 and 30 give change -970.
+5. **A value can be well over a fixed scale with no `▲`.** With three series on 80 by 24 and the scale `0 100`, a peak of 116 has no mark, since it's within half a row of the top label.
+6. **A reading can show digits that the floats have lost.** A counter that starts at 1e17 and gains 5 each second shows 0/s at both cursors and peak 16/s. README.md only warns of counters above 2^53, but a gauge that goes from 4000000000000.1 to 4000000000000.2 shows change +0.100098.
+7. **A leap second can refuse a file.** Values of 1 at `2016-12-31T23:59:60Z` and 2 at `2017-01-01T00:00:00Z` are called "two different values at 2017-01-01 00:00:00".
+
+### What I tried
+
+All of it was typed into the built program, in tmux.
+
+- 300 made-up series, each dealt into two to four files, with mixed layouts, separators, quoting, row orders and forms of time. The 68 that README.md says to refuse were refused. The other 232 gave the same screens as one file of the same samples, before and after random keys.
+- 40 runs of keys and dialogs, typed one key at a time and then all in one burst. Each pair ended on the same screen.
+- Ctrl-Z with a resize before `fg`, Ctrl-C in a dialog, a paste outside one, and each dialog through a resize to 1 by 1 and back. Also `TERM=dumb`, a terminal with no size, redirected input and output, and a file from a slow pipe.
+- Names and labels that contain another separator, and names of emoji, Hebrew, a zero-width character or an escape sequence. Latin-1, UTF-16, bare CRs, decimal commas and an unquoted heading such as `r_total{code="200"}` are each refused with a reason.
+- About 30 odd forms of time, such as week dates, `24:00`, zone names and nanoseconds.
+- The time axis at every zoom, on 40 to 80 columns. It always had a label, though on 40 columns a week can have just one.
+- Bursts of 60 keys on a month of ten series a second apart (100 MB), at 240 by 66. The screen caught up in about 6 s.

@@ -103,3 +103,33 @@ test "two machines' files are refused, and then open with --apart" {
   expect main() == 0
   expect Stdout.out.contains("export.csv: heat") and Stdout.out.contains("web2.csv: heat")
 }
+
+// Opens these files, types `keys`, and returns what's on standard error afterwards.
+fn warnings_from(given: [(Text, Text)], keys: Str = "q") -> List<Text> {
+  for (name, text) in given { Fs.files[name] = copy text.bytes }
+  Env.arguments = given.map(file => file.0)
+  Stdin.after(1s, keys)
+  expect main() == 0
+  copy Log.lines
+}
+
+const cut_csv = """
+  time,jobs_total
+  2026-03-01T00:00:00Z,1000000
+  2026-03-01T00:01:00Z,1000060
+  2026-03-01T00:02:00Z,100012
+  """
+
+const cut_warning = "cut.csv: the file may be cut short, since its last row has no line end"
+
+test "a file that's cut short opens with a warning" {
+  run_as_written()
+  expect warnings_from([("cut.csv", cut_csv)]) == [cut_warning]
+  expect Stdout.out.contains(cut_warning)
+}
+
+test "a whole file opens with none" {
+  run_as_written()
+  whole = "{cut_csv}0\n".replace("\n", each("\n", "\r\n"))
+  expect warnings_from([("cut.csv", whole)]) == [] and not Stdout.out.contains("cut.csv")
+}

@@ -1,7 +1,10 @@
 // These tests run the real main on a fake terminal. Time is simulated, so waiting takes no time.
+import random
 import sockets { FakeSignals }
 import system { FakeDisk, FakeEnv, FakeLog, FakeStdin, FakeStdout }
 import unix { FakeTerminal }
+import ./fixtures { pick }
+import ./writing { any_csv, any_spelling }
 
 fn disk_with_export() -> FakeDisk {
   var disk = FakeDisk.new()
@@ -132,4 +135,30 @@ test "a whole file opens with none" {
   run_as_written()
   whole = "{cut_csv}0\n".replace("\n", each("\n", "\r\n"))
   expect warnings_from([("cut.csv", whole)]) == [] and not Stdout.out.contains("cut.csv")
+}
+
+// The cut may be anywhere in the last row, or at either end of it.
+test "a row that's cut is never read without a word, and whole rows get none" (seed: u64) {
+  run_as_written()
+  var rng = random.new(seed)
+  is_long = rng.chance(0.5)
+  var rows: List<List<Text>> = [if is_long { ["time", "name", "value"] } else { ["time", "heat"] }]
+  for minute in 0..rng.between(2, 4) {
+    time = any_spelling(edit rng, fixtures.second(1_772_323_200 + 60 * minute))
+    value = "{rng.below(100_000)}.{rng.below(100)}"
+    rows.push(if is_long { [time, "heat", value] } else { [time, value] })
+  }
+
+  whole = any_csv(edit rng, rows)
+  lost = rng.between(0, pick(edit rng, [1, 8, whole.lines()[rows.size - 1].size + 2]))
+  text = whole[..max(whole.size - lost, 0)]
+  Fs.files["cut.csv"] = copy text.bytes
+  Env.arguments = each(["cut.csv"], ["export.csv", "cut.csv"])
+  Stdin.after(1s, "q")
+  if main() == 0 {
+    is_in_a_row = text.cut_last('\n').1 is some(rest) and not rest.is_blank()
+    expect Log.lines == if is_in_a_row { [cut_warning] } else { [] }
+  } else {
+    expect lost > 0 and Log.lines.size == 1 and Log.lines != [cut_warning]
+  }
 }

@@ -1,7 +1,7 @@
 # Notes
 
 ## Open questions about the spec
-- **What should a line do where it leaves a fixed scale?** The ticket doesn't say. Leaving it out would hide a spike and look like missing data, against rules 2 and 5. So it's kept on the plot's edge, highlighted and marked, as README.md describes.
+None.
 
 ## Rules that must always hold
 1. A counter reset never appears as a negative rate.
@@ -15,6 +15,7 @@
 9. A search never moves the view or a cursor, and changes no reading.
 10. A fixed scale stays as it was set until the user changes it, through every pan, zoom, search and resize, and when its series is shown alone.
 11. Fixing or freeing a scale moves neither the view nor a cursor, and changes no reading.
+12. A warning changes no plot, mark or reading.
 
 ## Other rules
 - A reading runs from the earlier cursor to the later one, whichever is A. One with no data behind it is a dash.
@@ -54,7 +55,8 @@
 - Files are compared two at a time, by their samples alone, so a missing cell is no shared time. A third file doesn't reconcile two that are refused.
 - `--apart` puts the file in each name even if there's only one, and a file that's given twice is then stacked twice.
 - With several files, any message about one of them begins with its name. A file with no header is refused, even beside others.
-- The last row needs no line end. So a file that was cut in the middle of a counter's value reads as a reset.
+- A row of samples is any that has a time, even if its values are all missing. A header or a blank row needs no line end.
+- A file that's given twice by one name is warned of once. Warnings are written to standard error after Ctrl-C or a signal too, but not if nothing opens.
 - Values are 64-bit floats.
 - A file is refused, with exit code 1, for a row or a cell that can't be read, a value beyond ±1e50, a negative counter, or two different values of a series at one time.
 - A file is also refused if its first row looks like samples: its first cell is a time, or begins with a digit while another cell is a number.

@@ -9,6 +9,17 @@ import ./times
 // The message is for the person who gave the file.
 pub data BadExport { message: Text }
 
+// Each series that a file names, even one with no samples, and any reasons to doubt them.
+pub data Export { series: List<Series>, warnings: List<Warning> }
+
+pub type Warning = cut_short
+
+pub fn Warning.message(self) -> Text {
+  match self {
+    :cut_short => "the file may be cut short, since its last row has no line end"
+  }
+}
+
 const missing_marks = ["", "-", "nan", "null", "na", "n/a"]
 
 const rows_to_guess_from = 1000
@@ -16,24 +27,27 @@ const rows_to_guess_from = 1000
 // The samples of each series, by its name, in the order that the names first appear.
 type Found = Map<Text, List<Sample>>
 
-// Returns each series that the file names, even one with no samples.
-pub fn read(text: Str, kinds: Kinds = Kinds {}) -> List<Series> {
+pub fn read(text: Str, kinds: Kinds = Kinds {}) -> Export {
   var rows = csv.reader(text, csv.guess_separator(text))
   if not next_row(edit rows) { fail BadExport { message: "the file is empty" } }
   headings = headings_of(rows.row)
-  var found = match long.Layout.of(headings) {
+  var (found, ends_in_samples) = match long.Layout.of(headings) {
     some(layout) => read_long(edit rows, headings, layout)
     none => read_wide(edit rows, headings)
   }
 
-  found.keys().map(name => to_series(name, kinds.of(name), replace(edit found[name], [])))
+  var warnings = List<Warning>()
+  if ends_in_samples and not text.ends_with("\n") { warnings.push(:cut_short) }
+  series = found.keys().map(name => to_series(name, kinds.of(name), replace(edit found[name], [])))
+  Export { series, warnings }
 }
 
-fn read_wide(edit rows: csv.Reader, headings: [Text]) -> Found {
+// This and `read_long` also return whether the last row is one of samples.
+fn read_wide(edit rows: csv.Reader, headings: [Text]) -> (Found, Bool) {
   check_headings(headings, first: 1)
   names = headings[1..]
   var columns = List.filled(names.size, List<Sample>())
-  each_row(edit rows, headings.size, (at, row) => {
+  ends_in_samples = each_row(edit rows, headings.size, (at, row) => {
     for i, name in names {
       if parse_value(name, row[i + 1].trim()) is some(value) {
         columns[i].push(Sample { at, value })
@@ -43,10 +57,10 @@ fn read_wide(edit rows: csv.Reader, headings: [Text]) -> Found {
 
   var found = Map<Text, List<Sample>>()
   for i, samples in take columns { found[names[i]] = samples }
-  found
+  (found, ends_in_samples)
 }
 
-fn read_long(edit rows: csv.Reader, headings: [Text], layout: long.Layout) -> Found {
+fn read_long(edit rows: csv.Reader, headings: [Text], layout: long.Layout) -> (Found, Bool) {
   // The column of times needs no heading. If it has one, no other column may repeat it.
   check_headings(headings, first: if headings[0].is_empty() { 1 } else { 0 })
 
@@ -56,7 +70,7 @@ fn read_long(edit rows: csv.Reader, headings: [Text], layout: long.Layout) -> Fo
   }
 
   var found = Map<Text, List<Sample>>()
-  each_row(edit rows, headings.size, (at, row) => {
+  ends_in_samples = each_row(edit rows, headings.size, (at, row) => {
     name = layout.series_of(row) else fail BadExport { message: "the row has no name" }
     edit samples = found.get_or_insert(name, [])
     if parse_value(name, row[layout.value].trim()) is some(value) {
@@ -64,18 +78,23 @@ fn read_long(edit rows: csv.Reader, headings: [Text], layout: long.Layout) -> Fo
     }
   })
 
-  found
+  (found, ends_in_samples)
 }
 
 // Passes on the time and the cells of each row that isn't blank. A failure is given the row's line.
-fn each_row(edit rows: csv.Reader, width: Size, add: fn(Moment, [Text]) fails BadExport) {
+// Returns false if the last row is blank, or there's none.
+fn each_row(edit rows: csv.Reader, width: Size, add: fn(Moment, [Text]) fails BadExport) -> Bool {
   numbers = times.guess_numbers(first_times(copy rows))
+  var is_blank = true
   while next_row(edit rows) {
-    if rows.row.all(cell => cell.is_blank()) { continue }
+    is_blank = rows.row.all(cell => cell.is_blank())
+    if is_blank { continue }
     add(time_of(rows.row, width, numbers), rows.row) catch e {
       fail BadExport { message: "line {rows.line}: {e.message}" }
     }
   }
+
+  not is_blank
 }
 
 fn next_row(edit rows: csv.Reader) -> Bool {

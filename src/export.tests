@@ -5,7 +5,7 @@ import ./writing { any_csv, any_missing_mark, any_spelling }
 
 // Returns each series as its name, its kind and its samples, with their times in seconds.
 fn summary(text: Str, kinds: Kinds = Kinds {}) -> List<Text> {
-  read(text, kinds).map(one => {
+  read(text, kinds).series.map(one => {
     samples = one.samples.map(sample => "{sample.at.seconds()}={sample.value}")
     "{one.name} {one.kind.name} {samples.join(" ")}"
   })
@@ -65,7 +65,7 @@ test "every value that's written is read back" (cells: List<(Value?, Value?)>) {
     text.add("{second},{a.map(v => "{v}") else ""},{b.map(v => "{v}") else ""}\n")
   }
 
-  all = read(text)
+  all = read(text).series
   expect all[0].samples[1..].map(sample => sample.value) == cells.filter_map(pair => pair.0)
   expect all[1].samples[1..].map(sample => sample.value) == cells.filter_map(pair => pair.1)
 }
@@ -112,7 +112,7 @@ fn any_file(edit rng: Rng, rows: [List<Text>]) -> Text {
 test "every sample is read back at its time, however it's written" (count: SampleCount, seed: u64) {
   var rng = random.new(seed)
   written = any_table(edit rng, count)
-  all = read(any_file(edit rng, written.rows))
+  all = read(any_file(edit rng, written.rows)).series
   expect all.map(one => (one.name, one.kind)) == made_up
   expect all.map(one => one.samples) == written.samples
 }
@@ -163,7 +163,7 @@ fn file_with_times(cells: [Text]) -> Text {
 }
 
 fn times_read_from(cells: [Text]) -> List<Moment> {
-  read(file_with_times(cells))[0].samples.map(sample => sample.at)
+  read(file_with_times(cells)).series[0].samples.map(sample => sample.at)
 }
 
 test "dates in digits alone are read back, and a mistyped one is refused" (
@@ -244,4 +244,11 @@ test "a long file that can't be used whole is refused, with the reason" {
     == `line 2: a{host="web1"}: "x" isn't a number`
   expect refusal("time,name,value\n5,a,1\n5,a,2\n")
     == "a has two different values at 1970-01-01 00:00:05"
+}
+
+test "only a row of samples needs its line end" {
+  expect read("time,a,b\n0,1,2\n{each("60,1,2", "60,1,", "60,,", "60,1,\"2\n\"")}").warnings
+    == [:cut_short]
+  expect read("time,a,b\n0,1,2\n{each("", " ", ",,", "\n", "\r\n")}").warnings == []
+  expect read(each("time,a", "time,name,value")).warnings == []
 }

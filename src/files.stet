@@ -8,17 +8,22 @@ import ./times
 // If `is_apart`, each file's series stay separate, and are named with the file.
 pub data Choices { kinds: Kinds = Kinds {}, is_apart: Bool = false }
 
-// Returns the series to stack, at least one of which has a sample. The files' names are as they
-// were typed. `text_of` reads the file at a position, so only one file's text is held at a time.
-pub fn open<E>(names: [Text], choices: Choices, text_of: fn(Size) -> Text fails E) -> List<Series> {
+// At least one of the series has a sample. The warnings are in the order of the files.
+pub data Opened { series: List<Series>, warnings: List<Text> }
+
+// The files' names are as they were typed. `text_of` reads the file at a position, so only one
+// file's text is held at a time.
+pub fn open<E>(names: [Text], choices: Choices, text_of: fn(Size) -> Text fails E) -> Opened {
   var parts = List<Part>()
+  var warnings = Set<Text>()  // A file that's given twice is warned of once.
   for i, file in names {
     text = text_of(i)
     found = export.read(text, choices.kinds) catch e {
       fail if names.size > 1 { BadExport { message: "{file}: {e.message}" } } else { e }
     }
 
-    for series in take found { parts.push(Part { file, series }) }
+    for warning in found.warnings { warnings.add("{file}: {warning.message()}") }
+    for series in take found.series { parts.push(Part { file, series }) }
   }
 
   if choices.kinds.unused(parts.map(part => part.series.name)) is some(name) {
@@ -30,8 +35,13 @@ pub fn open<E>(names: [Text], choices: Choices, text_of: fn(Size) -> Text fails 
     fail BadExport { message: "{subject} no measurements" }
   }
 
-  if choices.is_apart { return join.apart(parts) }
-  join.by_name(parts) catch clash { fail BadExport { message: explain(clash) } }
+  series = if choices.is_apart {
+    join.apart(parts)
+  } else {
+    join.by_name(parts) catch clash { fail BadExport { message: explain(clash) } }
+  }
+
+  Opened { series, warnings: warnings.keys() }
 }
 
 fn explain(clash: Clash) -> Text {

@@ -7,7 +7,7 @@ import ./writing { any_csv, any_missing_mark, any_spelling }
 
 // Each file is its name and its text.
 fn opened(given: [(Text, Text)], choices: Choices = Choices {}) -> List<Series> {
-  open(given.map(file => file.0), choices, i => given[i].1)
+  open(given.map(file => file.0), choices, i => given[i].1).series
 }
 
 fn refusal(given: [(Text, Text)], choices: Choices = Choices {}) -> Text {
@@ -260,4 +260,11 @@ test "the same samples make the same series, however they're divided among files
 test "zero is one value, whichever sign each file gives it" {
   given: List<(Text, Text)> = [("1.csv", "time,a\n0,-0\n9,-0\n"), ("2.csv", "time,a\n0,0\n9,0\n")]
   expect readings(each(given, given.reversed())) == ["a  change 0  peak 0  avg 0"]
+}
+
+test "warnings are in the order of the files, and one that's given twice has one" {
+  names: List<Text> = ["b.csv", "whole.csv", "a.csv", "b.csv"]
+  choices = Choices { is_apart: each(false, true) }
+  found = open(names, choices, i => if i == 1 { "time,a\n0,1\n" } else { "time,a\n0,1" })
+  expect found.warnings.map(warning => Text(warning.cut(':').0)) == ["b.csv", "a.csv"]
 }

@@ -11,7 +11,6 @@ import ./app { App }
 import ./export
 import ./files
 import ./kinds { Kinds }
-import ./series { Series }
 import ./view
 
 // Plots the measurements in CSV files, on one time axis. A file has a column of times, and then a
@@ -33,7 +32,7 @@ Options is cli.Cli {
 // How long the program has to finish after a signal such as SIGTERM.
 const time_to_stop = 5s
 
-fn load(options: Options) -> List<Series> {
+fn load(options: Options) -> files.Opened {
   kinds = Kinds { counters: options.counters, gauges: options.gauges }
   names = options.files.map(file => Text(file.text()))
   files.open(
@@ -60,17 +59,19 @@ fn run_on_screen(edit state: view.State) -> ui.Ending {
 
 fn main() -> u8 {
   options = cli.read<Options>("stackplot") catch e { return cli.report(e) }
-  all = load(options) catch e {
+  opened = load(options) catch e {
     return match e {
       io.Error(reason) => io.report(1, "stackplot: {reason}")
       export.BadExport(bad) => io.report(1, "stackplot: {system.unquoted_line(bad.message)}")
     }
   }
 
-  var state = view.State { app: App.new(all) }
+  var state = view.State { app: App.new(take opened.series), warnings: opened.warnings }
   ending = run_on_screen(edit state) catch e {
     return io.report(1, "stackplot: can't use the terminal: {e}")
   }
+
+  for warning in opened.warnings { Log.line(system.unquoted_line(warning)) }
 
   match ending {
     :quit => 0

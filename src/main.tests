@@ -162,3 +162,18 @@ test "a row that's cut is never read without a word, and whole rows get none" (s
     expect lost > 0 and Log.lines.size == 1 and Log.lines != [cut_warning]
   }
 }
+
+test "a warning is written whole on one line, however odd the file's name is" {
+  run_as_written()
+  folders = "{"d".repeat(200)}/".repeat(6)
+  expect warnings_from([("{folders}a\nb cut.csv", cut_csv)], "eq")
+    == ["{folders}a\\x0ab {cut_warning}"]
+}
+
+test "a warning is written after Ctrl-C too" {
+  run_as_written()
+  Fs.files["cut.csv"] = copy cut_csv.bytes
+  Env.arguments = ["cut.csv"]
+  Stdin.after(1s, "\x03")
+  expect main() == 130 and Log.lines == [cut_warning]
+}

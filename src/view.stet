@@ -8,7 +8,12 @@ import ./stack
 import ./times
 import ./window { Window }
 
-pub data State { app: App, dialog: Dialog = :closed, plots: Frozen<stack.Plots>? = none }
+pub data State {
+  app: App,
+  warnings: List<Text> = [],  // They take the place of the hints, until a key is pressed.
+  dialog: Dialog = :closed,
+  plots: Frozen<stack.Plots>? = none,
+}
 
 pub type Dialog = closed | help | time(TimeEntry) | search(SearchEntry) | scale(ScaleEntry)
 pub data TimeEntry { typed: Text, was_refused: Bool = false }
@@ -73,7 +78,12 @@ table action_for(key: Key) -> Action? {
 // This runs several times for each key, so the plots and the readings are kept until they change.
 pub fn show(edit state: State) {
   ui.canvas((edit frame) => stack.draw(edit frame, edit state.app, edit state.plots))
-  ui.label(hints, style: Style { dim: true })
+  bottom_row(state.warnings)
+
+  ui.intercept_keys(event => {
+    if event is :key(_, _) { state.warnings.clear() }
+    false  // The key still does its job.
+  })
 
   if ui.is_pressed(:char('q')) { ui.quit() }
   if ui.is_pressed(:char('?')) { state.dialog = :help }
@@ -99,6 +109,16 @@ pub fn show(edit state: State) {
   }
 
   if is_done { state.dialog = :closed }
+}
+
+// On a narrow screen, the first warning is cut short to leave room for the count.
+fn bottom_row(warnings: [Text]) {
+  first = warnings.first() else return ui.label(hints, style: Style { dim: true })
+  style = Style { color: :yellow, bold: true }
+  ui.row(gap: 1, () => {
+    ui.label(first, style, width: :fill)
+    if warnings.size > 1 { ui.label("({warnings.size.with_commas()} warnings)", style) }
+  })
 }
 
 // Returns true when the user closes it.

@@ -3,6 +3,7 @@ import random
 import time
 import ./app { Cursor }
 import ./export
+import ./files
 import ./fixtures { SampleCount, paced, pick, series_of }
 import ./measure
 import ./numbers
@@ -615,7 +616,7 @@ const loads = """
   """
 
 fn loads_after(keys: Str, size: (Int, Int) = (100, 32), file: Str = loads) -> Text {
-  var app = App.new(export.read(file))
+  var app = App.new(export.read(file).series)
   render(edit app, size, "e{keys}")
 }
 
@@ -661,7 +662,7 @@ test "it takes a row to say so, but never the place of a name or a reading" {
 }
 
 test "a fixed scale stays through every pan, zoom, search and resize" {
-  var state = State { app: App.new(export.read(loads)) }, session = ui.Session.new((100, 32))
+  var state = State { app: App.new(export.read(loads).series) }, session = ui.Session.new((100, 32))
   for i, keys in ["ey0 100\r", "+++", right, "\r", "\r", "", "/web2\r/\r", "0"] {
     size = if i < 5 { (100, 32) } else { (80, 24) }
     session.resize(size)
@@ -736,4 +737,51 @@ test "the help lists both keys for scales" {
 
 test "a blank heading over the times opens the same screen" {
   expect loads_after("", file: loads.trim_prefix("time")) == loads_after("")
+}
+
+// Opens files, each of which is its name and its text. Returns the rows of the screen after the
+// keys are typed.
+fn rows_for(given: [(Text, Text)], keys: Str, size: (Int, Int) = (100, 32)) -> List<Text> {
+  opened = files.open(given.map(file => file.0), files.Choices {}, i => given[i].1)
+  var state = State { app: App.new(opened.series), warnings: opened.warnings }
+  var session = ui.Session.new(size)
+  session.send_keys(keys, uses_alt: false)
+  frame = session.render((edit provider) => with ui.View = edit provider { show(edit state) })
+  frame.text().lines().map(line => Text(line))
+}
+
+// A whole file, with samples a minute apart from the start of March.
+fn by_minute(name: Str, values: Str) -> Text {
+  var text = "time,{name}\n"
+  for i, value in values.words().list() { text.add("{march_1 + 60 * i},{value}\n") }
+  text
+}
+
+fn cut_file(name: Str = "cut.csv") -> (Text, Text) {
+  (name, by_minute("jobs_total", "1000000 1000060 100012").trim_end())
+}
+
+test "a warning takes the place of the row of keys, and changes nothing else" {
+  warned = rows_for([cut_file()], "")
+  expect warned[31] == "cut.csv: the file may be cut short, since its last row has no line end"
+  expect warned[..31] + [hints] == rows_for([("cut.csv", cut_file().1 + "\n")], "")
+}
+
+test "any key puts a warning away, and still does its job" {
+  keys = each("e", "+", "x", "?", "t\r", "/", "\t", "\x01", escape, right)
+  expect rows_for([cut_file()], keys) == rows_for([("cut.csv", cut_file().1 + "\n")], keys)
+}
+
+test "a file that's cut short has the readings of the samples that it gives" {
+  rows = rows_for([cut_file()], "e")
+  expect rows[2].contains("change +100,072") and rows[30].contains("1 reset") and rows[31] == hints
+  whole = by_minute("jobs_total", "1000000 1000060 1000120").replace("\n", each("\n", "\r\n"))
+  expect rows_for([("cut.csv", whole)], "e")[2].contains("change +120 ")
+}
+
+test "the row has the first of several warnings, and always says how many there are" {
+  name = each("cut.csv", "温度\n/".repeat(40))
+  size = each((100, 32), (40, 10))
+  row = rows_for([cut_file(name), cut_file("b.csv"), cut_file("c.csv")], "", size)[size.1 - 1]
+  expect row.starts_with(name.first_bytes(6)) and row.ends_with(" (3 warnings)")
 }

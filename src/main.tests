@@ -177,3 +177,32 @@ test "a warning is written after Ctrl-C too" {
   Stdin.after(1s, "\x03")
   expect main() == 130 and Log.lines == [cut_warning]
 }
+
+const clock_csv = """
+  time,jobs_total
+  2026-10-25 02:10,1000
+  2026-10-25 02:30,2200
+  2026-10-25 02:50,3400
+  2026-10-25 02:11,4660
+  2026-10-25 02:31,5860
+  2026-10-25 02:51,7060
+
+  """
+
+fn clock_warning(line: Int) -> Text {
+  "clock.csv: line {line}: the clock may have gone back. Times with offsets would settle it"
+}
+
+test "local times that run through the autumn clock change open with a warning" {
+  run_as_written()
+  expect warnings_from([("clock.csv", clock_csv)]) == [clock_warning(5)]
+  expect Stdout.out.contains("clock.csv: line 5: the clock may have gone back")
+}
+
+test "every warning is written, in the order of the files" {
+  run_as_written()
+  (Terminal.columns, Terminal.rows) = each((100, 32), (40, 10))
+  expect warnings_from([("cut.csv", cut_csv), ("clock.csv", clock_csv)])
+    == [cut_warning, clock_warning(5)]
+  expect Stdout.out.contains("cut.csv: the file may be") and Stdout.out.contains("(2 warnings)")
+}

@@ -3,6 +3,7 @@ import random
 import sockets { FakeSignals }
 import system { FakeDisk, FakeEnv, FakeLog, FakeStdin, FakeStdout }
 import unix { FakeTerminal }
+import zone
 import ./fixtures { pick }
 import ./writing { any_csv, any_spelling }
 
@@ -108,9 +109,9 @@ test "two machines' files are refused, and then open with --apart" {
 }
 
 // Opens these files, types `keys`, and returns what's on standard error afterwards.
-fn warnings_from(given: [(Text, Text)], keys: Str = "q") -> List<Text> {
+fn warnings_from(given: [(Text, Text)], keys: Str = "q", options: [Text] = []) -> List<Text> {
   for (name, text) in given { Fs.files[name] = copy text.bytes }
-  Env.arguments = given.map(file => file.0)
+  Env.arguments = options + given.map(file => file.0)
   Stdin.after(1s, keys)
   expect main() == 0
   copy Log.lines
@@ -205,4 +206,66 @@ test "every warning is written, in the order of the files" {
   expect warnings_from([("cut.csv", cut_csv), ("clock.csv", clock_csv)])
     == [cut_warning, clock_warning(5)]
   expect Stdout.out.contains("cut.csv: the file may be") and Stdout.out.contains("(2 warnings)")
+}
+
+// A row of a made-up file. `series` says which of the two it has a sample of.
+data Row { line: Int, at: Moment, time: Text, is_local: Bool, series: [Bool; 2] }
+
+// These mostly go forward. Some go back by 30 to 60 minutes, or by a little more or less.
+fn any_rows(edit rng: random.Rng, is_long: Bool) -> List<Row> {
+  uses_digits = rng.chance(0.3)
+  var at = fixtures.second(1_792_893_600)
+  List.filled_by(rng.between(2, 9), i => {
+    back = pick(edit rng, [1s, 30m - 1s, 30m, 30m, 45m, 45m, 1h, 1h, 1h + 1s])
+    at += if rng.chance(0.25) { -back } else { pick(edit rng, [0s, 0s, 1s, 10m]) }
+    local = zone.format(if uses_digits { "%Y%m%d%H%M%S" } else { "%F %T" }, at)
+    others: List<Text> = [
+      zone.format("%FT%TZ", at),
+      zone.format("%F %T+00:00", at),
+      zone.format("%FT%T+0100", at + 1h),
+      "{at.seconds()}",
+    ]
+
+    // One file can't have both dates in digits and Unix times.
+    is_local = rng.chance(0.8)
+    time = if is_local {
+      local
+    } else {
+      pick(edit rng, others[..if uses_digits { 3 } else { 4 }])
+    }
+
+    (first, second) = (rng.chance(0.7), rng.chance(0.7))
+    Row { line: i + 2, at, time, is_local, series: [first, second and not (is_long and first)] }
+  })
+}
+
+// The rule as README.md gives it, for the rows that have one series' samples.
+fn clock_change_in(own: [Row]) -> Int? {
+  steps = List.filled_by(max(own.size - 1, 0), i => (own[i], own[i + 1]))
+  [(before, after)] = steps.filter(((from, to)) => to.at < from.at) else return none
+  is_change = before.is_local and after.is_local and 30m <= before.at - after.at <= 60m
+  if is_change { after.line } else { none }
+}
+
+test "a file is warned of just when a series' local times go back as the clock does" (seed: u64) {
+  run_as_written()
+  var rng = random.new(seed), given = List<(Text, Text)>(), expected = List<Text>()
+  for i in 0..10 {
+    is_long = rng.chance(0.5)
+    rows = any_rows(edit rng, is_long)
+    var lines: List<List<Text>> = [
+      if is_long { ["time", "name", "value"] } else { ["time", "a", "b"] },
+    ]
+    for row in rows {
+      [a, b] = row.series.map(is_given => if is_given { "1" } else { "" }) else panic("it has two")
+      (name, value) = if row.series[0] { ("a", a) } else { ("b", b) }
+      lines.push(if is_long { [row.time, name, value] } else { [row.time, a, b] })
+    }
+
+    given.push(("{i}-clock.csv", any_csv(edit rng, lines) + "\n"))
+    changes = [0, 1].filter_map(series => clock_change_in(rows.filter(row => row.series[series])))
+    if changes.min() is some(line) { expected.push("{i}-{clock_warning(line)}") }
+  }
+
+  expect warnings_from(given, options: ["--apart", "export.csv"]) == expected
 }

@@ -56,6 +56,8 @@ None.
 - `--apart` puts the file in each name even if there's only one, and a file that's given twice is then stacked twice.
 - With several files, any message about one of them begins with its name. A file with no header is refused, even beside others.
 - A row of samples is any that has a time, even if its values are all missing. A header or a blank row needs no line end.
+- For the clock's warning, every step back in a series counts toward "exactly once", whatever its size or form of time. A missing value isn't a sample, and a repeated time isn't a step back. A date in digits alone is a time with no offset.
+- If one file has both warnings, the one about being cut short is first.
 - A file that's given twice by one name is warned of once. Warnings are written to standard error after Ctrl-C or a signal too, but not if nothing opens.
 - Values are 64-bit floats.
 - A file is refused, with exit code 1, for a row or a cell that can't be read, a value beyond ±1e50, a negative counter, or two different values of a series at one time.

@@ -1,10 +1,11 @@
 // Reads an export: a CSV file whose first column has times. In a wide one, each other column is a
 // series. In a long one, each row is a sample.
 import csv
+import ./clock
 import ./kinds { Kinds }
 import ./long
 import ./series { BadSeries, Kind, Sample, Series, Value }
-import ./times
+import ./times { Stamp }
 
 // The message is for the person who gave the file.
 pub data BadExport { message: Text }
@@ -12,11 +13,13 @@ pub data BadExport { message: Text }
 // Each series that a file names, even one with no samples, and any reasons to doubt them.
 pub data Export { series: List<Series>, warnings: List<Warning> }
 
-pub type Warning = cut_short
+pub type Warning = cut_short | clock_change(line: Size)
 
 pub fn Warning.message(self) -> Text {
   match self {
     :cut_short => "the file may be cut short, since its last row has no line end"
+    :clock_change(line) =>
+      "line {line}: the clock may have gone back. Times with offsets would settle it"
   }
 }
 
@@ -24,8 +27,16 @@ const missing_marks = ["", "-", "nan", "null", "na", "n/a"]
 
 const rows_to_guess_from = 1000
 
-// The samples of each series, by its name, in the order that the names first appear.
-type Found = Map<Text, List<Sample>>
+// What has been read of a series so far.
+data Draft { samples: List<Sample> = [], watch: clock.Watch = clock.Watch.new() }
+
+fn Draft.add(edit self, time: Stamp, line: Size, value: Value) {
+  @samples.push(Sample { at: time.at, value })
+  @watch.follow(time, line)
+}
+
+// Each series by its name, in the order that the names first appear.
+type Found = Map<Text, Draft>
 
 pub fn read(text: Str, kinds: Kinds = Kinds {}) -> Export {
   var rows = csv.reader(text, csv.guess_separator(text))
@@ -38,7 +49,14 @@ pub fn read(text: Str, kinds: Kinds = Kinds {}) -> Export {
 
   var warnings = List<Warning>()
   if ends_in_samples and not text.ends_with("\n") { warnings.push(:cut_short) }
-  series = found.keys().map(name => to_series(name, kinds.of(name), replace(edit found[name], [])))
+  if found.filter_map((_, draft) => draft.watch.change).min() is some(line) {
+    warnings.push(:clock_change(line))
+  }
+
+  series = found.keys().map(name => {
+    to_series(name, kinds.of(name), replace(edit found[name].samples, []))
+  })
+
   Export { series, warnings }
 }
 
@@ -46,17 +64,15 @@ pub fn read(text: Str, kinds: Kinds = Kinds {}) -> Export {
 fn read_wide(edit rows: csv.Reader, headings: [Text]) -> (Found, Bool) {
   check_headings(headings, first: 1)
   names = headings[1..]
-  var columns = List.filled(names.size, List<Sample>())
-  ends_in_samples = each_row(edit rows, headings.size, (at, row) => {
+  var columns = List.filled(names.size, Draft {})
+  ends_in_samples = each_row(edit rows, headings.size, (time, line, row) => {
     for i, name in names {
-      if parse_value(name, row[i + 1].trim()) is some(value) {
-        columns[i].push(Sample { at, value })
-      }
+      if parse_value(name, row[i + 1].trim()) is some(value) { columns[i].add(time, line, value) }
     }
   })
 
-  var found = Map<Text, List<Sample>>()
-  for i, samples in take columns { found[names[i]] = samples }
+  var found = Map<Text, Draft>()
+  for i, draft in take columns { found[names[i]] = draft }
   (found, ends_in_samples)
 }
 
@@ -69,27 +85,29 @@ fn read_long(edit rows: csv.Reader, headings: [Text], layout: long.Layout) -> (F
     if headings.count(other => other.equals_no_case_ascii(heading)) > 1 { fail repeated(heading) }
   }
 
-  var found = Map<Text, List<Sample>>()
-  ends_in_samples = each_row(edit rows, headings.size, (at, row) => {
+  var found = Map<Text, Draft>()
+  ends_in_samples = each_row(edit rows, headings.size, (time, line, row) => {
     name = layout.series_of(row) else fail BadExport { message: "the row has no name" }
-    edit samples = found.get_or_insert(name, [])
-    if parse_value(name, row[layout.value].trim()) is some(value) {
-      samples.push(Sample { at, value })
-    }
+    edit draft = found.get_or_insert(name, Draft {})
+    if parse_value(name, row[layout.value].trim()) is some(value) { draft.add(time, line, value) }
   })
 
   (found, ends_in_samples)
 }
 
-// Passes on the time and the cells of each row that isn't blank. A failure is given the row's line.
-// Returns false if the last row is blank, or there's none.
-fn each_row(edit rows: csv.Reader, width: Size, add: fn(Moment, [Text]) fails BadExport) -> Bool {
+// Passes on the time, the line and the cells of each row that isn't blank. A failure is given that
+// line. Returns false if the last row is blank, or there's none.
+fn each_row(
+  edit rows: csv.Reader,
+  width: Size,
+  add: fn(Stamp, Size, [Text]) fails BadExport,
+) -> Bool {
   numbers = times.guess_numbers(first_times(copy rows))
   var is_blank = true
   while next_row(edit rows) {
     is_blank = rows.row.all(cell => cell.is_blank())
     if is_blank { continue }
-    add(time_of(rows.row, width, numbers), rows.row) catch e {
+    add(time_of(rows.row, width, numbers), rows.line, rows.row) catch e {
       fail BadExport { message: "line {rows.line}: {e.message}" }
     }
   }
@@ -141,12 +159,12 @@ fn looks_like_samples(row: [Text]) -> Bool {
   times.parse(time) is not none or (has_value and time.get(0) is some('0'..='9'))
 }
 
-fn time_of(row: [Text], width: Size, numbers: times.Numbers) -> Moment {
+fn time_of(row: [Text], width: Size, numbers: times.Numbers) -> Stamp {
   if row.size != width {
     fail BadExport { message: "expected {width} cells, but found {row.size}" }
   }
 
-  times.parse(row[0].trim(), numbers) else fail BadExport { message: "\"{row[0]}\" isn't a time" }
+  times.stamp(row[0].trim(), numbers) else fail BadExport { message: "\"{row[0]}\" isn't a time" }
 }
 
 // Returns none for a cell that says that nothing was measured.

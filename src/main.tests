@@ -269,3 +269,9 @@ test "a file is warned of just when a series' local times go back as the clock d
 
   expect warnings_from(given, options: ["--apart", "export.csv"]) == expected
 }
+
+test "a file that would get a warning is refused as any other is" {
+  Fs.files["export.csv"] = copy clock_csv.replace("02:11", "02:10").trim_end().bytes
+  expect main() == 1
+    and Log.lines == ["stackplot: jobs_total has two different values at 2026-10-25 02:10:00"]
+}

@@ -9,16 +9,21 @@ const first_unix_ms = 1e11
 // date and a count of seconds.
 pub type Numbers = unix_times | dates
 
+// A time as it was written. It's local if it has no offset, and isn't a Unix time.
+pub data Stamp { at: Moment, is_local: Bool = false }
+
+pub fn parse(text: Str, numbers: Numbers = :unix_times) -> Moment? { stamp(text, numbers)?.at }
+
 // Reads an ISO 8601 time, which is in UTC unless it has an offset, or a number. A Unix time is in
 // seconds or milliseconds.
-pub fn parse(text: Str, numbers: Numbers = :unix_times) -> Moment? {
-  at = try match (text.to_float(), numbers) {
+pub fn stamp(text: Str, numbers: Numbers) -> Stamp? {
+  found = try match (text.to_float(), numbers) {
     (none, _) => from_iso(text)
-    (some(number), :unix_times) => from_unix(text, number)
+    (some(number), :unix_times) => Stamp { at: try from_unix(text, number) }
     (some(_), :dates) => from_digits(text)
   }
 
-  if time.min_millis <= at.ms() <= time.max_millis { at } else { none }
+  if time.min_millis <= found.at.ms() <= time.max_millis { found } else { none }
 }
 
 // The numbers among these times are dates if most of them can be, so one slip doesn't change that.
@@ -30,7 +35,7 @@ pub fn guess_numbers(cells: [Text]) -> Numbers {
 
 // Reads a date from 1900 to 2099, which may be followed by a time of day. One with just an hour is
 // left out, since it has ten digits, as today's Unix times do.
-fn from_digits(text: Str) -> Moment? {
+fn from_digits(text: Str) -> Stamp? {
   if not (text.starts_with("19") or text.starts_with("20")) { return none }
   pattern = match text.size {
     8 => "%Y%m%d"
@@ -61,14 +66,15 @@ fn whole_and_fraction(text: Str) -> (F64, F64)? {
   (try text[..point].to_float(), if text.starts_with("-") { -fraction } else { fraction })
 }
 
-fn from_iso(text: Str) -> Moment? {
-  if time.parse(text) is some(at) { return at }
+fn from_iso(text: Str) -> Stamp? {
+  if time.parse(text) is some(at) { return Stamp { at } }
   utc_by_default(try zone.parse_iso8601(text))
 }
 
-fn utc_by_default(take parsed: zone.ParsedTime) -> Moment? {
-  if parsed.offset is none { parsed.offset = 0 }
-  parsed.moment()
+fn utc_by_default(take parsed: zone.ParsedTime) -> Stamp? {
+  is_local = parsed.offset is none
+  if is_local { parsed.offset = 0 }
+  Stamp { at: try parsed.moment(), is_local }
 }
 
 // Writes a time exactly, in a form that `parse` reads back.

@@ -785,3 +785,47 @@ test "the row has the first of several warnings, and always says how many there 
   row = rows_for([cut_file(name), cut_file("b.csv"), cut_file("c.csv")], "", size)[size.1 - 1]
   expect row.starts_with(name.first_bytes(6)) and row.ends_with(" (3 warnings)")
 }
+
+const autumn_jobs: List<(Text, Int)> = [
+  ("02:10", 1000),
+  ("02:30", 2200),
+  ("02:50", 3400),
+  ("02:11", 4660),
+  ("02:31", 5860),
+  ("02:51", 7060),
+]
+
+// The first three times end in `summer`, and the rest in `winter`.
+fn autumn_rows(summer: Str = "", winter: Str = "") -> List<Text> {
+  List.filled_by(autumn_jobs.size, i => {
+    (clock, count) = autumn_jobs[i]
+    "2026-10-25 {clock}{if i < 3 { summer } else { winter }},{count}\n"
+  })
+}
+
+fn clock_file(rows: [Text], header: Str = "time,jobs_total") -> (Text, Text) {
+  ("clock.csv", "{header}\n{rows.join("")}")
+}
+
+const clock_warning =
+  "clock.csv: line 5: the clock may have gone back. Times with offsets would settle it"
+
+test "local times that go back get a warning, and the readings of the same times in UTC" {
+  (local, utc) = (clock_file(autumn_rows()), clock_file(autumn_rows("Z", "Z")))
+  expect rows_for([local], "")[31] == clock_warning
+  expect rows_for([each(utc, clock_file(autumn_rows().sorted()))], "")[31] == hints
+  rows = rows_for([local], "e")
+  expect rows == rows_for([utc], "e")
+  expect rows[2].contains("change +16,580") and rows[30].contains("2 resets")
+}
+
+test "times with offsets settle it" {
+  file = clock_file(autumn_rows("+02:00", "+01:00"))
+  expect rows_for([file], "")[31] == hints
+  expect rows_for([file], "e")[2].contains("change +6,060  peak 1/s")
+}
+
+test "a long file has one warning, though its rows go back again for each series" {
+  rows = ["a", "b"].flat_map(name => autumn_rows().map(row => row.replace(",", ",{name}_total,")))
+  expect rows_for([clock_file(rows, "time,name,value")], "")[31] == clock_warning
+}

@@ -99,13 +99,11 @@ fn joined(take parts: List<Part>) -> Series {
   // A series that's in one file is neither copied nor sorted again.
   if parts.size == 1 { return parts.remove(0).series }
 
-  for i, later in parts {
-    if parts[..i].first_where(part => are_interleaved(part.series, later.series)) is some(earlier) {
-      fail Clash {
-        series: later.series.name,
-        files: (earlier.file, later.file),
-        reason: :interleaved,
-      }
+  if first_interleaved(parts) is some((later, earlier)) {
+    fail Clash {
+      series: parts[later].series.name,
+      files: (parts[earlier].file, parts[later].file),
+      reason: :interleaved,
     }
   }
 
@@ -113,6 +111,72 @@ fn joined(take parts: List<Part>) -> Series {
     :two_values(at) = e else panic("the parts are of one kind")
     fail disagreement(parts, at)
   }
+}
+
+// The times of the first and the last sample of the part at a position.
+data Extent { position: Size, first: Moment, last: Moment }
+
+// Returns the extents of the parts that have samples, in the order that they begin.
+fn extents_of(parts: [Part]) -> List<Extent> {
+  claim every extent in result { is_extent(extent, parts) }
+  claim every i, part in parts {
+    part.series.samples.is_empty() or any extent in result { extent.position == i }
+  }
+
+  claim every i in 0..result.size {
+    every j in 0..i { result[j].first <= result[i].first }
+  }
+
+  var extents = List<Extent>()
+  for position, part in parts {
+    if part.series.samples.first() is some(first) and part.series.samples.last() is some(last) {
+      extents.push(Extent { position, first: first.at, last: last.at })
+    }
+  }
+
+  extents.sort_by(extent => extent.first)
+  extents
+}
+
+// Returns the position of the first part that takes turns with an earlier one, and then that of the
+// earliest such one. There may be thousands of parts, so only those that overlap are compared.
+fn first_interleaved(parts: [Part]) -> (Size, Size)? {
+  claim if result is some(pair) { pair_takes_turns(parts, pair.0, pair.1) }
+  claim if result is none {
+    every a in parts {
+      every b in parts { not take_turns(a.series, b.series) }
+    }
+  }
+
+  extents = extents_of(parts)
+  var found: (Size, Size)? = none
+  for i, one in extents {
+    invariant if found is some(pair) { pair_takes_turns(parts, pair.0, pair.1) }
+    invariant if found is none {
+      every k in 0..i {
+        every j in k + 1..extents.size {
+          not pair_takes_turns(parts, extents[k].position, extents[j].position)
+        }
+      }
+    }
+
+    for next in i + 1..extents.size {
+      invariant if found is some(pair) { pair_takes_turns(parts, pair.0, pair.1) }
+      invariant if found is none {
+        every j in i + 1..next {
+          not pair_takes_turns(parts, one.position, extents[j].position)
+        }
+      }
+
+      other = extents[next]
+      if other.first >= one.last { break }
+      pair = (max(one.position, other.position), min(one.position, other.position))
+      if found is some(sooner) and sooner < pair { continue }
+      if are_interleaved(parts[pair.0].series, parts[pair.1].series) { found = pair }
+    }
+  }
+
+  found
 }
 
 // Two exports of one machine share a time where they overlap, unless one only fills the other's

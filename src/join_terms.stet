@@ -24,6 +24,10 @@ spec fn take_turns(a: Series, b: Series) -> Bool {
   not have_shared_time(a, b) and has_sample_inside(a, b) and has_sample_inside(b, a)
 }
 
+spec fn pair_takes_turns(parts: [Part], i: Size, j: Size) -> Bool {
+  i < parts.size and j < parts.size and take_turns(parts[i].series, parts[j].series)
+}
+
 spec fn have_shared_time(a: Series, b: Series) -> Bool {
   any x in a.samples {
     any y in b.samples { x.at == y.at }
@@ -34,6 +38,11 @@ spec fn has_sample_inside(one: Series, other: Series) -> Bool {
   other.samples.size > 0 and any x in one.samples {
     other.samples[0].at < x.at < other.samples[other.samples.size - 1].at
   }
+}
+
+spec fn is_extent(extent: Extent, parts: [Part]) -> Bool {
+  samples = parts.get(extent.position)?.series.samples else return false
+  samples.size > 0 and extent.first == samples[0].at and extent.last == samples[samples.size - 1].at
 }
 
 spec fn includes(one: Series, part: Part) -> Bool {

@@ -829,3 +829,34 @@ test "a long file has one warning, though its rows go back again for each series
   rows = ["a", "b"].flat_map(name => autumn_rows().map(row => row.replace(",", ",{name}_total,")))
   expect rows_for([clock_file(rows, "time,name,value")], "")[31] == clock_warning
 }
+
+// Returns the peak of a file's one series after `e`, and when it's said to be.
+fn peak_of(file: Str) -> (Text, Text) {
+  rows = rows_for([("peaks.csv", file)], "e")
+  (some(height), some(at)) =
+    (rows[2].cut_text("peak ").1, rows[30].cut_text("peak at ").1) else panic("there's a peak")
+  (height.cut(' ').0, at.cut_text("  ").0)
+}
+
+test "of a counter's equal peaks the earliest is shown, and a higher one still wins" {
+  (values, height, clock) = each(
+    ("1 2 3 4", "0.0166667/s", "00:01"),
+    ("0.1 0.2 0.3 0.4", "0.00166667/s", "00:01"),
+    ("0.1 0.2 0.3 0.400001", "0.00166668/s", "00:03"),
+    ("4000000000000 4000000000100 4000000000201", "1.68333/s", "00:02"),
+    ("9000000000000000 9000000000000100 9000000000000201", "1.68333/s", "00:02"),
+    ("4000000000000.1 4000000000000.2 4000000000000.3 4000000000000.4", "0.0016683/s", "00:01"),
+  )
+  expect peak_of(by_minute("cpu_seconds_total", values)) == (height, "2026-03-01 {clock}:00")
+}
+
+test "a counter that gains the same each night has its peak on the first" {
+  values = List.filled_by(31 * 1440, minute => {
+    tenths = 123 * ((minute + 22 * 60) / 1440)
+    "{tenths / 10}.{tenths % 10}"
+  })
+
+  file = by_minute("backup_total", values.join(" "))
+  expect peak_of(file) == ("0.205/s", "2026-03-01 02:00:00")
+  expect rows_for([("peaks.csv", file)], "e")[2].contains("change +381.3 ")
+}

@@ -163,23 +163,22 @@ test "every reading matches the plain series', at any microsecond and size" (
   }
 }
 
-// A gauge as a file gives it: each sample is a tick of time, and the digits of a decimal number.
-fn gauge_of_decimals(points: [(Int, Int)], exponent: Int, tick: Duration) -> Series {
+// A series as a file gives it: each sample is a tick of time, and the digits of a decimal number.
+fn of_decimals(kind: Kind, points: [(Int, Int)], exponent: Int, tick: Duration) -> Series {
   samples = points.map(((at, digits)) => {
     Sample { at: second(0) + tick * at, value: F64.from_decimal(digits, exponent) }
   })
 
-  Series.new("series", :gauge, samples) catch _ { panic("the samples are valid") }
+  Series.new("series", kind, samples) catch _ { panic("the samples are valid") }
 }
 
 fn sign_of(reading: F64?) -> Int? {
   reading.map(number => if number == 0.0 { 0 } else if number < 0.0 { -1 } else { 1 })
 }
 
-// Every wait divides 12, so twelve times the height at any tick is a whole number, and exact.
-test "a reading is zero just when the file's own numbers make it so" (seed: u64) {
-  var rng = random.new(seed)
-  tick = pick(edit rng, [1us, 7ms, 5s])
+// Returns a gauge, and twelve times its height at each tick. Every wait divides 12, so that's a
+// whole number, and exact.
+fn any_gauge_of_decimals(edit rng: random.Rng, tick: Duration) -> (Series, List<Int>) {
   exponent = pick(edit rng, [-1, -1, -2, 0, -18, 23])
   base = pick(edit rng, [0, 0, 0, 202, -999, 4_000_000_000_000])
   stride = pick(edit rng, [1, 1, 7, 100_003])
@@ -193,7 +192,13 @@ test "a reading is zero just when the file's own numbers make it so" (seed: u64)
     }
   }
 
-  one = gauge_of_decimals(points, exponent, tick)
+  (of_decimals(:gauge, points, exponent, tick), heights)
+}
+
+test "a reading is zero just when the file's own numbers make it so" (seed: u64) {
+  var rng = random.new(seed)
+  tick = pick(edit rng, [1us, 7ms, 5s])
+  (one, heights) = any_gauge_of_decimals(edit rng, tick)
   for a, height in heights {
     expect sign_of(height_at(one, second(0) + tick * a)) == height.sign()
     var area = 0
@@ -217,7 +222,56 @@ test "a long average is zero if the samples cancel, and not if one is a digit of
   lows = highs.flat_map(high => [-(high / 3), high / 3 - high])
   for left_over in -1..=1 {
     digits = [0] + highs + lows + [left_over, 0]
-    one = gauge_of_decimals(List.filled_by(digits.size, i => (i, digits[i])), exponent, 1m)
+    one = of_decimals(:gauge, List.filled_by(digits.size, i => (i, digits[i])), exponent, 1m)
     expect sign_of(readings(one, 0, 60 * digits.size).average) == left_over
+  }
+}
+
+fn first_highest(numbers: [Int]) -> Size {
+  numbers.find_where(number => number == numbers.max()) else panic("there's a number")
+}
+
+test "a gauge's peak is the earliest of the highest, by the file's own numbers" (seed: u64) {
+  var rng = random.new(seed)
+  tick = pick(edit rng, [1us, 7ms, 5s])
+  (one, heights) = any_gauge_of_decimals(edit rng, tick)
+  for a in 0..heights.size {
+    for b in a..heights.size {
+      peak = between(one, second(0) + tick * a, second(0) + tick * b).peak
+      expect peak?.at == second(0) + tick * (a + first_highest(heights[a..b + 1]))
+    }
+  }
+}
+
+// The counter has few rates, so there are ties, even between a short interval and a long one.
+test "so is a counter's, and its height is that of the highest float" (seed: u64) {
+  var rng = random.new(seed)
+  tick = pick(edit rng, [1us, 7ms, 5s])
+  exponent = pick(edit rng, [-1, -1, -2, -6, 0, -18, 23])
+  base = pick(edit rng, [0, 202, 4_000_000_000_000])
+  stride = pick(edit rng, [1, 1, 7, 100_003, 100_000_000_003])
+  extra = pick(edit rng, [0, 3 * stride])
+
+  // These give the rate in each tick, in digits, and the end of that tick's interval.
+  var points: List<(Int, Int)> = [(0, base)], rates = List<Int>(), ends = List<Int>()
+  for _ in 0..6 {
+    (at, before) = points[points.size - 1]
+    wait = pick(edit rng, [3, 4, 7, 12])
+    rate = extra + pick(edit rng, [0, stride, stride, stride, stride + 1])
+    is_reset = rate * wait < before and rng.chance(0.15)
+    points.push((at + wait, rate * wait + if is_reset { 0 } else { before }))
+    rates.grow_by(wait, rate)
+    ends.grow_by(wait, at + wait)
+  }
+
+  one = of_decimals(:counter, points, exponent, tick)
+  reference = PlainSeries.new(:counter, one.samples)
+  for a in 0..rates.size {
+    for b in a + 1..=rates.size {
+      (from, to) = (second(0) + tick * a, second(0) + tick * b)
+      peak = between(one, from, to).peak
+      expect peak?.at == second(0) + tick * min(ends[a + first_highest(rates[a..b])], b)
+      expect peak?.height == reference.largest(from, to)
+    }
   }
 }

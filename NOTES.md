@@ -16,17 +16,18 @@ None.
 10. A fixed scale stays as it was set until the user changes it, through every pan, zoom, search and resize, and when its series is shown alone.
 11. Fixing or freeing a scale moves neither the view nor a cursor, and changes no reading.
 12. A warning changes no plot, mark or reading.
+13. Of peaks that are equal by the file's own numbers, the earliest is shown. One that's truly higher still wins, down to the limit in README.md.
 
 ## Other rules
 - A reading runs from the earlier cursor to the later one, whichever is A. One with no data behind it is a dash.
-- A cursor between two samples reads the straight line between them. So a gauge's peak is an original sample, unless the line is higher at one of the cursors.
+- A cursor between two samples reads the straight line between them. So a gauge's peak is an original sample, unless the line is higher at one of the cursors, or as high at the earlier one.
 - If a cursor is where a gauge has no data, its change is measured from the nearest sample between the cursors.
 - A name that ends in `_total` makes a series a counter, unless the command line says otherwise. Its values are never used to guess.
 - Any fall of a counter is a reset, and it has then counted from zero. So a slip from 1,000,600 to 1,000,599 adds a million to the change.
 - A counter's change is how much it counted. A cursor between two samples takes its share of that interval, so the count may have a fraction.
 - What a counter counted during a gap is in its change if the whole gap is between the cursors. It's never in a rate, a peak or an average.
 - A reset is counted between the cursors if any of its interval is in the change. It's marked at the sample after it.
-- A counter's peak is dated by the end of its interval, or by the later cursor if that comes first. Of equal peaks, the earliest is shown.
+- A counter's peak is dated by the end of its interval, or by the later cursor if that comes first.
 - A gauge's sample with a gap on both sides is a dot. A counter's isn't drawn.
 - A gap that's under two dots wide may show only by its mark, since blanking a column could hide a spike. With a month on 80 columns, that's an outage of up to ten hours.
 - Missing data is marked before a series' first sample and after its last, from one usual spacing away: that of its first interval, or of its last.

@@ -1,6 +1,8 @@
 // The readings between two moments. They're worked out from a series' original samples, and nothing
 // here knows about the zoom or the screen.
-import ./series { Reach, Segment, Series, count_in, falls, micros, rate_in, spans_gap }
+import ./series {
+  Reach, Segment, Series, count_in, falls, micros, rate_error_in, rate_in, spans_gap,
+}
 
 part measure_terms, proofs/measure
 
@@ -13,7 +15,7 @@ pub data Point { at: Moment, height: F64 }
 // A reading is none if there's no data to give it.
 pub data Readings {
   change: F64?,       // for a counter, how much it counted
-  peak: Point?,       // the earliest, if there's a tie
+  peak: Point?,       // the highest height, at the earliest time that ties with it
   average: F64?,      // weighted by time, over the part that has a line
   covered: Duration,  // how long that part is
   resets: Size,
@@ -44,7 +46,7 @@ pub fn between(one: Series, a: Moment, b: Moment) -> Readings {
 
   // A counter's peak is its highest rate, and its change is all that it counted.
   claim if one.kind is :counter {
-    is_peak_rate(result.peak, one, one.samples.size, min(a, b), max(a, b))
+    is_peak_rate(result.peak, one, min(a, b), max(a, b))
       and identical(result.change, total_count(one, one.samples.size, min(a, b), max(a, b)))
       and result.resets == total_resets(one, one.samples.size, min(a, b), max(a, b))
   }
@@ -72,9 +74,10 @@ pub fn between(one: Series, a: Moment, b: Moment) -> Readings {
     }
   }
 
-  // And the peak is a height that the gauge has, at a time between them.
+  // And the peak is a height that the gauge has between them. It has that height at the peak's
+  // time, but for the rounding of a cursor on a slope.
   claim if one.kind is :gauge and result.peak is some(peak) {
-    is_on_gauge(peak, one, min(a, b), max(a, b))
+    is_nearly_on_gauge(peak, one, min(a, b), max(a, b))
   }
 
   (from, to) = (min(a, b), max(a, b))
@@ -280,6 +283,11 @@ fn gauge_change(gauge: Series, from: Moment, to: Moment) -> F64? {
 
   (first, last) = try known_ends(gauge, from, to)
   if first.at >= last.at { return none }
+  rise(gauge, first, last)
+}
+
+// How much higher one of a gauge's points is than another. It's 0 if that may be only rounding.
+fn rise(gauge: Series, first: Point, last: Point) -> F64 {
   largest = max(largest_on_slope(gauge, first.at), largest_on_slope(gauge, last.at))
   series.without_residue(last.height - first.height, largest)
 }
@@ -298,7 +306,7 @@ fn gauge_peak(gauge: Series, from: Moment, to: Moment) -> Point? {
   require from <= to
 
   claim if is_blank(gauge, from, to) { result is none }
-  claim if result is some(peak) { is_on_gauge(peak, gauge, from, to) }
+  claim if result is some(peak) { is_nearly_on_gauge(peak, gauge, from, to) }
   claim every sample in gauge.samples {
     if from <= sample.at <= to { result is some(peak) and sample.value <= peak.height }
   }
@@ -315,26 +323,53 @@ fn gauge_peak(gauge: Series, from: Moment, to: Moment) -> Point? {
     if sample.value > peak.height { peak = Point { at: sample.at, height: sample.value } }
   }
 
-  if last.height > peak.height { last } else { peak }
+  // A cursor on a slope may differ only by rounding from the highest sample, or the other cursor.
+  highest = if last.height > peak.height { last } else { peak }
+  earliest = [first, peak].first_where(point => rise(gauge, point, highest) == 0.0) else highest
+  Point { at: earliest.at, height: highest.height }
 }
 
 fn peak_rate(counter: Series, from: Moment, to: Moment) -> Point? {
   require counter.kind is :counter
 
   claim if result is some(highest) { highest.height >= 0.0 }
-  claim is_peak_rate(result, counter, counter.samples.size, from, to)
+  claim is_peak_rate(result, counter, from, to)
 
-  var peak: Point? = none
-  (first, stop) = counter.intervals_touching(from, to)
-  for interval in first..stop {
-    invariant is_peak_rate(peak, counter, interval, from, to)
+  (top, height) = try highest_rate(counter, from, to)
+  least = height - counter.rate_error(top)
+  var earliest = top
+  for interval in counter.intervals_touching(from, to).0..top {
+    invariant earliest == top
+    invariant every i in 0..interval { not may_tie(counter, i, top, from, to) }
 
     part = line_between(counter, interval, from, to) else continue
-    if peak is some(highest) and highest.height >= part.last { continue }
-    peak = Point { at: part.end, height: part.last }
+    if part.last + counter.rate_error(interval) >= least {
+      earliest = interval
+      break
+    }
   }
 
-  peak
+  prove is_earliest_tie(counter, earliest, top, from, to)
+  Point { at: min(counter.samples[earliest + 1].at, to), height }
+}
+
+// Returns the first interval whose rate is the highest as a float, and that rate.
+fn highest_rate(counter: Series, from: Moment, to: Moment) -> (Size, F64)? {
+  require counter.kind is :counter
+
+  claim is_highest_rate(result, counter, counter.samples.size, from, to)
+
+  var highest: (Size, F64)? = none
+  (first, stop) = counter.intervals_touching(from, to)
+  for interval in first..stop {
+    invariant is_highest_rate(highest, counter, interval, from, to)
+
+    part = line_between(counter, interval, from, to) else continue
+    if highest is some((_, height)) and height >= part.last { continue }
+    highest = (interval, part.last)
+  }
+
+  highest
 }
 
 // Returns how much a counter counted, and how often it was reset.

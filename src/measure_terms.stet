@@ -31,6 +31,19 @@ spec fn is_on_gauge(point: Point, gauge: Series, from: Moment, to: Moment) -> Bo
   from <= point.at <= to and has_height(gauge, point.at, point.height)
 }
 
+// The gauge has this height at some moment, and its height at the point's time is the same, but for
+// rounding.
+spec fn is_nearly_on_gauge(point: Point, gauge: Series, from: Moment, to: Moment) -> Bool {
+  any highest: Point {
+    any shown: Point {
+      is_on_gauge(highest, gauge, from, to)
+        and is_on_gauge(shown, gauge, from, to)
+        and identical(point, Point { at: shown.at, height: highest.height })
+        and (identical(shown, highest) or rise(gauge, shown, highest) == 0.0)
+    }
+  }
+}
+
 // If there's a sample at each of two moments, whether this is the later one less the earlier.
 spec fn is_sample_difference(change: F64?, gauge: Series, from: Moment, to: Moment) -> Bool {
   every j, later in gauge.samples {
@@ -48,20 +61,54 @@ spec fn is_blank(one: Series, from: Moment, to: Moment) -> Bool {
     }
 }
 
-// The peak is one of the rates, no rate is above it, and none that's equal is earlier.
-spec fn is_peak_rate(peak: Point?, counter: Series, stop: Int, from: Moment, to: Moment) -> Bool {
-  highest = peak else return every i in 0..stop { line_time(counter, i, from, to) == 0 }
-  (any i in 0..stop {
-    line_time(counter, i, from, to) > 0
-      and highest.height == rate_in(counter, i)
-      and highest.at == min(counter.samples[i + 1].at, to)
-  })
+// This is an interval and its rate. No rate is above it, and none that's the same float is earlier.
+spec fn is_highest_rate(
+  highest: (Size, F64)?,
+  counter: Series,
+  stop: Int,
+  from: Moment,
+  to: Moment,
+) -> Bool {
+  (top, height) = highest else return every i in 0..stop { line_time(counter, i, from, to) == 0 }
+  line_time(counter, top, from, to) > 0
+    and top < stop
+    and height == rate_in(counter, top)
+    and height >= 0.0
     and every i in 0..stop {
       if line_time(counter, i, from, to) > 0 {
-        rate_in(counter, i) < highest.height
-          or (rate_in(counter, i) == highest.height and highest.at <= counter.samples[i + 1].at)
+        rate_in(counter, i) < height or (rate_in(counter, i) == height and top <= i)
       }
     }
+}
+
+// Whether an interval's rate can't be told from the highest, which is that of the interval `top`.
+spec fn may_tie(counter: Series, interval: Int, top: Int, from: Moment, to: Moment) -> Bool {
+  line_time(counter, interval, from, to) > 0
+    and line_time(counter, top, from, to) > 0
+    and rate_in(counter, interval) + rate_error_in(counter, interval)
+      >= rate_in(counter, top) - rate_error_in(counter, top)
+}
+
+spec fn is_earliest_tie(
+  counter: Series,
+  interval: Int,
+  top: Int,
+  from: Moment,
+  to: Moment,
+) -> Bool {
+  (interval == top or may_tie(counter, interval, top, from, to))
+    and every i in 0..interval { not may_tie(counter, i, top, from, to) }
+}
+
+// The peak is the highest rate, and is dated by the earliest interval that ties with it.
+spec fn is_peak_rate(peak: Point?, counter: Series, from: Moment, to: Moment) -> Bool {
+  count = counter.samples.size
+  shown = peak else return is_highest_rate(none, counter, count, from, to)
+  any top in 0..count - 1 {
+    is_highest_rate((top, shown.height), counter, count, from, to) and any i in 0..=top {
+      is_earliest_tie(counter, i, top, from, to) and shown.at == min(counter.samples[i + 1].at, to)
+    }
+  }
 }
 
 spec fn is_inside(one: Series, interval: Int, from: Moment, to: Moment) -> Bool {

@@ -10,6 +10,7 @@ pub data Interval {
   first: F64,
   last: F64,
   rise: F64,
+  rate_error: F64,
   usual_spacing: Duration,
   is_gap: Bool,
   is_reset: Bool,
@@ -30,7 +31,19 @@ pub fn PlainSeries.new(kind: Kind, samples: [Sample]) -> PlainSeries {
     first: F64 = if kind is :gauge { before.value } else { rate }
     last: F64 = if kind is :gauge { after.value } else { rate }
     is_gap = wait > usual_spacing * 5
-    Interval { start: before.at, end: after.at, first, last, rise, usual_spacing, is_gap, is_reset }
+    are_whole = [before, after].all(s => s.value.round() == s.value and s.value < 2.0.powi(53))
+    rate_error = 1e-15 * (if are_whole { rise } else { after.value }) / wait.float_seconds()
+    Interval {
+      start: before.at,
+      end: after.at,
+      first,
+      last,
+      rise,
+      rate_error,
+      usual_spacing,
+      is_gap,
+      is_reset,
+    }
   })
 
   PlainSeries { kind, samples, intervals }
@@ -95,29 +108,46 @@ pub fn PlainSeries.height_at(self, at: Moment) -> F64? {
   @intervals.first_where(line => not line.is_gap and line.start <= at <= line.end)?.height_at(at)
 }
 
-// The times and heights that could be the peak, in order.
+// The times and heights that could be a gauge's peak, in order.
 fn PlainSeries.points(self, from: Moment, to: Moment) -> List<(Moment, F64)> {
-  if @kind is :counter {
-    return @lines(from, to).map(line => (min(line.end, to), line.last))
-  }
-
   moments = [from] + @samples.map(sample => sample.at).filter(at => from < at < to) + [to]
   moments.filter_map(at => @height_at(at).map(height => (at, height)))
 }
 
+// How much higher a gauge is at one point than at another.
+fn PlainSeries.rise(self, first: (Moment, F64), last: (Moment, F64)) -> F64 {
+  slopes = @intervals.filter(line => {
+    line.first != line.last and [first.0, last.0].any(at => line.start < at < line.end)
+  })
+
+  zero_if_slight(last.1 - first.1, ends_of(slopes))
+}
+
+// The highest height, and the earliest time with one that can't be told from it.
 pub fn PlainSeries.peak(self, from: Moment, to: Moment) -> (Moment, F64)? {
+  if @kind is :counter {
+    lines = @lines(from, to)
+    top = try lines.first_where(line => lines.all(other => other.last <= line.last))
+    tie = try lines.first_where(line => top.last - line.last <= top.rate_error + line.rate_error)
+    return (min(tie.end, to), top.last)
+  }
+
+  // Two samples are never confused, so only the highest of them can be the peak.
   points = @points(from, to)
-  points.first_where(point => points.all(other => other.1 <= point.1))
+  top = try points.first_where(point => points.all(other => other.1 <= point.1))
+  samples = @samples.filter(sample => from <= sample.at <= to)
+  tie = try points.first_where(point => {
+    @rise(point, top) == 0.0
+      and (point == points[0] or samples.all(sample => sample.value <= point.1))
+  })
+
+  (tie.0, top.1)
 }
 
 pub fn PlainSeries.change(self, from: Moment, to: Moment) -> F64? {
   if @kind is :gauge {
     [first, .., last] = @points(from, to) else return none
-    slopes = @intervals.filter(line => {
-      line.first != line.last and [first.0, last.0].any(at => line.start < at < line.end)
-    })
-
-    return if first.0 < last.0 { zero_if_slight(last.1 - first.1, ends_of(slopes)) } else { none }
+    return if first.0 < last.0 { @rise(first, last) } else { none }
   }
 
   shares = @counted(from, to).map(part => {

@@ -170,6 +170,35 @@ pub fn Series.increase(self, interval: Size) -> F64 {
   if @is_reset(interval) { after } else { after - @samples[interval].value }
 }
 
+// The rule about how far rounding may have moved a rate from what the file's own numbers give.
+pub spec fn rate_error_in(counter: Series, interval: Int) -> F64 {
+  (before, after) = (counter.samples[interval], counter.samples[interval + 1])
+  are_exact =
+    [before.value, after.value].all(value => value == value.trunc() and value < 9007199254740992.0)
+  behind: F64 = if are_exact { count_in(counter, interval) } else { after.value }
+  behind * 1e-15 * 1e6 / F64((after.at - before.at).micros())
+}
+
+// A float holds every whole number below this, which is 2^53.
+const first_inexact = 9_007_199_254_740_992.0
+
+fn is_exact(value: F64) -> Bool { value == value.trunc() and value < first_inexact }
+
+// Reading two decimals and working out a rate from them errs by less than this share of the later.
+const rate_error_share = 1e-15
+
+// Where the samples are exact, only the arithmetic on their difference is rounded.
+pub fn Series.rate_error(self, interval: Size) -> F64 {
+  require @kind is :counter, interval + 1 < @samples.size
+
+  claim identical(result, rate_error_in(self, interval))
+
+  (before, after) = (@samples[interval], @samples[interval + 1])
+  are_exact = is_exact(before.value) and is_exact(after.value)
+  behind: F64 = if are_exact { @increase(interval) } else { after.value }
+  behind * rate_error_share * micros(1s) / micros(after.at - before.at)
+}
+
 // A straight piece of a series' line, which goes from the height `first` to the height `last`.
 pub data Segment { start: Moment, end: Moment, first: F64, last: F64 }
 

@@ -845,7 +845,7 @@ test "of a counter's equal peaks the earliest is shown, and a higher one still w
     ("0.1 0.2 0.3 0.400001", "0.00166668/s", "00:03"),
     ("4000000000000 4000000000100 4000000000201", "1.68333/s", "00:02"),
     ("9000000000000000 9000000000000100 9000000000000201", "1.68333/s", "00:02"),
-    ("4000000000000.1 4000000000000.2 4000000000000.3 4000000000000.4", "0.0016683/s", "00:01"),
+    ("4000000000000.1 4000000000000.2 4000000000000.3 4000000000000.4", "0.00166829/s", "00:01"),
   )
   expect peak_of(by_minute("cpu_seconds_total", values)) == (height, "2026-03-01 {clock}:00")
 }

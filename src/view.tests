@@ -860,3 +860,24 @@ test "a counter that gains the same each night has its peak on the first" {
   expect peak_of(file) == ("0.205/s", "2026-03-01 02:00:00")
   expect rows_for([("peaks.csv", file)], "e")[2].contains("change +381.3 ")
 }
+
+test "both cursors are on a lone sample, and stay there" {
+  keys = each("", "e", ".", ">", "m", "b.", "t{erase_line}2026-03-02\r")
+  rows = rows_for([("one.csv", by_minute("heat", "5"))], keys)
+  expect rows[2].contains("peak 5 ") and rows[30].starts_with("A 5  B 5 ")
+  expect rows[29] == "A 2026-03-01 00:00:00  B 2026-03-01 00:00:00  0s apart"
+}
+
+test "the cursors are on the data, though it spans less than a millisecond" {
+  brief: (Text, Text) = ("brief.csv", "time,heat\n0,1\n0.000001,2\n0.000002,3\n")
+  opened = rows_for([brief], "")
+  expect reading(opened[30], "A") is not none and reading(opened[30], "B") is not none
+  rows = rows_for([brief], "e")
+  expect rows[0] == "1970-01-01 00:00:00.000 – 00:00:00.001 UTC"
+  expect rows[2].ends_with("change +2  peak 3  avg 2") and rows[30].starts_with("A 1  B 3 ")
+}
+
+test "a typed number that's in view, but after the last sample, isn't a Unix time" {
+  rows = rows_for([("one.csv", "time,heat\n0,5\n")], "t{erase_line}0.0005\r")
+  expect rows.any(row => row.contains("Write it like"))
+}

@@ -63,6 +63,17 @@ pub type App {
     if kept is some(known) { identical(known, measure.between(@series.value[i], @a, @b)) }
   }
   claim are_matches(@matches, @series.value, @search) and @matches.has(@selected)
+  // No cursor is ever before the first sample or after the last.
+  claim is_among_samples(@a, @series.value) and is_among_samples(@b, @series.value)
+
+spec fn is_among_samples(at: Moment, all: [Series]) -> Bool {
+  (any one in all {
+    any sample in one.samples { sample.at <= at }
+  })
+    and any one in all {
+      any sample in one.samples { at <= sample.at }
+    }
+}
 
 spec fn is_match(one: Series, text: Str) -> Bool {
   one.name.lower_ascii().contains(text.lower_ascii())

@@ -17,6 +17,7 @@ None.
 11. Fixing or freeing a scale moves neither the view nor a cursor, and changes no reading.
 12. A warning changes no plot, mark or reading.
 13. Of peaks that are equal by the file's own numbers, the earliest is shown. One that's truly higher still wins, down to the limit in README.md.
+14. No cursor is ever before the first sample of all or after the last.
 
 ## Other rules
 - A reading runs from the earlier cursor to the later one, whichever is A. One with no data behind it is a dash.
@@ -37,7 +38,7 @@ None.
 - A label is in the middle of its row, so a line can go half a row beyond a fixed scale before it's off the plot.
 - A scale's numbers are within ±1e50, and may be negative even for a counter. Spaces around them are dropped, so spaces alone are empty text.
 - `Y` sets every match even while one series is shown alone.
-- The view and the cursors stay between the first and the last sample of all, and a time that's typed outside them goes to the nearer end. The closest zoom is a millisecond. The view follows a cursor that's moved.
+- The view stays between the first and the last sample of all, and a time that's typed outside them goes to the nearer end. The closest zoom is a millisecond, so if the samples span less, the view runs past the last. The view follows a cursor that's moved.
 - A reading has six digits, or all of those before the point. It's never cut.
 - When a gauge's change is tested for being only rounding, the samples that count are the two around each cursor that's partway along a slope. For an average, they're those that its lines join, and only if they're on both sides of zero. The same goes for a cursor's value, and so for a peak at a cursor.
 - A series' name and readings take as many rows as they need, while its plot keeps two. Beyond that, the name is cut short, and then the last readings are left out. `Enter` gives a series more rows. "fixed scale" may take a row too, but is left out unless the whole title then fits.

@@ -45,6 +45,9 @@ pub type Target = selected | matches
 // not a column, so it means the same at every zoom.
 pub type App {
   pub readonly series: Frozen<List<Series>>,
+  // the times of the first and the last sample of all, which the window may reach beyond
+  pub readonly earliest: Moment,
+  pub readonly latest: Moment,
   pub readonly window: Window,
   pub readonly search: Text = "",
   pub readonly matches: List<Size>,  // the positions of the series that the search lets through
@@ -65,6 +68,7 @@ pub type App {
   claim are_matches(@matches, @series.value, @search) and @matches.has(@selected)
   // No cursor is ever before the first sample or after the last.
   claim is_among_samples(@a, @series.value) and is_among_samples(@b, @series.value)
+  claim is_among_samples(@earliest, @series.value) and is_among_samples(@latest, @series.value)
 
 spec fn is_among_samples(at: Moment, all: [Series]) -> Bool {
   (any one in all {
@@ -104,14 +108,16 @@ pub fn App.new(take all: List<Series>) -> App {
   latest = all.filter_map(one => one.samples.last()?.at).max() else panic("there's a sample")
   window = Window.new(earliest, latest)
   third = window.span() / 3
-  a = (window.start + third).round_down(cursor_step(window))
-  b = (window.end - third).round_up(cursor_step(window))
+  a = nearest((window.start + third).round_down(cursor_step(window)), earliest, latest)
+  b = nearest((window.end - third).round_up(cursor_step(window)), earliest, latest)
   matches = matching(all, "")
   prove appears_at(all[0].name.lower_ascii(), "".lower_ascii(), 0)
   App {
     scales: List.filled(all.size, none),
     measured: List.filled(all.size, none),
     series: Frozen.of(all),
+    earliest,
+    latest,
     window,
     matches,
     a,
@@ -284,16 +290,20 @@ fn next_sample(one: Series, at: Moment, direction: Direction) -> Moment? {
 pub fn App.move_cursor(edit self, to: Moment) {
   claim identical(@scales, old @scales)
 
-  at = min(max(to, @window.earliest), @window.latest)
   match @active {
-    :a => @set_cursors(at, @b)
-    :b => @set_cursors(@a, at)
+    :a => @set_cursors(to, @b)
+    :b => @set_cursors(@a, to)
   }
 
-  @window = @window.revealing(at)
+  @window = @window.revealing(@moment_of(@active))
 }
 
 fn App.set_cursors(edit self, a: Moment, b: Moment) {
-  (@a, @b) = (a, b)
+  (@a, @b) = (nearest(a, @earliest, @latest), nearest(b, @earliest, @latest))
   @measured = List.filled(@measured.size, none)
+}
+
+// Returns the moment from `earliest` to `latest` that's nearest to `at`.
+fn nearest(at: Moment, earliest: Moment, latest: Moment) -> Moment {
+  min(max(at, earliest), latest)
 }

@@ -6,7 +6,6 @@ import ./plot
 import ./scale { BadBounds, Bounds }
 import ./stack
 import ./times
-import ./window { Window }
 
 pub data State {
   app: App,
@@ -145,7 +144,7 @@ fn time_dialog(edit app: App, edit entry: TimeEntry) -> Bool {
   var is_done = false
   ui.dialog("time", "Move cursor {app.active.label} to (UTC)", () => {
     if ui.text_input("time", edit entry.typed) {
-      if typed_time(app.window, entry.typed.trim()) is some(at) {
+      if typed_time(app, entry.typed.trim()) is some(at) {
         app.move_cursor(at)
         is_done = true
       } else {
@@ -164,10 +163,8 @@ fn time_dialog(edit app: App, edit entry: TimeEntry) -> Bool {
 }
 
 // A number is only a Unix time if the file has that time, so 1230 doesn't send a cursor to 1970.
-fn typed_time(window: Window, text: Str) -> Moment? {
-  if times.parse(text, :unix_times) is some(at) and window.earliest <= at <= window.latest {
-    return at
-  }
+fn typed_time(app: App, text: Str) -> Moment? {
+  if times.parse(text, :unix_times) is some(at) and app.earliest <= at <= app.latest { return at }
 
   times.parse(text, :dates)
 }

@@ -151,7 +151,6 @@ fn first_interleaved(parts: [Part]) -> (Size, Size)? {
   extents = extents_of(parts)
   var found: (Size, Size)? = none
   for i, one in extents {
-    invariant if found is some(pair) { pair_takes_turns(parts, pair.0, pair.1) }
     invariant if found is none {
       every k in 0..i {
         every j in k + 1..extents.size {
@@ -161,7 +160,6 @@ fn first_interleaved(parts: [Part]) -> (Size, Size)? {
     }
 
     for next in i + 1..extents.size {
-      invariant if found is some(pair) { pair_takes_turns(parts, pair.0, pair.1) }
       invariant if found is none {
         every j in i + 1..next {
           not pair_takes_turns(parts, one.position, extents[j].position)

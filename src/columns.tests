@@ -1,14 +1,10 @@
-import ./fixtures { Step, generated, paced, second, series_of }
+import ./fixtures { Step, generated, heat, paced, second, series_of }
 import ./plain { PlainSeries }
 import ./series { Kind }
 
 fn stroke(low: F64, high: F64) -> Stroke { Stroke { low, high } }
 
 fn column(one: Series, from: Int, to: Int) -> Column { between(one, second(from), second(to)) }
-
-fn heat() -> Series {
-  series_of(:gauge, [(0, 10.0), (10, 30.0), (20, 20.0), (100, 4.0), (110, 6.0), (200, 50.0)])
-}
 
 test "a column covers all that the line does in its time" {
   expect column(heat(), 5, 12) == Column { strokes: [stroke(20.0, 30.0)] }

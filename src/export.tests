@@ -81,8 +81,8 @@ data Table { samples: List<List<Sample>>, rows: List<List<Text>> }
 
 // Each sample has a row, in any order, which may repeat the other series' samples at that time.
 fn any_table(edit rng: Rng, count: Size) -> Table {
-  pace = fixtures.any_pace(edit rng)
-  samples = made_up.map(((_, kind)) => fixtures.any_samples(edit rng, kind, pace, count + 1))
+  timing = fixtures.any_timing(edit rng)
+  samples = made_up.map(((_, kind)) => fixtures.any_samples(edit rng, kind, timing, count + 1))
   var rows = List<List<Text>>()
   for column, own in samples {
     for sample in own {
@@ -254,10 +254,10 @@ test "only a row of samples needs its line end" {
 }
 
 // The rows of a gauge, at these times of 25 October 2026.
-fn autumn_rows(clocks: Str) -> Text { clocks.words().map(at => "2026-10-25 {at},1\n").join("") }
+fn rows_at(clocks: Str) -> Text { clocks.words().map(at => "2026-10-25 {at},1\n").join("") }
 
 test "the clock may have gone back if local times do so once, by 30 to 60 minutes" {
-  expect read("time,a\n" + autumn_rows(each("02:00 02:40 02:10", "02:00 03:10 02:10"))).warnings
+  expect read("time,a\n" + rows_at(each("02:00 02:40 02:10", "02:00 03:10 02:10"))).warnings
     == [:clock_change(4)]
 }
 
@@ -271,10 +271,10 @@ test "other steps back aren't taken for that" {
     "02:00 02:40Z 02:10",
     "02:00 02:40 02:10+00:00",
   )
-  expect read("time,a\n" + autumn_rows(clocks)).warnings == []
+  expect read("time,a\n" + rows_at(clocks)).warnings == []
 }
 
 test "a warning's line counts the blank ones, and a file may have both warnings" {
-  expect read("time,a\n\n" + autumn_rows("02:00 02:40 02:10").trim_end()).warnings
+  expect read("time,a\n\n" + rows_at("02:00 02:40 02:10").trim_end()).warnings
     == [:cut_short, :clock_change(5)]
 }

@@ -112,7 +112,7 @@ test "with --apart, the name without the file decides the kind" {
 
 // A file in which `temp` has one value, at these seconds of 1 March 2026.
 fn temps(value: Int, seconds: [Int]) -> Text {
-  "time,temp\n" + seconds.map(second => "{1_772_323_200 + second},{value}\n").join("")
+  "time,temp\n" + seconds.map(second => "{fixtures.march_1 + second},{value}\n").join("")
 }
 
 test "two files whose samples take turns are refused" {
@@ -232,10 +232,10 @@ test "the same samples make the same series, however they're divided among files
   seed: u64,
 ) {
   var rng = random.new(seed)
-  pace = fixtures.any_pace(edit rng)
+  timing = fixtures.any_timing(edit rng)
   var whole = List<Series>(), files = List.filled(rng.between(1, 4), List<Row>())
   for series in Made.all {
-    samples = fixtures.any_samples(edit rng, series.kind, pace, count / 2 + 1)
+    samples = fixtures.any_samples(edit rng, series.kind, timing, count / 2 + 1)
     whole.push(Series.new(series.full, series.kind, samples))
     for i, share in any_division(edit rng, samples, files.size) {
       files[i] += share.map(sample => Row { series, sample })

@@ -2,12 +2,20 @@
 import random { Rng }
 import ./series { Kind, Sample, Series }
 
+pub const march_1 = 1_772_323_200  // of 2026, in Unix seconds
+pub const day = 86_400
+
 pub fn second(n: Int) -> Moment { Moment.from_seconds(n) }
 
 // Makes a series from pairs of a second and a value.
 pub fn series_of(kind: Kind, pairs: [(Int, F64)], name: Str = "series") -> Series {
   samples = pairs.map(((at, value)) => Sample { at: second(at), value })
   Series.new(name, kind, samples) catch _ { panic("the test's samples aren't valid") }
+}
+
+// A gauge with a gap from 20 to 100, and from 110 to the lone sample at 200.
+pub fn heat() -> Series {
+  series_of(:gauge, [(0, 10.0), (10, 30.0), (20, 20.0), (100, 4.0), (110, 6.0), (200, 50.0)])
 }
 
 // A step of a generated series. Its waits are uneven enough to make gaps, and since its values go
@@ -36,13 +44,13 @@ pub fn generated(kind: Kind, steps: [Step]) -> Series {
 pub type SampleCount = Int where 0 <= it <= 150
 
 // When a made-up export starts, and the unit of its waits, in microseconds.
-pub data Pace { start: Int, unit: Int }
+pub data Timing { start: Int, unit: Int }
 
 // It may start in the year 5, just before 1970, in 2026 or in 5100.
-pub fn any_pace(edit rng: Rng) -> Pace {
-  start = pick(edit rng, [-62_000_000_000, -3, 1_772_323_200, 98_800_000_000])
+pub fn any_timing(edit rng: Rng) -> Timing {
+  start = pick(edit rng, [-62_000_000_000, -3, march_1, 98_800_000_000])
   unit = pick(edit rng, [1, 7, 1000, 1_000_000, 60_000_000])
-  Pace { start: start * 1_000_000 + rng.below(unit), unit }
+  Timing { start: start * 1_000_000 + rng.below(unit), unit }
 }
 
 pub fn pick<T: Copy>(edit rng: Rng, choices: [T]) -> T {
@@ -52,17 +60,17 @@ pub fn pick<T: Copy>(edit rng: Rng, choices: [T]) -> T {
 // Makes up valid samples, in order. They have gaps, waits that are nearly gaps, spikes and resets.
 // In some series the waits or the values are few and exact, so that there are ties. Some change
 // pace, for stretches that are longer or shorter than a usual spacing takes to follow.
-pub fn any_samples(edit rng: Rng, kind: Kind, pace: Pace, count: Size) -> List<Sample> {
-  jitter = pick(edit rng, [1, 2, pace.unit])
+pub fn any_samples(edit rng: Rng, kind: Kind, timing: Timing, count: Size) -> List<Sample> {
+  jitter = pick(edit rng, [1, 2, timing.unit])
   noise = pick(edit rng, [0.0, 1.0])
   size = pick(edit rng, [1.0, 1.0, 0.1, 1e-9, 1e12, 1e40])
   base = pick(edit rng, [0.0, 1e6, if kind is :gauge { -4.0 } else { 0.0 }])
   pace_changes = pick(edit rng, [0.0, 0.03, 0.1])
-  var samples = List<Sample>(), at = pace.start, level = base, slowness = 1
+  var samples = List<Sample>(), at = timing.start, level = base, slowness = 1
   for _ in 0..count {
     if rng.chance(pace_changes) { slowness = pick(edit rng, [1, 5, 6, 30]) }
     wait = if rng.chance(0.7) { 2 } else { pick(edit rng, [1, 3, 10, 11, 11, 70, 1000]) }
-    at += wait * slowness * pace.unit + rng.below(jitter)
+    at += wait * slowness * timing.unit + rng.below(jitter)
     amount = F64(if rng.chance(0.03) { 500 } else { rng.below(8) }) + noise * rng.float()
     level = match kind {
       :gauge => base + if rng.chance(0.1) { -amount } else { amount }
@@ -76,9 +84,9 @@ pub fn any_samples(edit rng: Rng, kind: Kind, pace: Pace, count: Size) -> List<S
 }
 
 // Chooses a moment at a sample, right beside one, or some way from one.
-pub fn any_moment(edit rng: Rng, samples: [Sample], pace: Pace) -> Moment {
+pub fn any_moment(edit rng: Rng, samples: [Sample], timing: Timing) -> Moment {
   near = rng.choice(samples)?.at else Moment.epoch()
-  reach = pick(edit rng, [0, 1, pace.unit, 20 * pace.unit])
+  reach = pick(edit rng, [0, 1, timing.unit, 20 * timing.unit])
   near + 1us * rng.between(-reach, reach)
 }
 

@@ -4,6 +4,10 @@ import sockets { FakeSignals }
 import system { FakeDisk, FakeEnv, FakeLog, FakeStdin, FakeStdout }
 import unix { FakeTerminal }
 import zone
+import ./example_files {
+  File, autumn_file, autumn_rows, by_minute, clock_warning, cut_csv, cut_file, cut_warning,
+  whole_csv,
+}
 import ./fixtures { pick }
 import ./writing { any_csv, any_spelling }
 
@@ -109,7 +113,7 @@ test "two machines' files are refused, and then open with --apart" {
 }
 
 // Opens these files, types `keys`, and returns what's on standard error afterwards.
-fn warnings_from(given: [(Text, Text)], keys: Str = "q", options: [Text] = []) -> List<Text> {
+fn warnings_from(given: [File], keys: Str = "q", options: [Text] = []) -> List<Text> {
   for (name, text) in given { Fs.files[name] = copy text.bytes }
   Env.arguments = options + given.map(file => file.0)
   Stdin.after(1s, keys)
@@ -117,24 +121,15 @@ fn warnings_from(given: [(Text, Text)], keys: Str = "q", options: [Text] = []) -
   copy Log.lines
 }
 
-const cut_csv = """
-  time,jobs_total
-  2026-03-01T00:00:00Z,1000000
-  2026-03-01T00:01:00Z,1000060
-  2026-03-01T00:02:00Z,100012
-  """
-
-const cut_warning = "cut.csv: the file may be cut short, since its last row has no line end"
-
 test "a file that's cut short opens with a warning" {
   run_as_written()
-  expect warnings_from([("cut.csv", cut_csv)]) == [cut_warning]
+  expect warnings_from([cut_file()]) == [cut_warning]
   expect Stdout.out.contains(cut_warning)
 }
 
 test "a whole file opens with none" {
   run_as_written()
-  whole = "{cut_csv}0\n".replace("\n", each("\n", "\r\n"))
+  whole = whole_csv().replace("\n", each("\n", "\r\n"))
   expect warnings_from([("cut.csv", whole)]) == [] and not Stdout.out.contains("cut.csv")
 }
 
@@ -145,7 +140,7 @@ test "a row that's cut is never read without a word, and whole rows get none" (s
   is_long = rng.chance(0.5)
   var rows: List<List<Text>> = [if is_long { ["time", "name", "value"] } else { ["time", "heat"] }]
   for minute in 0..rng.between(2, 4) {
-    time = any_spelling(edit rng, fixtures.second(1_772_323_200 + 60 * minute))
+    time = any_spelling(edit rng, fixtures.second(fixtures.march_1 + 60 * minute))
     value = "{rng.below(100_000)}.{rng.below(100)}"
     rows.push(if is_long { [time, "heat", value] } else { [time, value] })
   }
@@ -167,44 +162,28 @@ test "a row that's cut is never read without a word, and whole rows get none" (s
 test "a warning is written whole on one line, however odd the file's name is" {
   run_as_written()
   folders = "{"d".repeat(200)}/".repeat(6)
-  expect warnings_from([("{folders}a\nb cut.csv", cut_csv)], "eq")
+  expect warnings_from([cut_file("{folders}a\nb cut.csv")], "eq")
     == ["{folders}a\\x0ab {cut_warning}"]
 }
 
 test "a warning is written after Ctrl-C too" {
   run_as_written()
-  Fs.files["cut.csv"] = copy cut_csv.bytes
+  Fs.files["cut.csv"] = cut_csv().into_bytes()
   Env.arguments = ["cut.csv"]
   Stdin.after(1s, "\x03")
   expect main() == 130 and Log.lines == [cut_warning]
 }
 
-const clock_csv = """
-  time,jobs_total
-  2026-10-25 02:10,1000
-  2026-10-25 02:30,2200
-  2026-10-25 02:50,3400
-  2026-10-25 02:11,4660
-  2026-10-25 02:31,5860
-  2026-10-25 02:51,7060
-
-  """
-
-fn clock_warning(line: Int) -> Text {
-  "clock.csv: line {line}: the clock may have gone back. Times with offsets would settle it"
-}
-
 test "local times that run through the autumn clock change open with a warning" {
   run_as_written()
-  expect warnings_from([("clock.csv", clock_csv)]) == [clock_warning(5)]
+  expect warnings_from([autumn_file()]) == [clock_warning(5)]
   expect Stdout.out.contains("clock.csv: line 5: the clock may have gone back")
 }
 
 test "every warning is written, in the order of the files" {
   run_as_written()
   (Terminal.columns, Terminal.rows) = each((100, 32), (40, 10))
-  expect warnings_from([("cut.csv", cut_csv), ("clock.csv", clock_csv)])
-    == [cut_warning, clock_warning(5)]
+  expect warnings_from([cut_file(), autumn_file()]) == [cut_warning, clock_warning(5)]
   expect Stdout.out.contains("cut.csv: the file may be") and Stdout.out.contains("(2 warnings)")
 }
 
@@ -249,7 +228,7 @@ fn clock_change_in(own: [Row]) -> Int? {
 
 test "a file is warned of just when a series' local times go back as the clock does" (seed: u64) {
   run_as_written()
-  var rng = random.new(seed), given = List<(Text, Text)>(), expected = List<Text>()
+  var rng = random.new(seed), given = List<File>(), expected = List<Text>()
   for i in 0..10 {
     is_long = rng.chance(0.5)
     rows = any_rows(edit rng, is_long)
@@ -271,7 +250,7 @@ test "a file is warned of just when a series' local times go back as the clock d
 }
 
 test "a file that would get a warning is refused as any other is" {
-  Fs.files["export.csv"] = copy clock_csv.replace("02:11", "02:10").trim_end().bytes
+  Fs.files["export.csv"] = copy autumn_file().1.replace("02:11", "02:10").trim_end().bytes
   expect main() == 1
     and Log.lines == ["stackplot: jobs_total has two different values at 2026-10-25 02:10:00"]
 }

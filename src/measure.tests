@@ -1,5 +1,5 @@
 import random
-import ./fixtures { SampleCount, Step, generated, pick, second, series_of }
+import ./fixtures { SampleCount, Step, generated, heat, pick, second, series_of }
 import ./plain { PlainSeries }
 import ./series { Kind, Sample }
 
@@ -8,11 +8,6 @@ fn readings(one: Series, a: Int, b: Int) -> Readings { between(one, second(a), s
 fn point(at: Int, height: F64) -> Point { Point { at: second(at), height } }
 
 const no_data = Readings { change: none, peak: none, average: none, covered: 0s, resets: 0 }
-
-// This has a gap from 20 to 100, and from 110 to the lone sample at 200.
-fn heat() -> Series {
-  series_of(:gauge, [(0, 10.0), (10, 30.0), (20, 20.0), (100, 4.0), (110, 6.0), (200, 50.0)])
-}
 
 // This is reset between 10 and 20, and has a gap from 30 to 130.
 fn hits() -> Series {
@@ -138,16 +133,16 @@ test "every reading matches the plain series', at any microsecond and size" (
   seed: u64,
 ) {
   var rng = random.new(seed)
-  pace = fixtures.any_pace(edit rng)
-  samples = fixtures.any_samples(edit rng, kind, pace, count)
+  timing = fixtures.any_timing(edit rng)
+  samples = fixtures.any_samples(edit rng, kind, timing, count)
   (one, reference) = (Series.new("series", kind, samples), PlainSeries.new(kind, samples))
   for i, interval in reference.intervals { expect one.is_gap(i) == interval.is_gap }
   for _ in 0..20 {
-    a = fixtures.any_moment(edit rng, samples, pace)
+    a = fixtures.any_moment(edit rng, samples, timing)
     b = if rng.chance(0.3) {
-      a + 1us * rng.below(3) * pace.unit
+      a + 1us * rng.below(3) * timing.unit
     } else {
-      fixtures.any_moment(edit rng, samples, pace)
+      fixtures.any_moment(edit rng, samples, timing)
     }
 
     (from, to) = (min(a, b), max(a, b))

@@ -19,7 +19,10 @@ pub fn panels(screen: Str, width: Size) -> List<Panel> {
     axis = baseline.find('└') else continue
     var labels = List<(Int, F64)>(), cells = List<List<Char>>(), row = bottom - 1
     while grid[row][axis] is '│' | '┤' {
-      if grid[row][axis] == '┤' { labels.push((cells.size, number_in(lines[row][..axis]))) }
+      if grid[row][axis] == '┤' {
+        labels.push((cells.size, label_value(lines[row][..axis].trim())))
+      }
+
       cells.push(copy grid[row][axis + 1..])
       row -= 1
     }
@@ -32,9 +35,8 @@ pub fn panels(screen: Str, width: Size) -> List<Panel> {
   found
 }
 
-fn number_in(text: Str) -> F64 {
-  digits = text.trim().trim_suffix("/s").replace(",", "")
-  digits.replace("k", "e3").replace("M", "e6").replace("G", "e9").replace("T", "e12").to_float()
+pub fn label_value(text: Str) -> F64 {
+  text.replace("k", "e3").replace("M", "e6").replace("G", "e9").replace("T", "e12").to_float()
     else panic("{text} isn't a number")
 }
 
@@ -42,7 +44,7 @@ fn number_in(text: Str) -> F64 {
 pub fn reading(line: Str, word: Str) -> F64? {
   words = line.words().list()
   shown = words[(words.find(word) else panic("{word} isn't in {line}")) + 1]
-  if shown == "–" { none } else { number_in(shown) }
+  if shown == "–" { none } else { label_value(shown.trim_suffix("/s").replace(",", "")) }
 }
 
 // Braille numbers a cell's dots 1, 2, 3 and 7 down its left side, and 4, 5, 6 and 8 down its right.

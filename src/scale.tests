@@ -1,3 +1,4 @@
+import ./readback { label_value }
 import ./series { Value }
 
 fn label_text(low: F64, high: F64, rows: Rows) -> Text {
@@ -23,11 +24,6 @@ test "a small range on a large value keeps its digits" {
 test "a level line has a scale" {
   expect label_text(0.0, 0.0, 3) == "0 0.5 1.0"
   expect label_text(20.0, 20.0, 3) == "19 20 21"
-}
-
-fn label_value(text: Str) -> F64 {
-  text.replace("k", "e3").replace("M", "e6").replace("G", "e9").replace("T", "e12").to_float()
-    else panic("a label is a number")
 }
 
 fn check_scale(low: F64, high: F64, rows: Rows) {

@@ -2,9 +2,13 @@
 import random
 import time
 import ./app { Cursor }
+import ./example_files {
+  File, autumn_file, autumn_rows, by_minute, clock_warning, cut_csv, cut_file, cut_warning,
+  whole_csv,
+}
 import ./export
 import ./files
-import ./fixtures { SampleCount, paced, pick, series_of }
+import ./fixtures { SampleCount, day, march_1, paced, pick, series_of }
 import ./measure
 import ./numbers
 import ./plain { PlainSeries }
@@ -185,7 +189,7 @@ test "a cursor can be moved to a time that's typed" {
 }
 
 test "a typed number is the date or the Unix time that it looks like, or else it's refused" {
-  march = [(1_772_323_200, 1.0), (1_775_001_600, 2.0)]
+  march = [(march_1, 1.0), (march_1 + 31 * day, 2.0)]
   var app = App.new([series_of(:gauge, march)])
   expect render(edit app, (80, 20), "t{erase_line}20260304\r").contains("A 2026-03-04 00:00:00")
   expect render(edit app, (80, 20), "t{erase_line}1772600767\r").contains("A 2026-03-04 05:06:07")
@@ -226,9 +230,6 @@ test "where the line covers the active cursor, it has the cursor's color" {
   frame = session.render((edit provider) => with ui.View = edit provider { show(edit state) })
   expect frame.runs()[4].filter(run => run.style.color == :yellow).map(run => run.text) == ["⡀"]
 }
-
-const march_1 = 1_772_323_200
-const day = 86_400
 
 // Shows all of one series, with the cursors at these seconds.
 fn screen_between(one: Series, a: Int, b: Int, active: Cursor = :a) -> Text {
@@ -427,11 +428,11 @@ test "after any keys, the screen shows all of the data and nothing else" (
 ) {
   set_time_limit(120s)
   var rng = random.new(seed)
-  pace = fixtures.any_pace(edit rng)
+  timing = fixtures.any_timing(edit rng)
   var all = List<PlainSeries>(), loaded = List<Series>()
   for i in 0..3 {
     kind = pick(edit rng, Kind.all)
-    samples = fixtures.any_samples(edit rng, kind, pace, [count + 1, count, count / 4][i])
+    samples = fixtures.any_samples(edit rng, kind, timing, [count + 1, count, count / 4][i])
     all.push(PlainSeries.new(kind, samples))
     loaded.push(Series.new("n{i}", kind, samples))
   }
@@ -741,7 +742,7 @@ test "a blank heading over the times opens the same screen" {
 
 // Opens files, each of which is its name and its text. Returns the rows of the screen after the
 // keys are typed.
-fn rows_for(given: [(Text, Text)], keys: Str, size: (Int, Int) = (100, 32)) -> List<Text> {
+fn rows_for(given: [File], keys: Str, size: (Int, Int) = (100, 32)) -> List<Text> {
   opened = files.open(given.map(file => file.0), files.Choices {}, i => given[i].1)
   var state = State { app: App.new(opened.series), warnings: opened.warnings }
   var session = ui.Session.new(size)
@@ -750,32 +751,21 @@ fn rows_for(given: [(Text, Text)], keys: Str, size: (Int, Int) = (100, 32)) -> L
   frame.text().lines().map(line => Text(line))
 }
 
-// A whole file, with samples a minute apart from the start of March.
-fn by_minute(name: Str, values: Str) -> Text {
-  var text = "time,{name}\n"
-  for i, value in values.words().list() { text.add("{march_1 + 60 * i},{value}\n") }
-  text
-}
-
-fn cut_file(name: Str = "cut.csv") -> (Text, Text) {
-  (name, by_minute("jobs_total", "1000000 1000060 100012").trim_end())
-}
-
 test "a warning takes the place of the row of keys, and changes nothing else" {
   warned = rows_for([cut_file()], "")
-  expect warned[31] == "cut.csv: the file may be cut short, since its last row has no line end"
-  expect warned[..31] + [hints] == rows_for([("cut.csv", cut_file().1 + "\n")], "")
+  expect warned[31] == cut_warning
+  expect warned[..31] + [hints] == rows_for([("cut.csv", cut_csv() + "\n")], "")
 }
 
 test "any key puts a warning away, and still does its job" {
   keys = each("e", "+", "x", "?", "t\r", "/", "\t", "\x01", escape, right)
-  expect rows_for([cut_file()], keys) == rows_for([("cut.csv", cut_file().1 + "\n")], keys)
+  expect rows_for([cut_file()], keys) == rows_for([("cut.csv", cut_csv() + "\n")], keys)
 }
 
 test "a file that's cut short has the readings of the samples that it gives" {
   rows = rows_for([cut_file()], "e")
   expect rows[2].contains("change +100,072") and rows[30].contains("1 reset") and rows[31] == hints
-  whole = by_minute("jobs_total", "1000000 1000060 1000120").replace("\n", each("\n", "\r\n"))
+  whole = whole_csv().replace("\n", each("\n", "\r\n"))
   expect rows_for([("cut.csv", whole)], "e")[2].contains("change +120 ")
 }
 
@@ -786,48 +776,24 @@ test "the row has the first of several warnings, and always says how many there 
   expect row.starts_with(name.first_bytes(6)) and row.ends_with(" (3 warnings)")
 }
 
-const autumn_jobs: List<(Text, Int)> = [
-  ("02:10", 1000),
-  ("02:30", 2200),
-  ("02:50", 3400),
-  ("02:11", 4660),
-  ("02:31", 5860),
-  ("02:51", 7060),
-]
-
-// The first three times end in `summer`, and the rest in `winter`.
-fn autumn_rows(summer: Str = "", winter: Str = "") -> List<Text> {
-  List.filled_by(autumn_jobs.size, i => {
-    (clock, count) = autumn_jobs[i]
-    "2026-10-25 {clock}{if i < 3 { summer } else { winter }},{count}\n"
-  })
-}
-
-fn clock_file(rows: [Text], header: Str = "time,jobs_total") -> (Text, Text) {
-  ("clock.csv", "{header}\n{rows.join("")}")
-}
-
-const clock_warning =
-  "clock.csv: line 5: the clock may have gone back. Times with offsets would settle it"
-
 test "local times that go back get a warning, and the readings of the same times in UTC" {
-  (local, utc) = (clock_file(autumn_rows()), clock_file(autumn_rows("Z", "Z")))
-  expect rows_for([local], "")[31] == clock_warning
-  expect rows_for([each(utc, clock_file(autumn_rows().sorted()))], "")[31] == hints
+  (local, utc) = (autumn_file(), autumn_file(autumn_rows("Z", "Z")))
+  expect rows_for([local], "")[31] == clock_warning(5)
+  expect rows_for([each(utc, autumn_file(autumn_rows().sorted()))], "")[31] == hints
   rows = rows_for([local], "e")
   expect rows == rows_for([utc], "e")
   expect rows[2].contains("change +16,580") and rows[30].contains("2 resets")
 }
 
 test "times with offsets settle it" {
-  file = clock_file(autumn_rows("+02:00", "+01:00"))
+  file = autumn_file(autumn_rows("+02:00", "+01:00"))
   expect rows_for([file], "")[31] == hints
   expect rows_for([file], "e")[2].contains("change +6,060  peak 1/s")
 }
 
 test "a long file has one warning, though its rows go back again for each series" {
   rows = ["a", "b"].flat_map(name => autumn_rows().map(row => row.replace(",", ",{name}_total,")))
-  expect rows_for([clock_file(rows, "time,name,value")], "")[31] == clock_warning
+  expect rows_for([autumn_file(rows, "time,name,value")], "")[31] == clock_warning(5)
 }
 
 // Returns the peak of a file's one series after `e`, and when it's said to be.
@@ -869,7 +835,7 @@ test "both cursors are on a lone sample, and stay there" {
 }
 
 test "the cursors are on the data, though it spans less than a millisecond" {
-  brief: (Text, Text) = ("brief.csv", "time,heat\n0,1\n0.000001,2\n0.000002,3\n")
+  brief: File = ("brief.csv", "time,heat\n0,1\n0.000001,2\n0.000002,3\n")
   opened = rows_for([brief], "")
   expect reading(opened[30], "A") is not none and reading(opened[30], "B") is not none
   rows = rows_for([brief], "e")

@@ -1,4 +1,3 @@
-// A Session runs the view with no terminal.
 import random
 import time
 import ./app { Cursor }
@@ -6,52 +5,27 @@ import ./example_files {
   File, autumn_file, autumn_rows, by_minute, clock_warning, cut_csv, cut_file, cut_warning,
   whole_csv,
 }
-import ./export
-import ./files
 import ./fixtures { SampleCount, day, march_1, paced, pick, series_of }
 import ./measure
 import ./numbers
 import ./plain { PlainSeries }
 import ./readback { Panel, reading }
 import ./readout
+import ./screen { Screen, down, end, erase_line, escape, home, page_down, right }
 import ./series { Kind, Sample, Series, Value }
 
-const right = "\x1b[C"
-const down = "\x1b[B"
-const home = "\x1b[H"
-const page_down = "\x1b[6~"
-const end = "\x1b[F"
-const escape = "\x1b"
-const erase_line = "\x15"
-
 // Two hours, by the minute. The heat has a gap from 01:00 to 01:20, and hits are reset at 00:45.
-fn two_hours() -> List<Series> {
+fn two_hours(size: (Int, Int) = (80, 20)) -> Screen {
   minutes = List.filled_by(121, minute => minute)
   heat = minutes
     .filter(minute => not (60 < minute < 80))
     .map(minute => (minute * 60, 20.0 + F64(minute % 40) / 4.0))
   hits = minutes.map(minute => (minute * 60, F64((minute % 45 + 1) * (minute % 45 + 1) * 30)))
-  [series_of(:gauge, heat, "heat"), series_of(:counter, hits, "hits_total")]
+  Screen.of([series_of(:gauge, heat, "heat"), series_of(:counter, hits, "hits_total")], size)
 }
-
-fn render(edit app: App, size: (Int, Int), keys: Str) -> Text {
-  var state = State { app }, session = ui.Session.new(size)
-  session.send_keys(keys, uses_alt: false)
-  frame = session.render((edit provider) => with ui.View = edit provider { show(edit state) })
-  app = state.app
-  frame.text()
-}
-
-// Returns the text on the screen after these keys are typed.
-fn screen_after(keys: Str, size: (Int, Int) = (80, 20)) -> Text {
-  var app = App.new(two_hours())
-  render(edit app, size, keys)
-}
-
-fn heading_after(keys: Str) -> Text { screen_after(keys).lines()[0] }
 
 test "the series are stacked on one time axis" {
-  expect screen_after("", (80, 18)) == """
+  expect two_hours((80, 18)).after("") == """
     1970-01-01 00:00 – 02:00 UTC
                                    A                       B
      heat                                                change 0  peak 25  avg 22.5
@@ -73,75 +47,74 @@ test "the series are stacked on one time axis" {
     """
 }
 
+fn heading_after(keys: Str) -> Text { two_hours().rows_after(keys)[0] }
+
 test "keys pan and zoom" {
   expect heading_after("+") == "1970-01-01 00:20 – 01:20 UTC"
   expect heading_after("++{right}l") == "1970-01-01 00:37:30 – 01:07:30 UTC"
   expect heading_after("+{end}") == "1970-01-01 01:00 – 02:00 UTC"
-  expect screen_after(each("+++0", "+-", "-", right)) == screen_after("")
+  expect two_hours().after(each("+++0", "+-", "-", right)) == two_hours().after("")
 }
 
 test "Enter gives the selected series the whole screen" {
-  screen = screen_after("{down}\r")
+  screen = two_hours().after("{down}\r")
   expect screen.contains("hits_total /s") and not screen.contains("heat")
   expect screen.contains("series 2 of 2")
 }
 
 test "series that don't fit are reached by selecting them" {
-  var app = App.new(List.filled_by(7, i => series_of(:gauge, [(0, 1.0), (9, 2.0)], "n{i + 1}")))
-  expect render(edit app, (80, 24), "").contains("series 1–3 of 7")
-  expect render(edit app, (80, 24), "jjj").contains("series 4–6 of 7")
-  last_page = render(edit app, (80, 24), "jjjjjj")
+  seven = List.filled_by(7, i => series_of(:gauge, [(0, 1.0), (9, 2.0)], "n{i + 1}"))
+  var screen = Screen.of(seven, (80, 24))
+  expect screen.after("").contains("series 1–3 of 7")
+  expect screen.after("jjj").contains("series 4–6 of 7")
+  last_page = screen.after("jjjjjj")
   expect last_page.contains("series 5–7 of 7") and last_page.contains("n7")
 }
 
 test "long labels widen the margin" {
-  var app = App.new([series_of(:gauge, [(0, 500_000_000_001.0), (9, 500_000_000_004.0)])])
-  expect render(edit app, (40, 14), "").contains("500000000002 ┤")
+  one = series_of(:gauge, [(0, 500_000_000_001.0), (9, 500_000_000_004.0)])
+  expect Screen.of([one], (40, 14)).after("").contains("500000000002 ┤")
 }
 
 test "a terabyte disk has all of its readings on 80 columns" {
   disk = series_of(:gauge, [(0, 3_900_787_030_016.0), (60, 3_500_787_030_016.0)], "disk_free_bytes")
-  var app = App.new([disk])
-  screen = render(edit app, (80, 24), "e")
+  screen = Screen.of([disk], (80, 24)).after("e")
   expect screen.contains("change -400,000,000,000  peak 3,900,787,030,016  avg 3,700,787,030,016")
 }
 
 test "series whose names only differ at the end can be told apart" {
   names = [200, 500].map(code => `http_requests_total{job="api",code="` + "{code}\"}")
-  var app = App.new(names.map(name => series_of(:counter, [(0, 0.0), (60, 6977.0)], name)))
-  screen = render(edit app, (80, 24), "e")
+  all = names.map(name => series_of(:counter, [(0, 0.0), (60, 6977.0)], name))
+  screen = Screen.of(all, (80, 24)).after("e")
   expect names.all(name => screen.contains(name))
 }
 
 test "a tab in a name doesn't overwrite a reading" {
-  var app = App.new([series_of(:counter, [(0, 0.0)], "a".repeat(39) + "\t")])
-  expect render(edit app, (69, 10), "").contains("change –  peak –  avg –")
+  one = series_of(:counter, [(0, 0.0)], "a".repeat(39) + "\t")
+  expect Screen.of([one], (69, 10)).after("").contains("change –  peak –  avg –")
 }
 
 test "a terminal that's too small says so" {
-  expect screen_after("", each((39, 24), (80, 9))).contains("too small")
+  expect two_hours(each((39, 24), (80, 9))).after("").contains("too small")
 }
 
 test "a cursor that's off the screen is pointed to" {
-  expect screen_after("++++").lines()[1].trim_end().ends_with("B▸")
-  expect screen_after("\t++++").lines()[1].starts_with("◂A")
+  expect two_hours().rows_after("++++")[1].trim_end().ends_with("B▸")
+  expect two_hours().rows_after("\t++++")[1].starts_with("◂A")
 }
 
 test "a cursor at the right edge doesn't hide the arrow of one that's beyond it" {
-  expect screen_after("++++{">".repeat(12)}").lines()[1].trim() == "B▸A"
+  expect two_hours().rows_after("++++{">".repeat(12)}")[1].trim() == "B▸A"
 }
 
 // With 00:30 to 01:00 on the screen, these are beyond each edge, and in the columns next to it.
 const cursor_seconds = [0, 1799, 1800, 1830, 2700, 3490, 3510, 3540, 3570, 3600, 3601]
 
 test "wherever the cursors are, each label says where its own is" {
-  var app = App.new(two_hours())
-  for cursor in Cursor.all {
-    app.apply(:cursor(:pick(cursor)))
-    app.move_cursor(fixtures.second(each(cursor_seconds)))
-  }
-
-  labels = render(edit app, (80, 20), "{each("a", "b")}++{home}{page_down}").lines()[1]
+  var screen = two_hours()
+  screen.put_cursors(each(cursor_seconds), each(cursor_seconds))
+  labels = screen.rows_after("{each("a", "b")}++{home}{page_down}")[1]
+  app = screen.state.app
   expect (app.window.start.seconds(), app.window.end.seconds()) == (1800, 3600)
   columns = Cursor.all.map(cursor => 7 + (app.moment_of(cursor).seconds() - 1800) * 73 / 1801)
   for i, cursor in Cursor.all {
@@ -169,9 +142,9 @@ type Choices = List<u8> where it.size <= 25
 
 test "the readings are identical at every zoom and height" (moves: Choices, looks: Choices) {
   set_time_limit(120s)
-  var app = App.new(two_hours())
-  before = render(edit app, (100, 24), keys_from(moves, ",.<>[]\t+"))
-  later = render(edit app, (100, 40), keys_from(looks, "++-hl0z"))
+  var screen = two_hours((100, 24))
+  before = screen.after(keys_from(moves, ",.<>[]\t+"))
+  later = Screen.new(screen.state.app, (100, 40)).after(keys_from(looks, "++-hl0z"))
   expect readings_on(before).size == 4 and readings_on(later) == readings_on(before)
 }
 
@@ -182,65 +155,59 @@ fn keys_from(choices: [u8], keys: Str) -> Text {
 }
 
 test "a cursor can be moved to a time that's typed" {
-  expect screen_after("bt{erase_line}1970-01-01 00:50:30.5\r")
+  expect two_hours()
+    .after("bt{erase_line}1970-01-01 00:50:30.5\r")
     .contains("B 1970-01-01 00:50:30.500  10m 30.5s apart")
-  expect screen_after("t\x7f7\r").contains("A 1970-01-01 00:40:07")
-  expect screen_after("t{erase_line}2026-01-01\r").contains("A 1970-01-01 02:00:00")
+  expect two_hours().after("t\x7f7\r").contains("A 1970-01-01 00:40:07")
+  expect two_hours().after("t{erase_line}2026-01-01\r").contains("A 1970-01-01 02:00:00")
 }
 
 test "a typed number is the date or the Unix time that it looks like, or else it's refused" {
   march = [(march_1, 1.0), (march_1 + 31 * day, 2.0)]
-  var app = App.new([series_of(:gauge, march)])
-  expect render(edit app, (80, 20), "t{erase_line}20260304\r").contains("A 2026-03-04 00:00:00")
-  expect render(edit app, (80, 20), "t{erase_line}1772600767\r").contains("A 2026-03-04 05:06:07")
-  expect render(edit app, (80, 20), "t{erase_line}1230\r").contains("Write it like")
-  expect app.a.seconds() == 1_772_600_767
+  var screen = Screen.of([series_of(:gauge, march)], (80, 20))
+  expect screen.after("t{erase_line}20260304\r").contains("A 2026-03-04 00:00:00")
+  expect screen.after("t{erase_line}1772600767\r").contains("A 2026-03-04 05:06:07")
+  expect screen.after("t{erase_line}1230\r").contains("Write it like")
+  expect screen.state.app.a.seconds() == 1_772_600_767
 }
 
 test "a time that can't be read moves nothing" {
-  expect screen_after("t{erase_line}q+.\r").contains("Write it like")
-  expect screen_after("t{erase_line}q+.\r{escape}") == screen_after("")
+  expect two_hours().after("t{erase_line}q+.\r").contains("Write it like")
+  expect two_hours().after("t{erase_line}q+.\r{escape}") == two_hours().after("")
 }
 
 test "? opens the help, and closes it" {
-  expect screen_after("?").contains("zoom around the active cursor")
-  expect screen_after("?+{each("?", "q", escape)}") == screen_after("")
+  expect two_hours().after("?").contains("zoom around the active cursor")
+  expect two_hours().after("?+{each("?", "q", escape)}") == two_hours().after("")
 }
 
 test "what's kept between frames is never out of date" (steps: List<(u8, u8, u8)>) {
-  var state = State { app: App.new(two_hours()) }, session = ui.Session.new((80, 24))
+  var screen = two_hours((80, 24))
+  all = screen.state.app.series
   for (key, columns, rows) in steps.first_items(20) {
     size = (if key % 5 == 0 { Int(columns) } else { 80 }, if key % 7 == 0 { rows % 50 } else { 24 })
-    session.resize(size)
-    session.send_keys(keys_from([key], ",.<>[]mez0+-hljk\t\r"))
-    frame = session.render((edit provider) => with ui.View = edit provider { show(edit state) })
-    expect frame.text() == render(edit state.app, size, "")
-    for i, one in two_hours() {
-      expect state.app.readings(i) == measure.between(one, state.app.a, state.app.b)
-    }
+    screen.resize(size)
+    shown = screen.after(keys_from([key], ",.<>[]mez0+-hljk\t\r"))
+    edit app = screen.state.app
+    expect shown == Screen.new(app, size).after("")
+    for i, one in all.value { expect app.readings(i) == measure.between(one, app.a, app.b) }
   }
 }
 
 test "cursors in one column both have labels" {
-  expect screen_after("mbm").lines()[1].trim() == "AB"
+  expect two_hours().rows_after("mbm")[1].trim() == "AB"
 }
 
 test "where the line covers the active cursor, it has the cursor's color" {
-  var state = State { app: App.new(two_hours()) }, session = ui.Session.new((80, 18))
-  frame = session.render((edit provider) => with ui.View = edit provider { show(edit state) })
+  frame = two_hours((80, 18)).frame()
   expect frame.runs()[4].filter(run => run.style.color == :yellow).map(run => run.text) == ["⡀"]
 }
 
 // Shows all of one series, with the cursors at these seconds.
 fn screen_between(one: Series, a: Int, b: Int, active: Cursor = :a) -> Text {
-  var app = App.new([one])
-  for (cursor, at) in [(Cursor.a, a), (Cursor.b, b)] {
-    app.apply(:cursor(:pick(cursor)))
-    app.move_cursor(fixtures.second(at))
-  }
-
-  app.apply(:cursor(:pick(active)))
-  render(edit app, (80, 20), "")
+  var screen = Screen.of([one], (80, 20))
+  screen.put_cursors(a, b)
+  screen.after(active.name)
 }
 
 fn gap_marks(screen: Str) -> List<Int> { readback.panels(screen, 80)[0].marks().gaps }
@@ -347,9 +314,9 @@ test "any samples can be explored" (
   size: (u8, u8),
 ) {
   if points.is_empty() { return }
-  var app = App.new([odd_series(name, kind, points), series_of(:counter, [])])
+  all = [odd_series(name, kind, points), series_of(:counter, [])]
   typed = keys_from(keys.first_items(12), ",.<>[]mez0+++-hljk\t\r")
-  screen = render(edit app, (40 + size.0 % 60, 10 + size.1 % 20), typed)
+  screen = Screen.of(all, (40 + size.0 % 60, 10 + size.1 % 20)).after(typed)
   expect screen.contains("change") and screen.contains("└")
 }
 
@@ -361,8 +328,8 @@ test "so can the most extreme ones" {
     [(first, 1e-300), (0, 2e-300), (last, 0.0)],
     [(0, -1.00000000001e-200), (1, -1e-200)],
   )
-  var app = App.new([odd_series("温度\t\x1b[2J".repeat(20), each(Kind.all), points)])
-  screen = render(edit app, each((40, 10), (200, 60)), each("", "e>z", "e{"+".repeat(55)}.]"))
+  one = odd_series("温度\t\x1b[2J".repeat(20), each(Kind.all), points)
+  screen = Screen.of([one], each((40, 10), (200, 60))).after(each("", "e>z", "e{"+".repeat(55)}.]"))
   expect screen.contains("change")
 }
 
@@ -438,28 +405,29 @@ test "after any keys, the screen shows all of the data and nothing else" (
   }
 
   var size = (100, 24), fixed: List<(F64, F64)?> = [none, none, none]
-  var state = State { app: App.new(loaded) }, session = ui.Session.new(size)
+  var screen = Screen.of(loaded, size)
   for _ in 0..6 {
-    frame = session.render((edit provider) => with ui.View = edit provider { show(edit state) })
-    check_screen(frame.text(), size.0, state.app, all, fixed)
+    shown = screen.frame().text()
+    app = screen.state.app
+    check_screen(shown, size.0, app, all, fixed)
     if rng.chance(0.3) {
       key = pick(edit rng, ["y", "Y"])
-      bounds = any_bounds(edit rng, state.app.selected_series())
-      session.send_keys("{key}{bounds.map(((low, high)) => "{low} {high}") else ""}\r")
+      bounds = any_bounds(edit rng, app.selected_series())
+      screen.press("{key}{bounds.map(((low, high)) => "{low} {high}") else ""}\r")
       for i in 0..3 {
-        is_match = "n{i}".contains(state.app.search.lower_ascii())
-        if i == state.app.selected or (key == "Y" and is_match) { fixed[i] = bounds }
+        is_match = "n{i}".contains(app.search.lower_ascii())
+        if i == app.selected or (key == "Y" and is_match) { fixed[i] = bounds }
       }
     }
 
     if rng.chance(0.3) {
       size = (pick(edit rng, [40, 61, 100, 133]), rng.between(10, 40))
-      session.resize(size)
+      screen.resize(size)
     }
 
-    for _ in 0..2 { session.send_keys(pick(edit rng, moves_and_looks)) }
+    for _ in 0..2 { screen.press(pick(edit rng, moves_and_looks)) }
     if rng.chance(0.3) {
-      session.send_keys("/{pick(edit rng, ["", "N", "0", "n1", "2"])}\r")
+      screen.press("/{pick(edit rng, ["", "N", "0", "n1", "2"])}\r")
     }
   }
 }
@@ -472,9 +440,9 @@ test "the most extreme scales can be explored too" {
     "9.9999999999e49 1e50",
   )
   points: List<(Millisecond, Value)> = [(0, 0.0), (1, 1e50), (2, -1e50), (3, 5e-324)]
-  var app = App.new([odd_series("n", each(Kind.all), points)])
+  one = odd_series("n", each(Kind.all), points)
   size = each((40, 10), (200, 60))
-  panel = readback.panels(render(edit app, size, "y{bounds}\r"), size.0)[0]
+  panel = Screen.of([one], size).panels_after("y{bounds}\r")[0]
   typed = bounds.words().filter_map(word => word.to_float())
   expect panel.runs_between(typed[0], typed[1])
   expect List.filled_by(2 * panel.baseline.size, x => x).all(x => not panel.dots_in(x).is_empty())
@@ -504,13 +472,13 @@ test "a title is whole wherever there's room, and never has part of a reading" (
     series_of(pick(edit rng, Kind.all), points, any_name(edit rng, pick(edit rng, [8, 30, 120])))
   })
 
-  var app = App.new(all)
+  var screen = Screen.of(all, (width, height))
   has_room = height >= 24 and (all.size == 1 or width >= 80)
-  fitted = readback.panels(render(edit app, (width, height), "e"), width)
-  fixed = readback.panels(render(edit app, (width, height), "Y0 1\r"), width)
+  fitted = screen.panels_after("e")
+  fixed = screen.panels_after("Y0 1\r")
   for i, panel in fitted {
     name = all[i].name + if all[i].kind is :counter { "/s" } else { "" }
-    readings = readout.summary(all[i], app.readings(i))
+    readings = readout.summary(all[i], screen.state.app.readings(i))
     shown = without_spaces(panel.title)
     if has_room { expect shown == without_spaces(name + readings.join("")) }
 
@@ -530,21 +498,18 @@ test "a title is whole wherever there's room, and never has part of a reading" (
 const web1 = `bytes{host="web1",zone="eu"}`
 const web2 = `bytes{host="web2"}`
 
-fn two_hosts() -> App {
-  App.new([
+fn two_hosts() -> Screen {
+  all = [
     series_of(:gauge, [(march_1, 0.0), (march_1 + 60, 600.0)], web1),
     series_of(:gauge, [(march_1, 0.0), (march_1 + 60, 1200.0)], web2),
-  ])
-}
+  ]
 
-fn hosts_after(keys: Str) -> Text {
-  var app = two_hosts()
-  render(edit app, (80, 24), "e{keys}")
+  Screen.of(all, (80, 24)).pressed("e")
 }
 
 test "a search leaves only the series that match, with the same readings, view and cursors" {
-  before = hosts_after("j")
-  screen = hosts_after("/WEB2\r")
+  before = two_hosts().after("j")
+  screen = two_hosts().after("/WEB2\r")
   expect screen.contains(web2) and not screen.contains("web1")
   expect screen.lines()[0] == before.lines()[0] + `   search "WEB2": 1 of 2 match`
   expect readings_on(screen) == readings_on(before)[1..]
@@ -552,31 +517,35 @@ test "a search leaves only the series that match, with the same readings, view a
 }
 
 test "a search that finds nothing says so and stays open, and Esc changes nothing" {
-  expect hosts_after("/WEB2\r/web9\r").contains(`Nothing matches "web9".`)
-  expect hosts_after("/WEB2\r/{each("web9\r", "web1", "", "q+.")}{escape}")
-    == hosts_after("/WEB2\r")
-  expect hosts_after("/web9\r\x7f2\r") == hosts_after("/web2\r")
+  expect two_hosts().after("/WEB2\r/web9\r").contains(`Nothing matches "web9".`)
+  expect two_hosts().after("/WEB2\r/{each("web9\r", "web1", "", "q+.")}{escape}")
+    == two_hosts().after("/WEB2\r")
+  expect two_hosts().after("/web9\r\x7f2\r") == two_hosts().after("/web2\r")
 }
 
-test "an empty search shows them all again" { expect hosts_after("/WEB2\r/\r") == hosts_after("j") }
+test "an empty search shows them all again" {
+  expect two_hosts().after("/WEB2\r/\r") == two_hosts().after("j")
+}
 
 test "the help lists the search" {
-  expect screen_after("?").contains("search for series by name")
+  expect two_hours().after("?").contains("search for series by name")
 }
 
 // A month of series named "n0 even", "n1 odd" and so on.
-fn many_series() -> App {
-  App.new(List.filled_by(24, i => {
+fn many_series(size: (Int, Int) = (80, 24)) -> Screen {
+  all = List.filled_by(24, i => {
     name = "n{i} {if i % 2 == 0 { "even" } else { "odd" }}"
     series_of(:gauge, [(march_1, 1.0), (march_1 + 30 * day, 2.0)], name)
-  }))
+  })
+
+  Screen.of(all, size)
 }
 
 // Returns the first word of each name on the screen, and that of the selected one.
 fn names_after(keys: Str) -> (Text, Text) {
-  var app = many_series()
-  panels = readback.panels(render(edit app, (80, 24), keys), 80)
-  (panels.map(panel => Text(panel.title.trim().cut(' ').0)).join(" "), "n{app.selected}")
+  var screen = many_series()
+  names = screen.panels_after(keys).map(panel => Text(panel.title.trim().cut(' ').0))
+  (names.join(" "), "n{screen.state.app.selected}")
 }
 
 test "the selected series stays selected if it matches, and otherwise the first match is" {
@@ -599,11 +568,10 @@ test "the heading has the number of matches, however narrow the screen is" {
     (80, "{month}   search: 12 of 24 match, series 4–6"),
     (40, "search: 12 of 24 match, series 4–6   20…"),
   )
-  var app = many_series()
-  expect render(edit app, (width, 24), "/odd\rjjj").lines()[0] == heading
+  expect many_series((width, 24)).rows_after("/odd\rjjj")[0] == heading
 }
 
-const loads = """
+const loads_csv = """
   time,name,host,value
   2026-03-01T00:00:00Z,cpu,web1,10
   2026-03-01T00:01:00Z,cpu,web1,20
@@ -616,16 +584,15 @@ const loads = """
   2026-03-01T00:02:00Z,jobs_total,,180
   """
 
-fn loads_after(keys: Str, size: (Int, Int) = (100, 32), file: Str = loads) -> Text {
-  var app = App.new(export.read(file).series)
-  render(edit app, size, "e{keys}")
+fn loads(size: (Int, Int) = (100, 32)) -> Screen {
+  Screen.open([("loads.csv", loads_csv)], size).pressed("e")
 }
-
-fn load_panels(keys: Str) -> List<Panel> { readback.panels(loads_after(keys), 100) }
 
 // The lowest and the highest label of each plot.
 fn scales_after(keys: Str) -> List<(F64, F64)> {
-  load_panels(keys).map(panel => (panel.labels[0].1, panel.labels[panel.labels.size - 1].1))
+  loads()
+    .panels_after(keys)
+    .map(panel => (panel.labels[0].1, panel.labels[panel.labels.size - 1].1))
 }
 
 fn Panel.runs_between(self, low: F64, high: F64) -> Bool {
@@ -641,35 +608,34 @@ fn Panel.heights(self, first: Size = 0) -> List<F64> {
 }
 
 test "y fixes the selected series' scale, and no other" {
-  web = load_panels("y0 100\r")[0]
+  web = loads().panels_after("y0 100\r")[0]
   expect web.runs_between(0.0, 100.0) and web.heights().max() is some(top) and top < 0.5
   expect web.title.ends_with("change +20  peak 30  avg 20")
   expect scales_after("y0 100\r") == [(0.0, 100.0), (60.0, 80.0), (0.0, 2.0)]
 }
 
 fn fixed_titles(keys: Str) -> List<Bool> {
-  load_panels(keys).map(panel => panel.title.contains("fixed scale"))
+  loads().panels_after(keys).map(panel => panel.title.contains("fixed scale"))
 }
 
 test "a title says that its scale is fixed" {
-  expect load_panels("y0 100\r")[0].title.ends_with("fixed scale  change +20  peak 30  avg 20")
+  expect loads()
+    .panels_after("y0 100\r")[0].title
+    .ends_with("fixed scale  change +20  peak 30  avg 20")
   expect fixed_titles("y0 100\r") == [true, false, false]
   expect fixed_titles(fix_both_hosts) == [true, true, false]
 }
 
 test "it takes a row to say so, but never the place of a name or a reading" {
-  expect loads_after("y0 100\r", (50, 24)).contains("fixed scale")
-  expect loads_after("y0 100\r", (50, 10)).lines()[2] == loads_after("", (50, 10)).lines()[2]
+  expect loads((50, 24)).after("y0 100\r").contains("fixed scale")
+  expect loads((50, 10)).rows_after("y0 100\r")[2] == loads((50, 10)).rows_after("")[2]
 }
 
 test "a fixed scale stays through every pan, zoom, search and resize" {
-  var state = State { app: App.new(export.read(loads).series) }, session = ui.Session.new((100, 32))
-  for i, keys in ["ey0 100\r", "+++", right, "\r", "\r", "", "/web2\r/\r", "0"] {
-    size = if i < 5 { (100, 32) } else { (80, 24) }
-    session.resize(size)
-    session.send_keys(keys)
-    frame = session.render((edit provider) => with ui.View = edit provider { show(edit state) })
-    web = readback.panels(frame.text(), size.0)[0]
+  var screen = loads()
+  for i, keys in ["y0 100\r", "+++", right, "\r", "\r", "", "/web2\r/\r", "0"] {
+    screen.resize(if i < 5 { (100, 32) } else { (80, 24) })
+    web = screen.panels_after(keys)[0]
     expect web.title.contains("web1") and web.runs_between(0.0, 100.0)
   }
 }
@@ -678,27 +644,28 @@ const fix_both_hosts = "/cpu\rY0 100\r/\r"
 
 test "Y fixes the scale of each series that matches the search" {
   expect scales_after(fix_both_hosts) == [(0.0, 100.0), (0.0, 100.0), (0.0, 2.0)]
-  panels = load_panels(fix_both_hosts)
+  panels = loads().panels_after(fix_both_hosts)
   expect panels[0].heights().max() is some(top) and top < 0.5
   expect panels[1].heights().min() is some(bottom) and bottom >= 0.5
   expect panels[1].title.ends_with("change +10  peak 80  avg 72.5")
 }
 
 test "Y reaches the series that are off the screen" {
-  var app = many_series()
-  _ = render(edit app, (80, 24), "{each("", "\r")}Y0 5\r/odd\rY0 9\r")
-  expect app.scales.map(fixed => fixed?.high else 0.0) == List.filled_by(24, i => [5.0, 9.0][i % 2])
+  var screen = many_series()
+  _ = screen.after("{each("", "\r")}Y0 5\r/odd\rY0 9\r")
+  expect screen.state.app.scales.map(fixed => fixed?.high else 0.0)
+    == List.filled_by(24, i => [5.0, 9.0][i % 2])
 }
 
 test "empty text frees the scales that the key would fix" {
-  freed = load_panels("{fix_both_hosts}y{each("", " ")}\r")
-  expect freed[0] == load_panels("")[0] and freed[1].runs_between(0.0, 100.0)
-  expect loads_after("{fix_both_hosts}y\rY\r") == loads_after("")
+  freed = loads().panels_after("{fix_both_hosts}y{each("", " ")}\r")
+  expect freed[0] == loads().panels_after("")[0] and freed[1].runs_between(0.0, 100.0)
+  expect loads().after("{fix_both_hosts}y\rY\r") == loads().after("")
   expect scales_after("Y0 100\r/web2\rY\r/\r") == [(0.0, 100.0), (60.0, 80.0), (0.0, 100.0)]
 }
 
 test "a counter's scale is in rates" {
-  jobs = load_panels("jjy0 4\r")[2]
+  jobs = loads().panels_after("jjy0 4\r")[2]
   expect jobs.runs_between(0.0, 4.0) and jobs.title.ends_with("change +180  peak 2/s  avg 1.5/s")
   second_minute = jobs.heights(first: jobs.baseline.size + 1)
   expect second_minute == List.filled(jobs.baseline.size - 1, 0.5)
@@ -716,89 +683,80 @@ test "other text keeps the dialog open with a reason, and Esc changes nothing" {
     ("1 1.0000000000001", "too close together"),
   )
   keys = "y0 100\r{each("y", "Y")}{text}\r"
-  expect loads_after(keys).contains(reason) and loads_after(keys).contains("Scale of")
-  expect loads_after(keys + escape) == loads_after("y0 100\r")
+  expect loads().after(keys).contains(reason) and loads().after(keys).contains("Scale of")
+  expect loads().after(keys + escape) == loads().after("y0 100\r")
 }
 
 test "the scale's dialog opens empty, and only Enter changes the scale" {
-  expect load_panels("y0 100\ry-50   1.5e2\r")[0].runs_between(-50.0, 150.0)
-  expect loads_after("y0 100\ry{each("", "0 5")}{escape}") == loads_after("y0 100\r")
-  expect loads_after("y0\r 100\r") == loads_after("y0 100\r")
+  expect loads().panels_after("y0 100\ry-50   1.5e2\r")[0].runs_between(-50.0, 150.0)
+  expect loads().after("y0 100\ry{each("", "0 5")}{escape}") == loads().after("y0 100\r")
+  expect loads().after("y0\r 100\r") == loads().after("y0 100\r")
 }
 
 test "the scale's dialog has room for its reason on the smallest screen" {
-  screen = loads_after("Y7\r", (40, 10))
+  screen = loads((40, 10)).after("Y7\r")
   expect screen.contains("Write two numbers") and screen.contains("0 100.")
 }
 
 test "the help lists both keys for scales" {
-  expect screen_after("?").contains("y           fix the selected series' scale")
-  expect screen_after("?").contains("Y           do that for all series")
+  expect two_hours().after("?").contains("y           fix the selected series' scale")
+  expect two_hours().after("?").contains("Y           do that for all series")
 }
 
 test "a blank heading over the times opens the same screen" {
-  expect loads_after("", file: loads.trim_prefix("time")) == loads_after("")
-}
-
-// Opens files, each of which is its name and its text. Returns the rows of the screen after the
-// keys are typed.
-fn rows_for(given: [File], keys: Str, size: (Int, Int) = (100, 32)) -> List<Text> {
-  opened = files.open(given.map(file => file.0), files.Choices {}, i => given[i].1)
-  var state = State { app: App.new(opened.series), warnings: opened.warnings }
-  var session = ui.Session.new(size)
-  session.send_keys(keys, uses_alt: false)
-  frame = session.render((edit provider) => with ui.View = edit provider { show(edit state) })
-  frame.text().lines().map(line => Text(line))
+  expect Screen.open([("loads.csv", loads_csv.trim_prefix("time"))]).after("e") == loads().after("")
 }
 
 test "a warning takes the place of the row of keys, and changes nothing else" {
-  warned = rows_for([cut_file()], "")
+  warned = Screen.open([cut_file()]).rows_after("")
   expect warned[31] == cut_warning
-  expect warned[..31] + [hints] == rows_for([("cut.csv", cut_csv() + "\n")], "")
+  expect warned[..31] + [hints] == Screen.open([("cut.csv", cut_csv() + "\n")]).rows_after("")
 }
 
 test "any key puts a warning away, and still does its job" {
   keys = each("e", "+", "x", "?", "t\r", "/", "\t", "\x01", escape, right)
-  expect rows_for([cut_file()], keys) == rows_for([("cut.csv", cut_csv() + "\n")], keys)
+  expect Screen.open([cut_file()]).rows_after(keys)
+    == Screen.open([("cut.csv", cut_csv() + "\n")]).rows_after(keys)
 }
 
 test "a file that's cut short has the readings of the samples that it gives" {
-  rows = rows_for([cut_file()], "e")
+  rows = Screen.open([cut_file()]).rows_after("e")
   expect rows[2].contains("change +100,072") and rows[30].contains("1 reset") and rows[31] == hints
   whole = whole_csv().replace("\n", each("\n", "\r\n"))
-  expect rows_for([("cut.csv", whole)], "e")[2].contains("change +120 ")
+  expect Screen.open([("cut.csv", whole)]).rows_after("e")[2].contains("change +120 ")
 }
 
 test "the row has the first of several warnings, and always says how many there are" {
   name = each("cut.csv", "温度\n/".repeat(40))
   size = each((100, 32), (40, 10))
-  row = rows_for([cut_file(name), cut_file("b.csv"), cut_file("c.csv")], "", size)[size.1 - 1]
+  row = Screen.open([cut_file(name), cut_file("b.csv"), cut_file("c.csv")], size)
+    .rows_after("")[size.1 - 1]
   expect row.starts_with(name.first_bytes(6)) and row.ends_with(" (3 warnings)")
 }
 
 test "local times that go back get a warning, and the readings of the same times in UTC" {
   (local, utc) = (autumn_file(), autumn_file(autumn_rows("Z", "Z")))
-  expect rows_for([local], "")[31] == clock_warning(5)
-  expect rows_for([each(utc, autumn_file(autumn_rows().sorted()))], "")[31] == hints
-  rows = rows_for([local], "e")
-  expect rows == rows_for([utc], "e")
+  expect Screen.open([local]).rows_after("")[31] == clock_warning(5)
+  expect Screen.open([each(utc, autumn_file(autumn_rows().sorted()))]).rows_after("")[31] == hints
+  rows = Screen.open([local]).rows_after("e")
+  expect rows == Screen.open([utc]).rows_after("e")
   expect rows[2].contains("change +16,580") and rows[30].contains("2 resets")
 }
 
 test "times with offsets settle it" {
   file = autumn_file(autumn_rows("+02:00", "+01:00"))
-  expect rows_for([file], "")[31] == hints
-  expect rows_for([file], "e")[2].contains("change +6,060  peak 1/s")
+  expect Screen.open([file]).rows_after("")[31] == hints
+  expect Screen.open([file]).rows_after("e")[2].contains("change +6,060  peak 1/s")
 }
 
 test "a long file has one warning, though its rows go back again for each series" {
   rows = ["a", "b"].flat_map(name => autumn_rows().map(row => row.replace(",", ",{name}_total,")))
-  expect rows_for([autumn_file(rows, "time,name,value")], "")[31] == clock_warning(5)
+  expect Screen.open([autumn_file(rows, "time,name,value")]).rows_after("")[31] == clock_warning(5)
 }
 
 // Returns the peak of a file's one series after `e`, and when it's said to be.
 fn peak_of(file: Str) -> (Text, Text) {
-  rows = rows_for([("peaks.csv", file)], "e")
+  rows = Screen.open([("peaks.csv", file)]).rows_after("e")
   (some(height), some(at)) =
     (rows[2].cut_text("peak ").1, rows[30].cut_text("peak at ").1) else panic("there's a peak")
   (height.cut(' ').0, at.cut_text("  ").0)
@@ -824,26 +782,26 @@ test "a counter that gains the same each night has its peak on the first" {
 
   file = by_minute("backup_total", values.join(" "))
   expect peak_of(file) == ("0.205/s", "2026-03-01 02:00:00")
-  expect rows_for([("peaks.csv", file)], "e")[2].contains("change +381.3 ")
+  expect Screen.open([("peaks.csv", file)]).rows_after("e")[2].contains("change +381.3 ")
 }
 
 test "both cursors are on a lone sample, and stay there" {
   keys = each("", "e", ".", ">", "m", "b.", "t{erase_line}2026-03-02\r")
-  rows = rows_for([("one.csv", by_minute("heat", "5"))], keys)
+  rows = Screen.open([("one.csv", by_minute("heat", "5"))]).rows_after(keys)
   expect rows[2].contains("peak 5 ") and rows[30].starts_with("A 5  B 5 ")
   expect rows[29] == "A 2026-03-01 00:00:00  B 2026-03-01 00:00:00  0s apart"
 }
 
 test "the cursors are on the data, though it spans less than a millisecond" {
   brief: File = ("brief.csv", "time,heat\n0,1\n0.000001,2\n0.000002,3\n")
-  opened = rows_for([brief], "")
+  opened = Screen.open([brief]).rows_after("")
   expect reading(opened[30], "A") is not none and reading(opened[30], "B") is not none
-  rows = rows_for([brief], "e")
+  rows = Screen.open([brief]).rows_after("e")
   expect rows[0] == "1970-01-01 00:00:00.000 – 00:00:00.001 UTC"
   expect rows[2].ends_with("change +2  peak 3  avg 2") and rows[30].starts_with("A 1  B 3 ")
 }
 
 test "a typed number that's in view, but after the last sample, isn't a Unix time" {
-  rows = rows_for([("one.csv", "time,heat\n0,5\n")], "t{erase_line}0.0005\r")
+  rows = Screen.open([("one.csv", "time,heat\n0,5\n")]).rows_after("t{erase_line}0.0005\r")
   expect rows.any(row => row.contains("Write it like"))
 }

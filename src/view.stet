@@ -19,7 +19,7 @@ pub data TimeEntry { typed: Text, was_refused: Bool = false }
 pub data SearchEntry { typed: Text = "", unmatched: Text? = none }
 pub data ScaleEntry { target: Target, typed: Text = "", refusal: BadBounds? = none }
 
-const hints = "? help  q quit  ←→ pan  +- zoom  ↑↓ series  ,.<> move cursor  Tab other cursor"
+pub const hints = "? help  q quit  ←→ pan  +- zoom  ↑↓ series  ,.<> move cursor  Tab other cursor"
 
 const key_help: List<(Text, Text)> = [
   ("← →  h l", "pan"),

@@ -203,94 +203,6 @@ test "where the line covers the active cursor, it has the cursor's color" {
   expect frame.runs()[4].filter(run => run.style.color == :yellow).map(run => run.text) == ["⡀"]
 }
 
-// Shows all of one series, with the cursors at these seconds.
-fn screen_between(one: Series, a: Int, b: Int, active: Cursor = :a) -> Text {
-  var screen = Screen.of([one], (80, 20))
-  screen.put_cursors(a, b)
-  screen.after(active.name)
-}
-
-fn gap_marks(screen: Str) -> List<Int> { readback.panels(screen, 80)[0].marks().gaps }
-
-// Every 5 minutes for 29 days, and then every 10 seconds for a day.
-fn thinned_month() -> List<Int> { paced(march_1, [(29 * 288, 300), (8640, 10)]) }
-
-test "thinned history isn't missing" {
-  one = series_of(:gauge, thinned_month().map(at => {
-    (at, if at <= march_1 + 29 * day { 40.0 } else { 80.0 })
-  }))
-
-  (active, spacing) = each((Cursor.a, "5m"), (Cursor.b, "10s"))
-  screen = screen_between(one, march_1, march_1 + 30 * day, active)
-  expect gap_marks(screen) == [] and not screen.contains("covered")
-  expect screen.contains("change +40  peak 80  avg 41.3333\n")
-  expect screen.contains("sampled every {spacing}\n")
-}
-
-test "a counter has a rate in its thinned history" {
-  hits = series_of(:counter, thinned_month().map(at => (at, F64(2 * (at - march_1)))))
-  expect screen_between(hits, march_1 + day, march_1 + 2 * day)
-    .contains("change +172,800  peak 2/s  avg 2/s\n")
-}
-
-test "an outage in a fast stretch is a gap, though most samples are slow" {
-  seconds = paced(march_1, [(288, 300), (60, 10), (1, 1200), (60, 10)])
-  one = series_of(:gauge, seconds.map(at => (at, 10.0)))
-  march_2 = march_1 + day
-  screen = screen_between(one, march_2, march_2 + 2400)
-  expect screen.contains("avg 10\n") and screen.contains("50% covered")
-  expect gap_marks(screen) == [71, 72]
-  expect screen_between(one, march_1, march_2 + 600).contains("B 10  peak at")
-  expect screen_between(one, march_2 + 1800, march_2 + 2400).contains("B 10  peak at")
-  expect screen_between(one, march_2 + 1200, march_2 + 2400).contains("A –  B 10")
-}
-
-fn screen_with_slow_intervals(count: Int) -> Text {
-  seconds = paced(march_1, [(60, 60), (count, 600), (60, 60)])
-  screen_between(series_of(:gauge, seconds.map(at => (at, 1.0))), march_1, march_1 + day)
-}
-
-test "ten slow intervals are outages, and eleven are a pace" {
-  ten = screen_with_slow_intervals(10)
-  expect ten.contains("54% covered") and gap_marks(ten) == List.filled_by(35, i => 19 + i)
-  eleven = screen_with_slow_intervals(11)
-  expect not eleven.contains("covered") and gap_marks(eleven) == []
-}
-
-// Shows a gauge that's sampled every minute, with the cursors at these seconds.
-fn screen_of_gauge(values: [F64], a: Int, b: Int) -> Text {
-  one = series_of(:gauge, List.filled_by(values.size, i => (march_1 + 60 * i, values[i])))
-  screen_between(one, march_1 + a, march_1 + b)
-}
-
-test "a change of zero shows as 0" {
-  expect screen_of_gauge([20.1, 20.3, 20.2], 30, 120).contains("change 0  peak 20.3  avg 20.25\n")
-}
-
-test "an average of zero shows as 0" {
-  expect screen_of_gauge([0.1, 0.2, -0.5], 0, 120).contains("change -0.6  peak 0.2  avg 0\n")
-}
-
-test "where a line crosses zero, a cursor's value and the peak show as 0" {
-  screen = screen_of_gauge([-0.3, 0.1], 0, 45)
-  expect screen.contains("change +0.3  peak 0  avg -0.15\n") and screen.contains("A -0.3  B 0  ")
-}
-
-test "a small move at a great height still shows" {
-  expect screen_of_gauge([4e12, 4e12 + 1.0], 0, 60).contains("change +1  ")
-  expect screen_of_gauge([4e12, 4e12 + 1.0], 15, 45).contains("change +0.5  ")
-  expect screen_of_gauge([9e15, 9e15 + 1.0], 0, 60).contains("change +1  ")
-  expect screen_of_gauge([9e15, 9e15, 9e15 + 1.0, 9e15 + 1.0], 30, 150).contains("change +1  ")
-}
-
-test "a tiny series still shows, even beside a huge sample" {
-  tiny = "change +2e-18  peak 3e-18  avg 2e-18\n"
-  expect screen_of_gauge([1e-18, 3e-18], 0, 60).contains(tiny)
-  expect screen_of_gauge([-1e9, 1e-18, 3e-18, 1e9], 60, 120).contains(tiny)
-  expect screen_of_gauge([-1e9, -1e-18, 3e-18, 1e9], 60, 120).contains("avg 1e-18\n")
-  expect screen_of_gauge([1e-18, 1e9, 3e-18], 0, 120).contains("change +2e-18  ")
-}
-
 // Any time that an export can have.
 type Millisecond = Int where time.min_millis <= it <= time.max_millis
 
@@ -705,84 +617,6 @@ test "the help lists both keys for scales" {
 
 test "a blank heading over the times opens the same screen" {
   expect Screen.open([("loads.csv", loads_csv.trim_prefix("time"))]).after("e") == loads().after("")
-}
-
-test "a warning takes the place of the row of keys, and changes nothing else" {
-  warned = Screen.open([cut_file()]).rows_after("")
-  expect warned[31] == cut_warning
-  expect warned[..31] + [hints] == Screen.open([("cut.csv", cut_csv() + "\n")]).rows_after("")
-}
-
-test "any key puts a warning away, and still does its job" {
-  keys = each("e", "+", "x", "?", "t\r", "/", "\t", "\x01", escape, right)
-  expect Screen.open([cut_file()]).rows_after(keys)
-    == Screen.open([("cut.csv", cut_csv() + "\n")]).rows_after(keys)
-}
-
-test "a file that's cut short has the readings of the samples that it gives" {
-  rows = Screen.open([cut_file()]).rows_after("e")
-  expect rows[2].contains("change +100,072") and rows[30].contains("1 reset") and rows[31] == hints
-  whole = whole_csv().replace("\n", each("\n", "\r\n"))
-  expect Screen.open([("cut.csv", whole)]).rows_after("e")[2].contains("change +120 ")
-}
-
-test "the row has the first of several warnings, and always says how many there are" {
-  name = each("cut.csv", "温度\n/".repeat(40))
-  size = each((100, 32), (40, 10))
-  row = Screen.open([cut_file(name), cut_file("b.csv"), cut_file("c.csv")], size)
-    .rows_after("")[size.1 - 1]
-  expect row.starts_with(name.first_bytes(6)) and row.ends_with(" (3 warnings)")
-}
-
-test "local times that go back get a warning, and the readings of the same times in UTC" {
-  (local, utc) = (autumn_file(), autumn_file(autumn_rows("Z", "Z")))
-  expect Screen.open([local]).rows_after("")[31] == clock_warning(5)
-  expect Screen.open([each(utc, autumn_file(autumn_rows().sorted()))]).rows_after("")[31] == hints
-  rows = Screen.open([local]).rows_after("e")
-  expect rows == Screen.open([utc]).rows_after("e")
-  expect rows[2].contains("change +16,580") and rows[30].contains("2 resets")
-}
-
-test "times with offsets settle it" {
-  file = autumn_file(autumn_rows("+02:00", "+01:00"))
-  expect Screen.open([file]).rows_after("")[31] == hints
-  expect Screen.open([file]).rows_after("e")[2].contains("change +6,060  peak 1/s")
-}
-
-test "a long file has one warning, though its rows go back again for each series" {
-  rows = ["a", "b"].flat_map(name => autumn_rows().map(row => row.replace(",", ",{name}_total,")))
-  expect Screen.open([autumn_file(rows, "time,name,value")]).rows_after("")[31] == clock_warning(5)
-}
-
-// Returns the peak of a file's one series after `e`, and when it's said to be.
-fn peak_of(file: Str) -> (Text, Text) {
-  rows = Screen.open([("peaks.csv", file)]).rows_after("e")
-  (some(height), some(at)) =
-    (rows[2].cut_text("peak ").1, rows[30].cut_text("peak at ").1) else panic("there's a peak")
-  (height.cut(' ').0, at.cut_text("  ").0)
-}
-
-test "of a counter's equal peaks the earliest is shown, and a higher one still wins" {
-  (values, height, clock) = each(
-    ("1 2 3 4", "0.0166667/s", "00:01"),
-    ("0.1 0.2 0.3 0.4", "0.00166667/s", "00:01"),
-    ("0.1 0.2 0.3 0.400001", "0.00166668/s", "00:03"),
-    ("4000000000000 4000000000100 4000000000201", "1.68333/s", "00:02"),
-    ("9000000000000000 9000000000000100 9000000000000201", "1.68333/s", "00:02"),
-    ("4000000000000.1 4000000000000.2 4000000000000.3 4000000000000.4", "0.00166829/s", "00:01"),
-  )
-  expect peak_of(by_minute("cpu_seconds_total", values)) == (height, "2026-03-01 {clock}:00")
-}
-
-test "a counter that gains the same each night has its peak on the first" {
-  values = List.filled_by(31 * 1440, minute => {
-    tenths = 123 * ((minute + 22 * 60) / 1440)
-    "{tenths / 10}.{tenths % 10}"
-  })
-
-  file = by_minute("backup_total", values.join(" "))
-  expect peak_of(file) == ("0.205/s", "2026-03-01 02:00:00")
-  expect Screen.open([("peaks.csv", file)]).rows_after("e")[2].contains("change +381.3 ")
 }
 
 test "both cursors are on a lone sample, and stay there" {

@@ -191,3 +191,8 @@ pub fn expected_marks(one: PlainSeries, start: Moment, end: Moment, width: Size)
 
   marks
 }
+
+// Whether the only labels are these two, on the bottom row and the top row.
+pub fn Panel.runs_between(self, low: F64, high: F64) -> Bool {
+  @labels == [(0, low), (@cells.size - 1, high)]
+}

@@ -12,17 +12,8 @@ import ./plain { PlainSeries }
 import ./readback { Panel, reading }
 import ./readout
 import ./screen { Screen, down, end, erase_line, escape, home, page_down, right }
+import ./screens/scenes { loads, loads_csv, readings_on, two_hours }
 import ./series { Kind, Sample, Series, Value }
-
-// Two hours, by the minute. The heat has a gap from 01:00 to 01:20, and hits are reset at 00:45.
-fn two_hours(size: (Int, Int) = (80, 20)) -> Screen {
-  minutes = List.filled_by(121, minute => minute)
-  heat = minutes
-    .filter(minute => not (60 < minute < 80))
-    .map(minute => (minute * 60, 20.0 + F64(minute % 40) / 4.0))
-  hits = minutes.map(minute => (minute * 60, F64((minute % 45 + 1) * (minute % 45 + 1) * 30)))
-  Screen.of([series_of(:gauge, heat, "heat"), series_of(:counter, hits, "hits_total")], size)
-}
 
 test "the series are stacked on one time axis" {
   expect two_hours((80, 18)).after("") == """
@@ -129,13 +120,6 @@ test "wherever the cursors are, each label says where its own is" {
       expect labels.char_list().get(column) == Char(cursor.label[0])
     }
   }
-}
-
-// The rows that have readings, or the cursors' times.
-fn readings_on(screen: Str) -> List<Text> {
-  screen.lines()
-    .filter(line => line.contains("change") or line.starts_with("A "))
-    .map(line => Text(line))
 }
 
 type Choices = List<u8> where it.size <= 25
@@ -405,214 +389,6 @@ test "a title is whole wherever there's room, and never has part of a reading" (
       expect fixed[i].title == panel.title and not (height >= 24 and all.size == 1)
     }
   }
-}
-
-const web1 = `bytes{host="web1",zone="eu"}`
-const web2 = `bytes{host="web2"}`
-
-fn two_hosts() -> Screen {
-  all = [
-    series_of(:gauge, [(march_1, 0.0), (march_1 + 60, 600.0)], web1),
-    series_of(:gauge, [(march_1, 0.0), (march_1 + 60, 1200.0)], web2),
-  ]
-
-  Screen.of(all, (80, 24)).pressed("e")
-}
-
-test "a search leaves only the series that match, with the same readings, view and cursors" {
-  before = two_hosts().after("j")
-  screen = two_hosts().after("/WEB2\r")
-  expect screen.contains(web2) and not screen.contains("web1")
-  expect screen.lines()[0] == before.lines()[0] + `   search "WEB2": 1 of 2 match`
-  expect readings_on(screen) == readings_on(before)[1..]
-  expect screen.contains("change +1,200  peak 1,200  avg 600\n")
-}
-
-test "a search that finds nothing says so and stays open, and Esc changes nothing" {
-  expect two_hosts().after("/WEB2\r/web9\r").contains(`Nothing matches "web9".`)
-  expect two_hosts().after("/WEB2\r/{each("web9\r", "web1", "", "q+.")}{escape}")
-    == two_hosts().after("/WEB2\r")
-  expect two_hosts().after("/web9\r\x7f2\r") == two_hosts().after("/web2\r")
-}
-
-test "an empty search shows them all again" {
-  expect two_hosts().after("/WEB2\r/\r") == two_hosts().after("j")
-}
-
-test "the help lists the search" {
-  expect two_hours().after("?").contains("search for series by name")
-}
-
-// A month of series named "n0 even", "n1 odd" and so on.
-fn many_series(size: (Int, Int) = (80, 24)) -> Screen {
-  all = List.filled_by(24, i => {
-    name = "n{i} {if i % 2 == 0 { "even" } else { "odd" }}"
-    series_of(:gauge, [(march_1, 1.0), (march_1 + 30 * day, 2.0)], name)
-  })
-
-  Screen.of(all, size)
-}
-
-// Returns the first word of each name on the screen, and that of the selected one.
-fn names_after(keys: Str) -> (Text, Text) {
-  var screen = many_series()
-  names = screen.panels_after(keys).map(panel => Text(panel.title.trim().cut(' ').0))
-  (names.join(" "), "n{screen.state.app.selected}")
-}
-
-test "the selected series stays selected if it matches, and otherwise the first match is" {
-  expect names_after("jjj/odd\r") == ("n1 n3 n5", "n3")
-  expect names_after("jjjj/odd\r") == ("n1 n3 n5", "n1")
-  expect names_after("/2 e\r") == ("n2 n12 n22", "n2")
-}
-
-test "the arrows and Enter work among the matches" {
-  expect names_after("/odd\rk") == ("n1 n3 n5", "n1")
-  expect names_after("/odd\r{down}jj") == ("n7 n9 n11", "n7")
-  expect names_after("/even\r{"j".repeat(15)}") == ("n18 n20 n22", "n22")
-  expect names_after("/odd\r\rj") == ("n3", "n3")
-}
-
-test "the heading has the number of matches, however narrow the screen is" {
-  month = "2026-03-01 00:00 – 2026-03-31 00:00 UTC"
-  (width, heading): (Int, Text) = each(
-    (100, "{month}   search \"odd\": 12 of 24 match, series 4–6"),
-    (80, "{month}   search: 12 of 24 match, series 4–6"),
-    (40, "search: 12 of 24 match, series 4–6   20…"),
-  )
-  expect many_series((width, 24)).rows_after("/odd\rjjj")[0] == heading
-}
-
-const loads_csv = """
-  time,name,host,value
-  2026-03-01T00:00:00Z,cpu,web1,10
-  2026-03-01T00:01:00Z,cpu,web1,20
-  2026-03-01T00:02:00Z,cpu,web1,30
-  2026-03-01T00:00:00Z,cpu,web2,60
-  2026-03-01T00:01:00Z,cpu,web2,80
-  2026-03-01T00:02:00Z,cpu,web2,70
-  2026-03-01T00:00:00Z,jobs_total,,0
-  2026-03-01T00:01:00Z,jobs_total,,60
-  2026-03-01T00:02:00Z,jobs_total,,180
-  """
-
-fn loads(size: (Int, Int) = (100, 32)) -> Screen {
-  Screen.open([("loads.csv", loads_csv)], size).pressed("e")
-}
-
-// The lowest and the highest label of each plot.
-fn scales_after(keys: Str) -> List<(F64, F64)> {
-  loads()
-    .panels_after(keys)
-    .map(panel => (panel.labels[0].1, panel.labels[panel.labels.size - 1].1))
-}
-
-fn Panel.runs_between(self, low: F64, high: F64) -> Bool {
-  @labels == [(0, low), (@cells.size - 1, high)]
-}
-
-// How far up the plot each dot is, from 0 to 1, from the column of dots `first` on.
-fn Panel.heights(self, first: Size = 0) -> List<F64> {
-  List
-    .filled_by(2 * @baseline.size - first, x => first + x)
-    .flat_map(x => @dots_in(x))
-    .map(y => F64(y) / F64(4 * @cells.size))
-}
-
-test "y fixes the selected series' scale, and no other" {
-  web = loads().panels_after("y0 100\r")[0]
-  expect web.runs_between(0.0, 100.0) and web.heights().max() is some(top) and top < 0.5
-  expect web.title.ends_with("change +20  peak 30  avg 20")
-  expect scales_after("y0 100\r") == [(0.0, 100.0), (60.0, 80.0), (0.0, 2.0)]
-}
-
-fn fixed_titles(keys: Str) -> List<Bool> {
-  loads().panels_after(keys).map(panel => panel.title.contains("fixed scale"))
-}
-
-test "a title says that its scale is fixed" {
-  expect loads()
-    .panels_after("y0 100\r")[0].title
-    .ends_with("fixed scale  change +20  peak 30  avg 20")
-  expect fixed_titles("y0 100\r") == [true, false, false]
-  expect fixed_titles(fix_both_hosts) == [true, true, false]
-}
-
-test "it takes a row to say so, but never the place of a name or a reading" {
-  expect loads((50, 24)).after("y0 100\r").contains("fixed scale")
-  expect loads((50, 10)).rows_after("y0 100\r")[2] == loads((50, 10)).rows_after("")[2]
-}
-
-test "a fixed scale stays through every pan, zoom, search and resize" {
-  var screen = loads()
-  for i, keys in ["y0 100\r", "+++", right, "\r", "\r", "", "/web2\r/\r", "0"] {
-    screen.resize(if i < 5 { (100, 32) } else { (80, 24) })
-    web = screen.panels_after(keys)[0]
-    expect web.title.contains("web1") and web.runs_between(0.0, 100.0)
-  }
-}
-
-const fix_both_hosts = "/cpu\rY0 100\r/\r"
-
-test "Y fixes the scale of each series that matches the search" {
-  expect scales_after(fix_both_hosts) == [(0.0, 100.0), (0.0, 100.0), (0.0, 2.0)]
-  panels = loads().panels_after(fix_both_hosts)
-  expect panels[0].heights().max() is some(top) and top < 0.5
-  expect panels[1].heights().min() is some(bottom) and bottom >= 0.5
-  expect panels[1].title.ends_with("change +10  peak 80  avg 72.5")
-}
-
-test "Y reaches the series that are off the screen" {
-  var screen = many_series()
-  _ = screen.after("{each("", "\r")}Y0 5\r/odd\rY0 9\r")
-  expect screen.state.app.scales.map(fixed => fixed?.high else 0.0)
-    == List.filled_by(24, i => [5.0, 9.0][i % 2])
-}
-
-test "empty text frees the scales that the key would fix" {
-  freed = loads().panels_after("{fix_both_hosts}y{each("", " ")}\r")
-  expect freed[0] == loads().panels_after("")[0] and freed[1].runs_between(0.0, 100.0)
-  expect loads().after("{fix_both_hosts}y\rY\r") == loads().after("")
-  expect scales_after("Y0 100\r/web2\rY\r/\r") == [(0.0, 100.0), (60.0, 80.0), (0.0, 100.0)]
-}
-
-test "a counter's scale is in rates" {
-  jobs = loads().panels_after("jjy0 4\r")[2]
-  expect jobs.runs_between(0.0, 4.0) and jobs.title.ends_with("change +180  peak 2/s  avg 1.5/s")
-  second_minute = jobs.heights(first: jobs.baseline.size + 1)
-  expect second_minute == List.filled(jobs.baseline.size - 1, 0.5)
-}
-
-test "other text keeps the dialog open with a reason, and Esc changes nothing" {
-  (text, reason) = each(
-    ("5 5", "has to be below"),
-    ("100 0", "has to be below"),
-    ("7", "Write two numbers"),
-    ("0 50 100", "Write two numbers"),
-    ("0 high", "Write two numbers"),
-    ("0 NaN", "Write two numbers"),
-    ("0 1e51", "beyond ±1e50"),
-    ("1 1.0000000000001", "too close together"),
-  )
-  keys = "y0 100\r{each("y", "Y")}{text}\r"
-  expect loads().after(keys).contains(reason) and loads().after(keys).contains("Scale of")
-  expect loads().after(keys + escape) == loads().after("y0 100\r")
-}
-
-test "the scale's dialog opens empty, and only Enter changes the scale" {
-  expect loads().panels_after("y0 100\ry-50   1.5e2\r")[0].runs_between(-50.0, 150.0)
-  expect loads().after("y0 100\ry{each("", "0 5")}{escape}") == loads().after("y0 100\r")
-  expect loads().after("y0\r 100\r") == loads().after("y0 100\r")
-}
-
-test "the scale's dialog has room for its reason on the smallest screen" {
-  screen = loads((40, 10)).after("Y7\r")
-  expect screen.contains("Write two numbers") and screen.contains("0 100.")
-}
-
-test "the help lists both keys for scales" {
-  expect two_hours().after("?").contains("y           fix the selected series' scale")
-  expect two_hours().after("?").contains("Y           do that for all series")
 }
 
 test "a blank heading over the times opens the same screen" {

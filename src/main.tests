@@ -4,6 +4,7 @@ import sockets { FakeSignals }
 import system { FakeDisk, FakeEnv, FakeLog, FakeStdin, FakeStdout }
 import unix { FakeTerminal }
 import zone
+import extra/tui
 import ./example_files {
   File, autumn_file, autumn_rows, by_minute, clock_warning, cut_csv, cut_file, cut_warning,
   whole_csv,
@@ -25,6 +26,13 @@ with Env = FakeEnv { vars: Map(), arguments: ["export.csv"] },
   Stdout, Console = FakeStdout.new(),
   Terminal = FakeTerminal.new()
 
+// Plays what the program wrote on a terminal emulator, up to where it gave the screen back.
+fn last_screen() -> Text {
+  var pane = tui.Pane.new(Terminal.columns, Terminal.rows, 0)
+  _ = pane.push(Stdout.out.cut_bytes("\x1b[?1049l").0)
+  pane.frame(0).text()
+}
+
 test "q quits, and the terminal is put back" {
   // If the q were lost, the program would rightly keep running.
   run_as_written()
@@ -38,6 +46,23 @@ test "--counter turns a series into a rate" {
   Env.arguments = ["export.csv", "--counter", "hits"]
   Stdin.after(1s, "q")
   expect main() == 0 and Stdout.out.contains("change +30  peak 1/s  avg 0.75/s")
+}
+
+test "-c covers a file that's given twice, which is stacked twice only with --apart" {
+  run_as_written()
+  (Terminal.columns, Terminal.rows) = (100, 32)
+  Fs.files["a.csv"] = by_minute("hits", "0 60 180").into_bytes()
+  (options, name, count): (List<Text>, Text, Int) =
+    each(([], "hits /s", 1), (["--apart"], "a.csv: hits /s", 2))
+  Env.arguments = options + ["-c", "hits", "a.csv", "a.csv"]
+  Stdin.after(1s, "e")
+  Stdin.after(2s, "q")
+  expect main() == 0
+  titles = last_screen().lines().filter(row => row.contains("change")).map(row => Text(row))
+  expect titles.size == count
+  for title in titles {
+    expect title.starts_with(" {name} ") and title.ends_with("change +180  peak 2/s  avg 1.5/s")
+  }
 }
 
 test "Ctrl-C isn't a success" {
@@ -67,6 +92,13 @@ test "a bad file is reported before the screen opens" {
 test "a label with a blank heading refuses the file" {
   Fs.files["export.csv"] = copy "time,name,,value\n0,cpu,web1,10\n".bytes
   expect main() == 1 and Log.lines == ["stackplot: column 3 has no name"]
+}
+
+test "a leap second is the same time as the next, so it can refuse a file" {
+  text = "time,heat\n2016-12-31T23:59:60Z,1\n2017-01-01T00:00:00Z,2\n"
+  Fs.files["export.csv"] = copy text.bytes
+  expect main() == 1
+    and Log.lines == ["stackplot: heat has two different values at 2017-01-01 00:00:00"]
 }
 
 test "a missing file is reported" {
@@ -172,6 +204,15 @@ test "a warning is written after Ctrl-C too" {
   Env.arguments = ["cut.csv"]
   Stdin.after(1s, "\x03")
   expect main() == 130 and Log.lines == [cut_warning]
+}
+
+test "and after SIGTERM, which still ends the program" {
+  run_as_written()
+  Fs.files["cut.csv"] = cut_csv().into_bytes()
+  Env.arguments = ["cut.csv"]
+  Signals.after(1s, :term)
+  _ = main()
+  expect Log.lines == [cut_warning] and Signals.exit_signal == :term
 }
 
 test "local times that run through the autumn clock change open with a warning" {

@@ -9,9 +9,11 @@ import ./readback { Panel }
 import ./series { Series }
 import ./view
 
+pub const left = "\x1b[D"
 pub const right = "\x1b[C"
 pub const down = "\x1b[B"
 pub const home = "\x1b[H"
+pub const page_up = "\x1b[5~"
 pub const page_down = "\x1b[6~"
 pub const end = "\x1b[F"
 pub const escape = "\x1b"

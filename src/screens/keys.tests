@@ -1,6 +1,7 @@
 // Panning and zooming, the help, and typing a time.
+import ../example_files { by_minute }
 import ../fixtures { day, march_1, series_of }
-import ../screen { Screen, end, erase_line, escape, right }
+import ../screen { Screen, end, erase_line, escape, left, page_up, right }
 import ./scenes { two_hours }
 
 fn heading_after(keys: Str) -> Text { two_hours().rows_after(keys)[0] }
@@ -10,6 +11,22 @@ test "keys pan and zoom" {
   expect heading_after("++{right}l") == "1970-01-01 00:37:30 – 01:07:30 UTC"
   expect heading_after("+{end}") == "1970-01-01 01:00 – 02:00 UTC"
   expect two_hours().after(each("+++0", "+-", "-", right)) == two_hours().after("")
+}
+
+test "= zooms in too, and no pan or zoom changes a reading" {
+  values = List.filled_by(121, n => "{n}").join(" ")
+  var screen = Screen.open([("ramp.csv", by_minute("ramp", values))])
+  steps: List<(Text, Text)> = [
+    ("e==", "00:00:00 – 00:30:00"),
+    (end, "01:30:00 – 02:00:00"),
+    (page_up, "01:00:00 – 01:30:00"),
+    (left, "00:56:15 – 01:26:15"),
+  ]
+
+  for (keys, span) in steps {
+    rows = screen.rows_after(keys)
+    expect rows[0] == "2026-03-01 {span} UTC" and rows[2].ends_with("change +120  peak 120  avg 60")
+  }
 }
 
 test "? opens the help, and closes it" {

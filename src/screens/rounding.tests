@@ -46,6 +46,14 @@ fn peak_of(file: Str) -> (Text, Text) {
   (height.cut(' ').0, at.cut_text("  ").0)
 }
 
+test "a cursor on a slope that's level with a later sample has the peak" {
+  var screen = Screen.open([("heat.csv", by_minute("heat", "0.3 0.1 0.2"))])
+  screen.put_cursors(march_1 + 30, march_1 + 120)
+  rows = screen.rows_after("")
+  expect rows[2].ends_with("change 0  peak 0.2  avg 0.15")
+  expect rows[30].starts_with("A 0.2  B 0.2  peak at 2026-03-01 00:00:30")
+}
+
 test "of a counter's equal peaks the earliest is shown, and a higher one still wins" {
   (values, height, clock) = each(
     ("1 2 3 4", "0.0166667/s", "00:01"),

@@ -17,6 +17,13 @@ test "any key puts a warning away, and still does its job" {
     == Screen.open([("cut.csv", cut_csv() + "\n")]).rows_after(keys)
 }
 
+test "a resize doesn't put it away" {
+  var screen = Screen.open([cut_file()])
+  expect screen.rows_after("")[31] == cut_warning
+  screen.resize((80, 24))
+  expect screen.rows_after("")[23] == cut_warning
+}
+
 test "a file that's cut short has the readings of the samples that it gives" {
   rows = Screen.open([cut_file()]).rows_after("e")
   expect rows[2].contains("change +100,072") and rows[30].contains("1 reset") and rows[31] == hints

@@ -1,0 +1,76 @@
+// A gauge's change and its peak.
+part of measure
+
+// Returns the first and the last point at which a gauge is known. They're at `from` and `to`,
+// except that one which has no data gives way to the nearest sample between them.
+fn known_ends(gauge: Series, from: Moment, to: Moment) -> (Point, Point)? {
+  require from <= to
+
+  claim if result is some((first, _)) { not first.height.is_nan() }
+  claim if result is some((first, last)) {
+    is_on_gauge(first, gauge, from, to) and is_on_gauge(last, gauge, from, to)
+  }
+
+  claim if is_blank(gauge, from, to) { result is none }
+
+  inside = gauge.samples[gauge.count_before(from)..gauge.count_through(to)]
+  first = point_at(gauge, from) else inside.first().map(s => Point { at: s.at, height: s.value })
+  last = point_at(gauge, to) else inside.last().map(s => Point { at: s.at, height: s.value })
+  (try first, try last)
+}
+
+fn point_at(one: Series, at: Moment) -> Point? { Point { at, height: try height_at(one, at) } }
+
+fn gauge_change(gauge: Series, from: Moment, to: Moment) -> F64? {
+  require from <= to
+
+  claim if gauge.kind is :gauge { is_sample_difference(result, gauge, from, to) }
+
+  (first, last) = try known_ends(gauge, from, to)
+  if first.at >= last.at { return none }
+  rise(gauge, first, last)
+}
+
+// How much higher one of a gauge's points is than another. It's 0 if that may be only rounding.
+fn rise(gauge: Series, first: Point, last: Point) -> F64 {
+  largest = max(largest_on_slope(gauge, first.at), largest_on_slope(gauge, last.at))
+  series.without_residue(last.height - first.height, largest)
+}
+
+// If a moment is partway along a slope, returns how far from zero its two samples go. Any other
+// height is a sample's own, with no rounding to allow for, and this is 0.
+fn largest_on_slope(gauge: Series, at: Moment) -> F64 {
+  next = gauge.count_before(at)
+  (some(before), some(after)) =
+    (gauge.samples.get(next - 1), gauge.samples.get(next)) else return 0.0
+  if after.at == at or after.value == before.value { return 0.0 }
+  max(before.value.abs(), after.value.abs())
+}
+
+fn gauge_peak(gauge: Series, from: Moment, to: Moment) -> Point? {
+  require from <= to
+
+  claim if is_blank(gauge, from, to) { result is none }
+  claim if result is some(peak) { is_nearly_on_gauge(peak, gauge, from, to) }
+  claim every sample in gauge.samples {
+    if from <= sample.at <= to { result is some(peak) and sample.value <= peak.height }
+  }
+
+  (first, last) = try known_ends(gauge, from, to)
+  var peak = first
+  for i in gauge.count_before(from)..gauge.count_through(to) {
+    // No sample that has been passed is above the peak.
+    invariant not peak.height.is_nan()
+    invariant every j in 0..i {
+      if from <= gauge.samples[j].at { gauge.samples[j].value <= peak.height }
+    }
+
+    sample = gauge.samples[i]
+    if sample.value > peak.height { peak = Point { at: sample.at, height: sample.value } }
+  }
+
+  // A cursor on a slope may differ only by rounding from the highest sample, or the other cursor.
+  highest = if last.height > peak.height { last } else { peak }
+  earliest = [first, peak].first_where(point => rise(gauge, point, highest) == 0.0) else highest
+  Point { at: earliest.at, height: highest.height }
+}

@@ -1,13 +1,9 @@
 // The readings between two moments. They're worked out from a series' original samples, and nothing
 // here knows about the zoom or the screen.
-import ./series {
-  Reach, Segment, Series, count_in, falls, micros, rate_error_in, rate_in, spans_gap,
-}
+import ./rounding { Reach, rate_error, rate_error_in, rise }
+import ./series { Point, Segment, Series, count_in, falls, micros, rate_in, spans_gap }
 
 part measure_gauge, measure_counter, measure_average, measure_terms, proofs/measure
-
-// A height is a gauge's value, or a counter's rate.
-pub data Point { at: Moment, height: F64 }
 
 // A reading is none if there's no data to give it.
 pub data Readings {

@@ -8,14 +8,14 @@ fn peak_rate(counter: Series, from: Moment, to: Moment) -> Point? {
   claim is_peak_rate(result, counter, from, to)
 
   (top, height) = try highest_rate(counter, from, to)
-  least = height - counter.rate_error(top)
+  least = height - rate_error(counter, top)
   var earliest = top
   for interval in counter.intervals_touching(from, to).0..top {
     invariant earliest == top
     invariant every i in 0..interval { not may_tie(counter, i, top, from, to) }
 
     part = line_between(counter, interval, from, to) else continue
-    if part.last + counter.rate_error(interval) >= least {
+    if part.last + rate_error(counter, interval) >= least {
       earliest = interval
       break
     }

@@ -31,22 +31,6 @@ fn gauge_change(gauge: Series, from: Moment, to: Moment) -> F64? {
   rise(gauge, first, last)
 }
 
-// How much higher one of a gauge's points is than another. It's 0 if that may be only rounding.
-fn rise(gauge: Series, first: Point, last: Point) -> F64 {
-  largest = max(largest_on_slope(gauge, first.at), largest_on_slope(gauge, last.at))
-  series.without_residue(last.height - first.height, largest)
-}
-
-// If a moment is partway along a slope, returns how far from zero its two samples go. Any other
-// height is a sample's own, with no rounding to allow for, and this is 0.
-fn largest_on_slope(gauge: Series, at: Moment) -> F64 {
-  next = gauge.count_before(at)
-  (some(before), some(after)) =
-    (gauge.samples.get(next - 1), gauge.samples.get(next)) else return 0.0
-  if after.at == at or after.value == before.value { return 0.0 }
-  max(before.value.abs(), after.value.abs())
-}
-
 fn gauge_peak(gauge: Series, from: Moment, to: Moment) -> Point? {
   require from <= to
 

@@ -1,6 +1,7 @@
 // A series: the original samples of one measurement, and the line that they make. The plot and the
 // readings both get that line from `segment`, so they agree about resets and gaps.
 import ./pace
+import ./rounding { Reach }
 
 // The range leaves room for sums, differences and rates, so none of them overflows.
 pub type Value = F64 where -1e50 <= it <= 1e50
@@ -170,34 +171,8 @@ pub fn Series.increase(self, interval: Size) -> F64 {
   if @is_reset(interval) { after } else { after - @samples[interval].value }
 }
 
-// The rule about how far rounding may have moved a rate from what the file's own numbers give.
-pub spec fn rate_error_in(counter: Series, interval: Int) -> F64 {
-  (before, after) = (counter.samples[interval], counter.samples[interval + 1])
-  are_exact =
-    [before.value, after.value].all(value => value == value.trunc() and value < 9007199254740992.0)
-  behind: F64 = if are_exact { count_in(counter, interval) } else { after.value }
-  behind * 1e-15 * 1e6 / F64((after.at - before.at).micros())
-}
-
-// A float holds every whole number below this, which is 2^53.
-const first_inexact = 9_007_199_254_740_992.0
-
-fn is_exact(value: F64) -> Bool { value == value.trunc() and value < first_inexact }
-
-// Reading two decimals and working out a rate from them errs by less than this share of the later.
-const rate_error_share = 1e-15
-
-// Where the samples are exact, only the arithmetic on their difference is rounded.
-pub fn Series.rate_error(self, interval: Size) -> F64 {
-  require @kind is :counter, interval + 1 < @samples.size
-
-  claim identical(result, rate_error_in(self, interval))
-
-  (before, after) = (@samples[interval], @samples[interval + 1])
-  are_exact = is_exact(before.value) and is_exact(after.value)
-  behind: F64 = if are_exact { @increase(interval) } else { after.value }
-  behind * rate_error_share * micros(1s) / micros(after.at - before.at)
-}
+// A height is a gauge's value, or a counter's rate.
+pub data Point { at: Moment, height: F64 }
 
 // A straight piece of a series' line, which goes from the height `first` to the height `last`.
 pub data Segment { start: Moment, end: Moment, first: F64, last: F64 }
@@ -236,35 +211,6 @@ pub fn Series.segment(self, interval: Size) -> Segment? {
       Segment { start: before.at, end: after.at, first: rate, last: rate }
     }
   }
-}
-
-// Floats round decimals, so numbers that cancel may leave up to this share of the largest of them.
-const residue_share = 2e-15
-
-// Returns 0 for a reading that may be only rounding. `largest` is how far from zero the samples
-// behind it go.
-pub fn without_residue(reading: F64, largest: F64) -> F64 {
-  if reading.abs() <= largest * residue_share { 0.0 } else { reading }
-}
-
-// How low and how high some samples go.
-pub data Reach { low: F64, high: F64 }
-
-pub fn Reach.of(a: F64, b: F64) -> Reach {
-  Reach { low: a, high: a }.joined(Reach { low: b, high: b })
-}
-
-// This runs for each sample between the cursors, where `min` and `max` would slow a key down.
-pub fn Reach.joined(self, other: Reach) -> Reach {
-  Reach {
-    low: if other.low < @low { other.low } else { @low },
-    high: if other.high > @high { other.high } else { @high },
-  }
-}
-
-// In a mean of the samples, they only cancel if they're on both sides of zero.
-pub fn Reach.without_residue(self, mean: F64) -> F64 {
-  if @low < 0.0 < @high { without_residue(mean, max(-@low, @high)) } else { mean }
 }
 
 pub fn micros(length: Duration) -> F64 { F64(length.micros()) }

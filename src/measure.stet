@@ -1,6 +1,6 @@
 // The readings between two moments. They're worked out from a series' original samples, and nothing
 // here knows about the zoom or the screen.
-import ./rounding { Reach, rate_error, rate_error_in, rise }
+import ./rounding { Reach, may_be_level, rate_error, rate_error_in, rise }
 import ./series { Point, Segment, Series, count_in, falls, micros, rate_in, spans_gap }
 
 part measure_gauge, measure_counter, measure_average, measure_terms, proofs/measure

@@ -39,7 +39,7 @@ spec fn is_nearly_on_gauge(point: Point, gauge: Series, from: Moment, to: Moment
       is_on_gauge(highest, gauge, from, to)
         and is_on_gauge(shown, gauge, from, to)
         and identical(point, Point { at: shown.at, height: highest.height })
-        and (identical(shown, highest) or rise(gauge, shown, highest) == 0.0)
+        and (identical(shown, highest) or may_be_level(gauge, shown, highest))
     }
   }
 }

@@ -42,15 +42,42 @@ pub fn Reach.without_residue(self, mean: F64) -> F64 {
   if @low < 0.0 < @high { zero_if_residue(mean, max(-@low, @high)) } else { mean }
 }
 
+// The rule about when two of a gauge's heights can't be told apart. Samples are compared exactly.
+pub spec fn may_be_level(gauge: Series, a: Point, b: Point) -> Bool {
+  difference = b.height - a.height
+  difference == 0.0
+    or is_slight_at(gauge, a.at, difference)
+    or is_slight_at(gauge, b.at, difference)
+}
+
+// Whether a moment is partway along a slope, and a difference is within 2e-15 of one of its ends.
+spec fn is_slight_at(gauge: Series, at: Moment, difference: F64) -> Bool {
+  any i in 0..gauge.samples.size - 1 {
+    (before, after) = (gauge.samples[i], gauge.samples[i + 1])
+    before.at < at < after.at
+      and before.value != after.value
+      and difference.abs() <= max(before.value.abs(), after.value.abs()) * 2e-15
+  }
+}
+
 // How much higher one of a gauge's points is than another. It's 0 if that may be only rounding.
 pub fn rise(gauge: Series, first: Point, last: Point) -> F64 {
-  largest = max(largest_on_slope(gauge, first.at), largest_on_slope(gauge, last.at))
-  zero_if_residue(last.height - first.height, largest)
+  claim (result == 0.0) == may_be_level(gauge, first, last)
+
+  (a, b) = (largest_on_slope(gauge, first.at), largest_on_slope(gauge, last.at))
+  prove if a <= b { a * 2e-15 <= b * 2e-15 } else { b * 2e-15 <= a * 2e-15 }
+  zero_if_residue(last.height - first.height, max(a, b))
 }
 
 // If a moment is partway along a slope, returns how far from zero its two samples go. Any other
 // height is a sample's own, with no rounding to allow for, and this is 0.
 fn largest_on_slope(gauge: Series, at: Moment) -> F64 {
+  claim result >= 0.0
+  claim every difference: F64 {
+    (difference.abs() <= result * 2e-15)
+      == (difference == 0.0 or is_slight_at(gauge, at, difference))
+  }
+
   next = gauge.count_before(at)
   (some(before), some(after)) =
     (gauge.samples.get(next - 1), gauge.samples.get(next)) else return 0.0

@@ -1,14 +1,12 @@
 // Reads an export: a CSV file whose first column has times. In a wide one, each other column is a
 // series. In a long one, each row is a sample.
-import csv
+import ./bad_export { BadExport }
 import ./clock
 import ./kinds { Kinds }
 import ./long
 import ./series { BadSeries, Kind, Sample, Series, Value }
+import ./sheet { Sheet, parse_value, repeated_heading }
 import ./times { Stamp }
-
-// The message is for the person who gave the file.
-pub data BadExport { message: Text }
 
 // Each series that a file names, even one with no samples, and any reasons to doubt them.
 pub data Export { series: List<Series>, warnings: List<Warning> }
@@ -23,10 +21,6 @@ pub fn Warning.message(self) -> Text {
   }
 }
 
-const missing_marks = ["", "-", "nan", "null", "na", "n/a"]
-
-const rows_to_guess_from = 1000
-
 // What has been read of a series so far.
 data Draft { samples: List<Sample> = [], watch: clock.Watch = clock.Watch.new() }
 
@@ -39,16 +33,14 @@ fn Draft.add(edit self, time: Stamp, line: Size, value: Value) {
 type Found = Map<Text, Draft>
 
 pub fn read(text: Str, kinds: Kinds = Kinds {}) -> Export {
-  var rows = csv.reader(text, csv.guess_separator(text))
-  if not next_row(edit rows) { fail BadExport { message: "the file is empty" } }
-  headings = headings_of(rows.row)
-  var (found, ends_in_samples) = match long.Layout.of(headings) {
-    some(layout) => read_long(edit rows, headings, layout)
-    none => read_wide(edit rows, headings)
+  var sheet = Sheet.new(text)
+  var found = match long.Layout.of(sheet.headings) {
+    some(layout) => read_long(edit sheet, layout)
+    none => read_wide(edit sheet)
   }
 
   var warnings = List<Warning>()
-  if ends_in_samples and not text.ends_with("\n") { warnings.push(:cut_short) }
+  if sheet.ends_in_samples and not sheet.ends_in_line_end { warnings.push(:cut_short) }
   if found.filter_map((_, draft) => draft.watch.change).min() is some(line) {
     warnings.push(:clock_change(line))
   }
@@ -60,12 +52,11 @@ pub fn read(text: Str, kinds: Kinds = Kinds {}) -> Export {
   Export { series, warnings }
 }
 
-// This and `read_long` also return whether the last row is one of samples.
-fn read_wide(edit rows: csv.Reader, headings: [Text]) -> (Found, Bool) {
-  check_headings(headings, first: 1)
-  names = headings[1..]
+fn read_wide(edit sheet: Sheet) -> Found {
+  sheet.check_headings(first: 1)
+  names = copy sheet.headings[1..]
   var columns = List.filled(names.size, Draft {})
-  ends_in_samples = each_row(edit rows, headings.size, (time, line, row) => {
+  sheet.each_row((time, line, row) => {
     for i, name in names {
       if parse_value(name, row[i + 1].trim()) is some(value) { columns[i].add(time, line, value) }
     }
@@ -73,108 +64,30 @@ fn read_wide(edit rows: csv.Reader, headings: [Text]) -> (Found, Bool) {
 
   var found = Map<Text, Draft>()
   for i, draft in take columns { found[names[i]] = draft }
-  (found, ends_in_samples)
+  found
 }
 
-fn read_long(edit rows: csv.Reader, headings: [Text], layout: long.Layout) -> (Found, Bool) {
+fn read_long(edit sheet: Sheet, layout: long.Layout) -> Found {
+  headings = sheet.headings
+
   // The column of times needs no heading. If it has one, no other column may repeat it.
-  check_headings(headings, first: if headings[0].is_empty() { 1 } else { 0 })
+  sheet.check_headings(first: if headings[0].is_empty() { 1 } else { 0 })
 
   // These two are found in any case, so a second in another case is a repeat and not a label.
   for heading in [headings[layout.name], headings[layout.value]] {
-    if headings.count(other => other.equals_no_case_ascii(heading)) > 1 { fail repeated(heading) }
+    if headings.count(other => other.equals_no_case_ascii(heading)) > 1 {
+      fail repeated_heading(heading)
+    }
   }
 
   var found = Map<Text, Draft>()
-  ends_in_samples = each_row(edit rows, headings.size, (time, line, row) => {
+  sheet.each_row((time, line, row) => {
     name = layout.series_of(row) else fail BadExport { message: "the row has no name" }
     edit draft = found.get_or_insert(name, Draft {})
     if parse_value(name, row[layout.value].trim()) is some(value) { draft.add(time, line, value) }
   })
 
-  (found, ends_in_samples)
-}
-
-// Passes on the time, the line and the cells of each row that isn't blank. A failure is given that
-// line. Returns false if the last row is blank, or there's none.
-fn each_row(
-  edit rows: csv.Reader,
-  width: Size,
-  add: fn(Stamp, Size, [Text]) fails BadExport,
-) -> Bool {
-  numbers = times.guess_numbers(first_times(copy rows))
-  var is_blank = true
-  while next_row(edit rows) {
-    is_blank = rows.row.all(cell => cell.is_blank())
-    if is_blank { continue }
-    add(time_of(rows.row, width, numbers), rows.line, rows.row) catch e {
-      fail BadExport { message: "line {rows.line}: {e.message}" }
-    }
-  }
-
-  not is_blank
-}
-
-fn next_row(edit rows: csv.Reader) -> Bool {
-  rows.next() catch e { fail BadExport { message: "{e}" } }
-}
-
-// Returns the first cell of each of the next rows.
-fn first_times(take rows: csv.Reader) -> List<Text> {
-  var cells = List<Text>()
-  while cells.size < rows_to_guess_from and next_row(edit rows) { cells.push(rows.row[0].trim()) }
-  cells
-}
-
-fn headings_of(header: [Text]) -> List<Text> {
-  if header.size < 2 or looks_like_samples(header) {
-    fail BadExport { message: "the first line must name the columns, as in time,temperature" }
-  }
-
-  header.map(cell => Text(cell.trim()))
-}
-
-// Refuses a blank or a repeated heading, from the column `first` on.
-fn check_headings(headings: [Text], first: Size) {
-  for column in first..headings.size {
-    heading = headings[column]
-    if heading.is_empty() {
-      fail BadExport { message: "column {column + 1} has no name" }
-    }
-
-    if headings[first..column].has(heading) { fail repeated(heading) }
-  }
-}
-
-fn repeated(heading: Str) -> BadExport {
-  BadExport { message: "two columns are named \"{heading}\"" }
-}
-
-// A row of samples would be lost if it were taken for the header, even one whose time is mistyped.
-fn looks_like_samples(row: [Text]) -> Bool {
-  require not row.is_empty()
-
-  time = row[0].trim()
-  has_value = row[1..].any(cell => cell.trim().to_float() is not none)
-  times.parse(time) is not none or (has_value and time.get(0) is some('0'..='9'))
-}
-
-fn time_of(row: [Text], width: Size, numbers: times.Numbers) -> Stamp {
-  if row.size != width {
-    fail BadExport { message: "expected {width} cells, but found {row.size}" }
-  }
-
-  times.stamp(row[0].trim(), numbers) else fail BadExport { message: "\"{row[0]}\" isn't a time" }
-}
-
-// Returns none for a cell that says that nothing was measured.
-fn parse_value(name: Str, cell: Str) -> Value? {
-  number = cell.to_float() else {
-    if missing_marks.any(mark => cell.equals_no_case_ascii(mark)) { return none }
-    fail BadExport { message: "{name}: \"{cell}\" isn't a number" }
-  }
-
-  Value.of(number) else fail BadExport { message: "{name}: {cell} is beyond ±1e50" }
+  found
 }
 
 fn to_series(name: Str, kind: Kind, take samples: List<Sample>) -> Series {

@@ -1,5 +1,6 @@
 // Opens all of the files that the user gave, or none of them.
-import ./export { BadExport }
+import ./bad_export { BadExport }
+import ./export
 import ./join { Clash, Part }
 import ./kinds { Kinds }
 import ./series { Series }

@@ -8,7 +8,7 @@ import system
 import terminal
 import extra/term_ui as ui
 import ./app { App }
-import ./export
+import ./bad_export { BadExport }
 import ./files
 import ./kinds { Kinds }
 import ./view
@@ -62,7 +62,7 @@ fn main() -> u8 {
   opened = load(options) catch e {
     return match e {
       io.Error(reason) => io.report(1, "stackplot: {reason}")
-      export.BadExport(bad) => io.report(1, "stackplot: {system.unquoted_line(bad.message)}")
+      BadExport(bad) => io.report(1, "stackplot: {system.unquoted_line(bad.message)}")
     }
   }
 

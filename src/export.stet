@@ -1,28 +1,18 @@
 // Reads an export: a CSV file whose first column has times. In a wide one, each other column is a
 // series. In a long one, each row is a sample.
 import ./bad_export { BadExport }
-import ./clock
 import ./kinds { Kinds }
 import ./long
 import ./series { BadSeries, Kind, Sample, Series, Value }
 import ./sheet { Sheet, parse_value, repeated_heading }
 import ./times { Stamp }
+import ./warnings { ClockWatch, Warning }
 
 // Each series that a file names, even one with no samples, and any reasons to doubt them.
 pub data Export { series: List<Series>, warnings: List<Warning> }
 
-pub type Warning = cut_short | clock_change(line: Size)
-
-pub fn Warning.message(self) -> Text {
-  match self {
-    :cut_short => "the file may be cut short, since its last row has no line end"
-    :clock_change(line) =>
-      "line {line}: the clock may have gone back. Times with offsets would settle it"
-  }
-}
-
 // What has been read of a series so far.
-data Draft { samples: List<Sample> = [], watch: clock.Watch = clock.Watch.new() }
+data Draft { samples: List<Sample> = [], watch: ClockWatch = ClockWatch.new() }
 
 fn Draft.add(edit self, time: Stamp, line: Size, value: Value) {
   @samples.push(Sample { at: time.at, value })
@@ -39,17 +29,12 @@ pub fn read(text: Str, kinds: Kinds = Kinds {}) -> Export {
     none => read_wide(edit sheet)
   }
 
-  var warnings = List<Warning>()
-  if sheet.ends_in_samples and not sheet.ends_in_line_end { warnings.push(:cut_short) }
-  if found.filter_map((_, draft) => draft.watch.change).min() is some(line) {
-    warnings.push(:clock_change(line))
-  }
-
+  doubts = warnings.about(sheet, found.map((_, draft) => draft.watch))
   series = found.keys().map(name => {
     to_series(name, kinds.of(name), replace(edit found[name].samples, []))
   })
 
-  Export { series, warnings }
+  Export { series, warnings: doubts }
 }
 
 fn read_wide(edit sheet: Sheet) -> Found {

@@ -1,6 +1,8 @@
 import random { Rng }
 import zone
 import ./fixtures { SampleCount, pick }
+import ./series { Kind, Sample, Value }
+import ./times
 import ./writing { any_csv, any_missing_mark, any_spelling }
 
 // Returns each series as its name, its kind and its samples, with their times in seconds.

@@ -2,12 +2,17 @@
 import ../app { Cursor }
 import ../example_files { File, by_minute }
 import ../readback { reading }
-import ../screen { Screen, erase_line, home, page_down }
+import ../screen { Screen, end, erase_line, home, page_down }
 import ./scenes { two_hours }
 
 test "a cursor that's off the screen is pointed to" {
   expect two_hours().rows_after("++++")[1].trim_end().ends_with("B▸")
   expect two_hours().rows_after("\t++++")[1].starts_with("◂A")
+}
+
+test "each arrow has its own place at an edge" {
+  expect two_hours().rows_after("+++{end}")[1] == "◂A◂B"
+  expect two_hours().rows_after("+++{home}")[1] == "A▸B▸".pad_start(80)
 }
 
 test "a cursor at the right edge doesn't hide the arrow of one that's beyond it" {

@@ -34,6 +34,10 @@ test "? opens the help, and closes it" {
   expect two_hours().after("?+{each("?", "q", escape)}") == two_hours().after("")
 }
 
+test "the keys that quit or open a dialog are only text inside one" {
+  expect two_hours().after("{each("t", "/", "y", "Y")}{erase_line}q?t/yY").contains("q?t/yY")
+}
+
 test "a cursor can be moved to a time that's typed" {
   expect two_hours()
     .after("bt{erase_line}1970-01-01 00:50:30.5\r")

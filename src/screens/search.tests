@@ -38,6 +38,11 @@ test "a search that finds nothing says so and stays open, and Esc changes nothin
   expect two_hosts().after("/web9\r\x7f2\r") == two_hosts().after("/web2\r")
 }
 
+test "it says so on one row, however long the text is" {
+  screen = two_hosts().after("/{"x".repeat(60)}\r")
+  expect screen.lines().any(row => row.contains(`Nothing matches "x`) and row.contains("x…"))
+}
+
 test "an empty search shows them all again" {
   expect two_hosts().after("/WEB2\r/\r") == two_hosts().after("j")
 }

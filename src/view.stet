@@ -1,11 +1,10 @@
 // What the screen shows, and what each key does.
 import extra/term_ui as ui
 import extra/tui { Key, Style }
-import ./app { Action, App, Target }
+import ./app { Action, App }
 import ./plot
-import ./scale { BadBounds, Bounds }
+import ./prompt { Prompt }
 import ./stack
-import ./times
 
 pub data State {
   app: App,
@@ -14,10 +13,7 @@ pub data State {
   plots: Frozen<stack.Plots>? = none,
 }
 
-pub type Dialog = closed | help | time(TimeEntry) | search(SearchEntry) | scale(ScaleEntry)
-pub data TimeEntry { typed: Text, was_refused: Bool = false }
-pub data SearchEntry { typed: Text = "", unmatched: Text? = none }
-pub data ScaleEntry { target: Target, typed: Text = "", refusal: BadBounds? = none }
+pub type Dialog = closed | help | prompt(Prompt)
 
 pub const hints = "? help  q quit  ←→ pan  +- zoom  ↑↓ series  ,.<> move cursor  Tab other cursor"
 
@@ -86,12 +82,16 @@ pub fn show(edit state: State) {
 
   if ui.is_pressed(:char('q')) { ui.quit() }
   if ui.is_pressed(:char('?')) { state.dialog = :help }
-  if ui.is_pressed(:char('/')) { state.dialog = :search(SearchEntry {}) }
-  if ui.is_pressed(:char('y')) { state.dialog = :scale(ScaleEntry { target: :selected }) }
-  if ui.is_pressed(:char('Y')) { state.dialog = :scale(ScaleEntry { target: :matches }) }
-  if ui.is_pressed(:char('t')) {
-    state.dialog = :time(TimeEntry { typed: times.in_full(state.app.moment_of(state.app.active)) })
+  if ui.is_pressed(:char('/')) { state.dialog = :prompt(Prompt.new(:search, state.app)) }
+  if ui.is_pressed(:char('y')) {
+    state.dialog = :prompt(Prompt.new(:scale(:selected), state.app))
   }
+
+  if ui.is_pressed(:char('Y')) {
+    state.dialog = :prompt(Prompt.new(:scale(:matches), state.app))
+  }
+
+  if ui.is_pressed(:char('t')) { state.dialog = :prompt(Prompt.new(:time, state.app)) }
 
   ui.on_event(event => {
     :key(key, :plain) = event else return false
@@ -102,9 +102,7 @@ pub fn show(edit state: State) {
   is_done = match edit state.dialog {
     :closed => false
     :help => help_dialog()
-    :time(entry) => time_dialog(edit state.app, edit entry)
-    :search(entry) => search_dialog(edit state.app, edit entry)
-    :scale(entry) => scale_dialog(edit state.app, edit entry)
+    :prompt(open) => open.show(edit state.app)
   }
 
   if is_done { state.dialog = :closed }
@@ -134,82 +132,6 @@ fn help_dialog() -> Bool {
     if ui.is_pressed(:escape) or ui.is_pressed(:char('?')) or ui.is_pressed(:char('q')) {
       is_done = true
     }
-  })
-
-  is_done
-}
-
-// Returns true when the user has moved the cursor, or given up.
-fn time_dialog(edit app: App, edit entry: TimeEntry) -> Bool {
-  var is_done = false
-  ui.dialog("time", "Move cursor {app.active.label} to (UTC)", () => {
-    if ui.text_input("time", edit entry.typed) {
-      if typed_time(app, entry.typed.trim()) is some(at) {
-        app.move_cursor(at)
-        is_done = true
-      } else {
-        entry.was_refused = true
-      }
-    }
-
-    if entry.was_refused {
-      ui.label("Write it like 2026-03-04 12:30.", style: Style { color: :red })
-    }
-
-    if ui.is_pressed(:escape) { is_done = true }
-  })
-
-  is_done
-}
-
-// A number is only a Unix time if the file has that time, so 1230 doesn't send a cursor to 1970.
-fn typed_time(app: App, text: Str) -> Moment? {
-  if times.parse(text, :unix_times) is some(at) and app.earliest <= at <= app.latest { return at }
-
-  times.parse(text, :dates)
-}
-
-// Returns true when the user has found something, or given up.
-fn search_dialog(edit app: App, edit entry: SearchEntry) -> Bool {
-  var is_done = false
-  ui.dialog("search", "Search (empty shows all)", () => {
-    if ui.text_input("search", edit entry.typed) {
-      if app.search_for(entry.typed) { is_done = true } else { entry.unmatched = entry.typed }
-    }
-
-    if entry.unmatched is some(text) {
-      ui.label("Nothing matches \"{text}\".", style: Style { color: :red })
-    }
-
-    if ui.is_pressed(:escape) { is_done = true }
-  })
-
-  is_done
-}
-
-// Returns true when the user has fixed or freed the scale, or given up.
-fn scale_dialog(edit app: App, edit entry: ScaleEntry) -> Bool {
-  whose = match entry.target {
-    :selected => "this series"
-    :matches => if app.search.is_empty() { "every series" } else { "every match" }
-  }
-
-  var is_done = false
-  ui.dialog("scale", "Scale of {whose} (empty frees)", () => {
-    if ui.text_input("scale", edit entry.typed) {
-      {
-        app.set_scale(
-          entry.target,
-          if entry.typed.is_blank() { none } else { Bounds.parse(entry.typed) },
-        )
-        is_done = true
-      } catch refusal {
-        entry.refusal = refusal
-      }
-    }
-
-    if entry.refusal is some(refusal) { ui.text(refusal.message, style: Style { color: :red }) }
-    if ui.is_pressed(:escape) { is_done = true }
   })
 
   is_done

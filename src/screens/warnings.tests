@@ -2,8 +2,8 @@
 import ../example_files {
   autumn_file, autumn_rows, clock_warning, cut_csv, cut_file, cut_warning, whole_csv,
 }
+import ../keys { hints }
 import ../screen { Screen, escape, right }
-import ../view { hints }
 
 test "a warning takes the place of the row of keys, and changes nothing else" {
   warned = Screen.open([cut_file()]).rows_after("")

@@ -1,11 +1,11 @@
 // Draws the series one above another, on a shared time axis.
 import extra/tui { Color, Frame, Style }
 import ./app { App, Cursor }
+import ./heading
 import ./measure { Readings }
 import ./numbers
-import ./plot { Plot }
+import ./plot_cache { Plots, Shape }
 import ./readout
-import ./scale { Bounds }
 import ./time_axis { Tick }
 import ./times
 import ./title
@@ -24,18 +24,8 @@ const readable_panel_rows = 6
 const min_rows = rows_around_panels + 1 + min_plot_rows + baseline_rows
 const min_columns = 40
 
-// Most labels fit in this, so the plots seldom shift sideways as their scales change.
-const usual_margin = 7
-
 // `index` is the series' position. `top` and `rows` are its plot's, and the title is above them.
 data Panel { index: Size, title: List<title.Row>, top: Int, rows: Int }
-
-// Which series a plot shows, how tall it is, and its scale if that's fixed.
-data Shape { index: Size, rows: Int, fixed: Bounds? }
-
-// The plots of these shapes, whose lines begin at the column `left`. Making them reads every
-// sample in the window, so they're kept from one frame to the next.
-pub type Plots { window: Window, shapes: List<Shape>, columns: Size, left: Size, plots: List<Plot> }
 
 pub fn draw(edit frame: Frame, edit app: App, edit last_plots: Frozen<Plots>?) {
   if frame.columns < min_columns or frame.rows < min_rows {
@@ -50,14 +40,15 @@ pub fn draw(edit frame: Frame, edit app: App, edit last_plots: Frozen<Plots>?) {
     fixed: app.scales[panel.index],
   })
 
-  current = plots_for(app, shapes, frame.columns, last_plots)
+  current = plot_cache.plots_for(app, shapes, frame.columns, last_plots)
   last_plots = current
   left = current.left
   width = frame.columns - left
   ticks = time_axis.ticks(app.window, width)
   tick_columns = ticks.map(tick => app.window.column_of(tick.at, width))
 
-  draw_heading(edit frame, app, panels)
+  top_row = heading.text(app, panels[0].index, panels.size, frame.columns)
+  frame.put(0, 0, top_row, Style { bold: true })
   for i, panel in panels {
     color = colors[panel.index % colors.size]
     draw_title(edit frame, app, panel, color)
@@ -92,7 +83,7 @@ fn arrange(edit app: App, columns: Size, rows: Size) -> List<Panel> {
     readings = app.readings(index)
     one = app.series.value[index]
     is_fixed = app.scales[index] is not none
-    heading = title.rows(
+    title_rows = title.rows(
       one,
       readout.summary(one, readings),
       is_fixed,
@@ -101,61 +92,11 @@ fn arrange(edit app: App, columns: Size, rows: Size) -> List<Panel> {
     )
     Panel {
       index,
-      top: rows_above_panels + top + heading.size,
-      rows: bottom - top - heading.size,
-      title: heading,
+      top: rows_above_panels + top + title_rows.size,
+      rows: bottom - top - title_rows.size,
+      title: title_rows,
     }
   })
-}
-
-fn plots_for(app: App, shapes: [Shape], columns: Size, last: Frozen<Plots>?) -> Frozen<Plots> {
-  if last is some(kept)
-      and kept.window == app.window
-      and kept.shapes == shapes
-      and kept.columns == columns {
-    return kept
-  }
-
-  // The margin depends on the scales, so the plots are made again if their labels don't fit.
-  var left = usual_margin
-  loop {
-    plots = shapes.map(shape => {
-      Plot.new(app.series.value[shape.index], app.window, columns - left, shape.rows, shape.fixed)
-    })
-
-    needed = plots.map(each_plot => each_plot.margin()).max() else panic("there's a panel")
-    if needed <= left {
-      return Frozen.of(Plots { window: app.window, shapes, columns, left, plots })
-    }
-
-    left = needed
-  }
-}
-
-fn draw_heading(edit frame: Frame, app: App, panels: [Panel]) {
-  span = "{times.rough_range(app.window.start, app.window.end)} UTC"
-  first = app.matches.count(index => index <= panels[0].index)
-  page = if panels.size > 1 { "{first}–{first + panels.size - 1}" } else { "{first}" }
-  is_paged = panels.size < app.matches.size
-  heading = if not app.search.is_empty() {
-    search_heading(app, span, if is_paged { ", series {page}" } else { "" }, frame.columns)
-  } else if is_paged {
-    "{span}   series {page} of {app.matches.size}"
-  } else {
-    span
-  }
-
-  frame.put(0, 0, tui.truncate(heading, frame.columns), Style { bold: true })
-}
-
-// A narrow screen still has to say that series are hidden, so there the search comes first.
-fn search_heading(app: App, span: Str, page: Str, width: Size) -> Text {
-  count = "{app.matches.size} of {app.series.value.size} match{page}"
-  for heading in ["{span}   search \"{app.search}\": {count}", "{span}   search: {count}"] {
-    if tui.display_width(heading) <= width { return heading }
-  }
-
-  "search: {count}   {span}"
 }
 
 fn draw_title(edit frame: Frame, app: App, panel: Panel, color: Color) {

@@ -3,6 +3,7 @@ import extra/term_ui as ui
 import extra/tui { Style }
 import ./app { App }
 import ./keys { Command }
+import ./plot_cache { Plots }
 import ./prompt { Prompt }
 import ./stack
 
@@ -10,7 +11,7 @@ pub data State {
   app: App,
   warnings: List<Text> = [],  // They take the place of the hints, until a key is pressed.
   dialog: Dialog = :closed,
-  plots: Frozen<stack.Plots>? = none,
+  plots: Frozen<Plots>? = none,
 }
 
 pub type Dialog = closed | help | prompt(Prompt)

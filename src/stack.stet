@@ -1,13 +1,12 @@
-// Draws the series one above another, on a shared time axis.
+// Lays out the series one above another, on a shared time axis, and draws each part in its place.
 import extra/tui { Color, Frame, Style }
-import ./app { App, Cursor }
+import ./app { App }
+import ./cursors
 import ./heading
 import ./measure { Readings }
-import ./numbers
 import ./plot_cache { Plots, Shape }
 import ./readout
 import ./time_axis { Tick }
-import ./times
 import ./title
 import ./window { Window }
 
@@ -57,18 +56,17 @@ pub fn draw(edit frame: Frame, edit app: App, edit last_plots: Frozen<Plots>?) {
       draw_details(edit frame, app, readings, color)
     }
 
-    draw_cursors(edit frame, app, panel, left)
+    cursors.draw_lines(edit frame, app, left, panel.top, panel.rows)
     current.plots[i].draw(edit frame, left, panel.top, tick_columns, x => {
       // Where the line covers a cursor, it takes the cursor's color.
-      cursor =
-        cursors_in_order(app).last_where(each_cursor => column_of(app, each_cursor, width) == x)
-      if cursor is some(covered) { cursor_style(app, covered).color } else { color }
+      cursors.color_at(app, x, width) else color
     })
   }
 
-  draw_time_labels(edit frame, app.window, ticks, left)
-  draw_cursor_labels(edit frame, app, left)
-  draw_cursor_times(edit frame, app)
+  below = frame.rows - rows_below_panels
+  cursors.draw_labels(edit frame, app, left, row: rows_above_panels - 1)
+  draw_time_labels(edit frame, app.window, ticks, left, row: below)
+  cursors.draw_times(edit frame, app, row: below + 1)
 }
 
 // Shares the rows among the matching series. If they don't all fit, it shows the selected one's
@@ -115,78 +113,9 @@ fn draw_details(edit frame: Frame, app: App, readings: Readings, color: Color) {
 }
 
 // A label is centered on its tick, and left out if the edge of the screen would cut it.
-fn draw_time_labels(edit frame: Frame, window: Window, ticks: [Tick], left: Size) {
+fn draw_time_labels(edit frame: Frame, window: Window, ticks: [Tick], left: Size, row: Int) {
   for tick in ticks {
     start = left + window.column_of(tick.at, frame.columns - left) - tick.label.size / 2
-    if start + tick.label.size <= frame.columns {
-      frame.put(start, frame.rows - rows_below_panels, tick.label, Style {})
-    }
-  }
-}
-
-fn cursor_style(app: App, cursor: Cursor) -> Style {
-  if cursor == app.active { Style { color: :yellow, bold: true } } else { Style {} }
-}
-
-// The active cursor is last, so that it's drawn on top.
-fn cursors_in_order(app: App) -> [Cursor; 2] {
-  if app.active is :a { [:b, :a] } else { [:a, :b] }
-}
-
-// Returns none if the cursor is off the screen.
-fn column_of(app: App, cursor: Cursor, width: Size) -> Size? {
-  at = app.moment_of(cursor)
-  if app.window.has(at) { app.window.column_of(at, width) } else { none }
-}
-
-fn draw_cursors(edit frame: Frame, app: App, panel: Panel, left: Size) {
-  for cursor in cursors_in_order(app) {
-    column = left + (column_of(app, cursor, frame.columns - left) else continue)
-    for row in panel.top..panel.top + panel.rows {
-      frame.put(
-        column,
-        row,
-        if cursor == app.active { "┃" } else { "│" },
-        cursor_style(app, cursor),
-      )
-    }
-  }
-}
-
-// A cursor that's off the screen has an arrow at the edge that it's beyond. If both are in one
-// column, the other's label is to the left of the active one's.
-fn draw_cursor_labels(edit frame: Frame, app: App, left: Size) {
-  width = frame.columns - left
-  is_shared = column_of(app, :a, width) == column_of(app, :b, width)
-  for cursor in cursors_in_order(app) {
-    (column, label) = if column_of(app, cursor, width) is some(x) {
-      (left + x - if is_shared and cursor != app.active { 1 } else { 0 }, "{cursor.label}")
-    } else if app.moment_of(cursor) < app.window.start {
-      (2 * Int(cursor), "◂{cursor.label}")
-    } else {
-      // There's no margin on this side, so the arrow steps to the left of a label that's in its
-      // way.
-      usual = frame.columns - 4 + 2 * Int(cursor)
-      taken = Cursor.all.filter_map(other => column_of(app, other, width)).map(x => left + x)
-      in_way = taken.first_where(other => usual <= other <= usual + 1)
-      (if in_way is some(other) { other - 2 } else { usual }, "{cursor.label}▸")
-    }
-
-    frame.put(column, 1, label, Style { ..cursor_style(app, cursor), reverse: true })
-  }
-}
-
-fn draw_cursor_times(edit frame: Frame, app: App) {
-  var items = Cursor.all.map(cursor => {
-    ("{cursor.label} {times.in_full(app.moment_of(cursor))}", cursor_style(app, cursor))
-  })
-
-  items.push(("{numbers.duration((app.b - app.a).abs())} apart", Style {}))
-
-  var column = 0
-  for (text, style) in items {
-    if column + text.size > frame.columns { break }
-    frame.put(column, frame.rows - 2, text, style)
-    column += text.size + 2
+    if start + tick.label.size <= frame.columns { frame.put(start, row, tick.label, Style {}) }
   }
 }

@@ -45,9 +45,9 @@ pub type Target = selected | matches
 // not a column, so it means the same at every zoom.
 pub type App {
   pub readonly series: Frozen<List<Series>>,
-  // the times of the first and the last sample of all, which the window may reach beyond
-  pub readonly earliest: Moment,
-  pub readonly latest: Moment,
+  // the times of the first and the last sample of all, which bound the cursors
+  pub readonly first_sample_at: Moment,
+  pub readonly last_sample_at: Moment,
   pub readonly window: Window,
   pub readonly search: Text = "",
   pub readonly matches: List<Size>,  // the positions of the series that the search lets through
@@ -68,7 +68,8 @@ pub type App {
   claim are_matches(@matches, @series.value, @search) and @matches.has(@selected)
   // No cursor is ever before the first sample or after the last.
   claim is_among_samples(@a, @series.value) and is_among_samples(@b, @series.value)
-  claim is_among_samples(@earliest, @series.value) and is_among_samples(@latest, @series.value)
+  claim is_among_samples(@first_sample_at, @series.value)
+    and is_among_samples(@last_sample_at, @series.value)
 
 spec fn is_among_samples(at: Moment, all: [Series]) -> Bool {
   (any one in all {
@@ -104,20 +105,26 @@ pub fn App.new(take all: List<Series>) -> App {
 
   claim every fixed in result.scales { fixed is none }
 
-  earliest = all.filter_map(one => one.samples.first()?.at).min() else panic("there's a sample")
-  latest = all.filter_map(one => one.samples.last()?.at).max() else panic("there's a sample")
-  window = Window.new(earliest, latest)
+  first_sample_at =
+    all.filter_map(one => one.samples.first()?.at).min() else panic("there's a sample")
+  last_sample_at =
+    all.filter_map(one => one.samples.last()?.at).max() else panic("there's a sample")
+  window = Window.new(first_sample_at, last_sample_at)
   third = window.span() / 3
-  a = nearest((window.start + third).round_down(cursor_step(window)), earliest, latest)
-  b = nearest((window.end - third).round_up(cursor_step(window)), earliest, latest)
+  a = nearest(
+    (window.start + third).round_down(cursor_step(window)),
+    first_sample_at,
+    last_sample_at,
+  )
+  b = nearest((window.end - third).round_up(cursor_step(window)), first_sample_at, last_sample_at)
   matches = matching(all, "")
   prove appears_at(all[0].name.lower_ascii(), "".lower_ascii(), 0)
   App {
     scales: List.filled(all.size, none),
     measured: List.filled(all.size, none),
     series: Frozen.of(all),
-    earliest,
-    latest,
+    first_sample_at,
+    last_sample_at,
     window,
     matches,
     a,
@@ -234,11 +241,11 @@ fn App.change_view(edit self, action: ViewAction) {
   match action {
     :pan(direction) => @window = @window.panned(span / pans_per_window * direction.sign)
     :page(direction) => @window = @window.panned(span * direction.sign)
-    :go_to_end(:back) => @window = @window.revealing(@window.earliest)
-    :go_to_end(:forward) => @window = @window.revealing(@window.latest)
+    :go_to_end(:back) => @window = @window.at_start()
+    :go_to_end(:forward) => @window = @window.at_end()
     :zoom_in => @window = @window.zoomed(span / 2, @zoom_anchor())
     :zoom_out => @window = @window.zoomed(span * 2, @zoom_anchor())
-    :show_all => @window = @window.showing(@window.earliest, @window.latest)
+    :show_all => @window = @window.whole()
     :show_cursors => {
       border = (@b - @a).abs() / 10
       @window = @window.showing(min(@a, @b) - border, max(@a, @b) + border)
@@ -299,11 +306,10 @@ pub fn App.move_cursor(edit self, to: Moment) {
 }
 
 fn App.set_cursors(edit self, a: Moment, b: Moment) {
-  (@a, @b) = (nearest(a, @earliest, @latest), nearest(b, @earliest, @latest))
+  (@a, @b) =
+    (nearest(a, @first_sample_at, @last_sample_at), nearest(b, @first_sample_at, @last_sample_at))
   @measured = List.filled(@measured.size, none)
 }
 
-// Returns the moment from `earliest` to `latest` that's nearest to `at`.
-fn nearest(at: Moment, earliest: Moment, latest: Moment) -> Moment {
-  min(max(at, earliest), latest)
-}
+// Returns the moment between `from` and `to` that's nearest to `at`.
+fn nearest(at: Moment, from: Moment, to: Moment) -> Moment { min(max(at, from), to) }

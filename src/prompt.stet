@@ -82,7 +82,10 @@ fn submit(edit app: App, purpose: Purpose, typed: Str) {
 
 // A number is only a Unix time if the file has that time, so 1230 doesn't send a cursor to 1970.
 fn typed_time(app: App, text: Str) -> Moment? {
-  if times.parse(text, :unix_times) is some(at) and app.earliest <= at <= app.latest { return at }
+  if times.parse(text, :unix_times) is some(at)
+      and app.first_sample_at <= at <= app.last_sample_at {
+    return at
+  }
 
   times.parse(text, :dates)
 }

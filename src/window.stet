@@ -2,25 +2,25 @@
 
 pub const min_span = 1ms
 
-// `earliest` and `latest` are as far as it can go. All four moments are included.
+// It can go as far as `min_start` and `max_end`. All four moments are included.
 pub type Window {
-  pub readonly earliest: Moment,
-  pub readonly latest: Moment,
+  min_start: Moment,
+  max_end: Moment,
   pub readonly start: Moment,
   pub readonly end: Moment,
 }
-  claim @earliest <= @start and @start < @end and @end <= @latest
+  claim @min_start <= @start and @start < @end and @end <= @max_end
   // A Moment stops at its limit, and the columns need one that's past the end.
-  claim @latest < @latest + 1us
+  claim @max_end < @max_end + 1us
 
-// Starts by showing everything. A single moment is given some room.
-pub fn Window.new(earliest: Moment, last: Moment) -> Window {
-  latest = max(last, earliest + min_span)
-  if latest + 1us == latest {
+// Starts by showing everything. If that's less than `min_span`, it reaches beyond `last`.
+pub fn Window.new(first: Moment, last: Moment) -> Window {
+  max_end = max(last, first + min_span)
+  if max_end + 1us == max_end {
     panic("a time is before the year 10000, so there's room after it")
   }
 
-  Window { earliest, latest, start: earliest, end: latest }
+  Window { min_start: first, max_end, start: first, end: max_end }
 }
 
 pub fn Window.span(self) -> Duration { @end - @start }
@@ -31,8 +31,8 @@ pub fn Window.has(self, at: Moment) -> Bool { @start <= at <= @end }
 
 // Returns the window that's as near to this start and span as the limits allow.
 fn Window.placed(self, start: Moment, span: Duration) -> Window {
-  length = min(max(span, min_span), @latest - @earliest)
-  from = min(max(start, @earliest), @latest - length)
+  length = min(max(span, min_span), @max_end - @min_start)
+  from = min(max(start, @min_start), @max_end - length)
   Window { ..self, start: from, end: from + length }
 }
 
@@ -52,6 +52,12 @@ pub fn Window.showing(self, from: Moment, to: Moment) -> Window { @placed(from, 
 pub fn Window.revealing(self, at: Moment) -> Window {
   if at < @start { @panned(at - @start) } else if at > @end { @panned(at - @end) } else { self }
 }
+
+pub fn Window.at_start(self) -> Window { @revealing(@min_start) }
+
+pub fn Window.at_end(self) -> Window { @revealing(@max_end) }
+
+pub fn Window.whole(self) -> Window { @showing(@min_start, @max_end) }
 
 // Returns `part` out of `whole` of a length, rounded up.
 fn share(length: Duration, part: Int, whole: Int) -> Duration {

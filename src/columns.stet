@@ -225,13 +225,19 @@ fn extended(stroke: Stroke?, a: F64, b: F64) -> Stroke {
   Stroke { low: min(before.low, low), high: max(before.high, high) }
 }
 
-// Returns the lowest and the highest height that's drawn, or none if nothing is.
-pub fn range(columns: [Column]) -> Stroke? {
+// The lowest and the highest height of some strokes, which may not cover all that's between them.
+pub data Range { low: F64, high: F64 }
+
+// Returns none if nothing is drawn.
+pub fn range(columns: [Column]) -> Range? {
   claim (result is none) == every column in columns { column.strokes.is_empty() }
 
-  var whole: Stroke? = none
+  var whole: Range? = none
   for column in columns {
-    for stroke in column.strokes { whole = extended(whole, stroke.low, stroke.high) }
+    for stroke in column.strokes {
+      before = whole else Range { low: stroke.low, high: stroke.high }
+      whole = Range { low: min(before.low, stroke.low), high: max(before.high, stroke.high) }
+    }
   }
 
   whole

@@ -64,6 +64,7 @@ pub fn by_name(take parts: List<Part>) -> List<Series> {
       all[k].name == names[k] and is_join(all[k], before[names[k]])
     }
 
+    // Swapping the group out moves its samples, where reading it would copy them.
     all.push(joined(replace(edit groups[name], [])))
   }
 
@@ -99,10 +100,10 @@ fn joined(take parts: List<Part>) -> Series {
   // A series that's in one file is neither copied nor sorted again.
   if parts.size == 1 { return parts.remove(0).series }
 
-  if first_interleaved(parts) is some((later, earlier)) {
+  if first_interleaved(parts) is some(pair) {
     fail Clash {
-      series: parts[later].series.name,
-      files: (parts[earlier].file, parts[later].file),
+      series: parts[pair.later].series.name,
+      files: (parts[pair.earlier].file, parts[pair.later].file),
       reason: :interleaved,
     }
   }
@@ -138,10 +139,20 @@ fn extents_of(parts: [Part]) -> List<Extent> {
   extents
 }
 
-// Returns the position of the first part that takes turns with an earlier one, and then that of the
-// earliest such one. There may be thousands of parts, so only those that overlap are compared.
-fn first_interleaved(parts: [Part]) -> (Size, Size)? {
-  claim if result is some(pair) { pair_takes_turns(parts, pair.0, pair.1) }
+// The positions of two parts, in the order of their files.
+data Pair { earlier: Size, later: Size }
+
+fn Pair.of(a: Size, b: Size) -> Pair { Pair { earlier: min(a, b), later: max(a, b) } }
+
+// Whether this pair would be met first, if each part in turn were compared with those before it.
+fn Pair.precedes(self, other: Pair) -> Bool {
+  if @later == other.later { @earlier < other.earlier } else { @later < other.later }
+}
+
+// Of the pairs that take turns, returns the one that precedes the rest. There may be thousands of
+// parts, so only those that overlap are compared.
+fn first_interleaved(parts: [Part]) -> Pair? {
+  claim if result is some(pair) { pair_takes_turns(parts, pair.later, pair.earlier) }
   claim if result is none {
     every a in parts {
       every b in parts { not take_turns(a.series, b.series) }
@@ -149,7 +160,7 @@ fn first_interleaved(parts: [Part]) -> (Size, Size)? {
   }
 
   extents = extents_of(parts)
-  var found: (Size, Size)? = none
+  var found: Pair? = none
   for i, one in extents {
     invariant if found is none {
       every k in 0..i {
@@ -168,9 +179,9 @@ fn first_interleaved(parts: [Part]) -> (Size, Size)? {
 
       other = extents[next]
       if other.first >= one.last { break }
-      pair = (max(one.position, other.position), min(one.position, other.position))
-      if found is some(sooner) and sooner < pair { continue }
-      if are_interleaved(parts[pair.0].series, parts[pair.1].series) { found = pair }
+      pair = Pair.of(one.position, other.position)
+      if found is some(sooner) and sooner.precedes(pair) { continue }
+      if are_interleaved(parts[pair.later].series, parts[pair.earlier].series) { found = pair }
     }
   }
 

@@ -1,7 +1,8 @@
 import random
 import ./fixtures { pick, second, series_of }
 
-// The ticket's two rules, for files that are lists of a second and a value, in order.
+// The two reasons to refuse a pair of files, as README.md gives them under Several files. Here a
+// file is a list of a second and a value, in order.
 fn differ_at(a: [(Int, F64)], b: [(Int, F64)], at: Moment) -> Bool {
   a.any(x => b.any(y => second(x.0) == at and x.0 == y.0 and x.1 != y.1))
 }

@@ -1,5 +1,5 @@
-// A slow, plain version of a series, written from NOTES.md for tests to compare with. It looks at
-// every interval for every question, and calls none of the program's code.
+// A slow, plain version of a series, written from README.md and NOTES.md for tests to compare with.
+// It looks at every interval for every question, and calls none of the program's code.
 import ./series { Kind, Sample }
 
 // The time between two neighboring samples. Unless it's a gap, its line goes from the height

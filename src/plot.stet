@@ -50,7 +50,7 @@ pub fn Plot.new(one: Series, window: Window, width: Size, rows: Rows, fixed: Bou
   axis = match fixed {
     some(bounds) => Scale.fixed(bounds, rows)
     none => columns.range(summed).map(range => {
-      Scale.new(if one.kind is :counter { 0.0 } else { range.low }, range.high, rows)
+      Scale.fitted(if one.kind is :counter { 0.0 } else { range.low }, range.high, rows)
     })
   }
 
@@ -179,7 +179,7 @@ fn dot_row(axis: Scale, height: F64) -> Int {
   claim row_of(axis, height) == result
 
   (axis.drawn_position(height) * 4.0).floor().to_int()
-    else panic("the scale was fitted to the line")
+    else panic("a fitted scale has room for the line, and a fixed one keeps it on the plot")
 }
 
 fn Plot.draw_scale(self, edit frame: Frame, left: Int, top: Int) {

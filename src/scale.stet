@@ -51,7 +51,7 @@ pub fn Bounds.parse(text: Str) -> Bounds {
 pub fn Scale.fixed(bounds: Bounds, rows: Rows) -> Scale { Scale { rows, basis: :fixed(bounds) } }
 
 // Returns the scale that shows the range from `low` to `high` largest, with enough labels.
-pub fn Scale.new(low: F64, high: F64, rows: Rows) -> Scale {
+pub fn Scale.fitted(low: F64, high: F64, rows: Rows) -> Scale {
   require low <= high
 
   claim result.rows == rows

@@ -2,7 +2,7 @@ import ./readback { label_value }
 import ./series { Value }
 
 fn label_text(low: F64, high: F64, rows: Rows) -> Text {
-  Scale.new(low, high, rows).labels().map(label => label.text).join(" ")
+  Scale.fitted(low, high, rows).labels().map(label => label.text).join(" ")
 }
 
 test "labels are round numbers" {
@@ -27,7 +27,7 @@ test "a level line has a scale" {
 }
 
 fn check_scale(low: F64, high: F64, rows: Rows) {
-  scale = Scale.new(low, high, rows)
+  scale = Scale.fitted(low, high, rows)
   expect 0.0 <= scale.position(low) and scale.position(high) < F64(rows)
   expect scale.labels().size >= if rows < 6 { 2 } else { 3 }
   for label in scale.labels() {
@@ -51,7 +51,7 @@ test "so does one that ends on the edge of a row" { check_scale(-0.05, 0.4999999
 
 test "a range fills a good part of the height" (a: i16, b: i16, rows: ScreenRows) {
   if a == b or rows < 4 { return }
-  scale = Scale.new(F64(min(a, b)), F64(max(a, b)), rows)
+  scale = Scale.fitted(F64(min(a, b)), F64(max(a, b)), rows)
   expect (scale.position(F64(a)) - scale.position(F64(b))).abs() >= F64(rows) * 0.3
 }
 

@@ -25,7 +25,6 @@ None.
 - With the active cursor on a sample, "sampled every" is for the interval before it, if there's one. Outside the samples, it's for the nearest interval.
 
 ### Counters
-- Any fall of a counter is a reset, and it has then counted from zero. So a slip from 1,000,600 to 1,000,599 adds a million to the change.
 - A counter's change is how much it counted. A cursor between two samples takes its share of that interval, so the count may have a fraction.
 - What a counter counted during a gap is in its change if the whole gap is between the cursors. It's never in a rate, a peak or an average.
 - A reset is counted between the cursors if any of its interval is in the change. It's marked at the sample after it.
@@ -39,12 +38,10 @@ None.
 - Missing data is marked before a series' first sample and after its last, from one usual spacing away: that of its first interval, or of its last.
 - A counter's scale starts at zero, unless it's fixed.
 - A fixed scale has two labels, which are never rounded, and keeps them where there's no data. They share a suffix and a number of places, unless that makes them longer, as with `1` and `1G`.
-- A label is in the middle of its row, so a line can go half a row beyond a fixed scale before it's off the plot.
 - A scale's numbers are within ±1e50, and may be negative even for a counter. Spaces around them are dropped, so spaces alone are empty text.
 - `Y` sets every match even while one series is shown alone.
 
 ### The screen and the keys
-- The terminal needs at least 40 columns and 10 rows.
 - The view stays between the first and the last sample of all, and a time that's typed outside them goes to the nearer end. The closest zoom is a millisecond, so if the samples span less, the view runs past the last. The view follows a cursor that's moved.
 - A number that's typed as a cursor's time is a Unix time if that's within the samples. Otherwise it has to be a date in digits alone.
 - A search's dialog opens empty. Its text is taken as typed, spaces included, and is looked for in the whole name, with its labels and any file.
@@ -52,10 +49,8 @@ None.
 - The heading and the rows under the time axis leave out what doesn't fit. On 40 columns, that includes B's time and the number of series. During a search, the heading gives up the search's text first, and then the span of time, to keep the number of matches.
 
 ### Files
-- Cells may be separated by commas, semicolons, tabs or bars, and rows may be in any order.
 - Times are kept to the microsecond, in the years 0 to 9999. A Unix time of 1e11 or more is in milliseconds, and one that's written with an exponent has only a float's digits.
 - If most of the times that are numbers in a file's first 1,000 rows are dates from 1900 to 2099, of 8, 12 or 14 digits, then all of them have to be. Otherwise they're Unix times.
-- A time of ten digits, such as 2026030112, is Unix seconds, and so is a bare year.
 - Spaces around a heading, a name or a label are dropped. `NA` and `-` are labels like any other.
 - A label's heading keeps its case, and headings are sorted by their bytes, so `Zone` comes before `host`. A quote or a backslash in one gets a backslash, as in a label's value.
 - A second `value` or name column is a repeated heading in any case. `host` and `Host` are two labels.

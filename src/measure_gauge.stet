@@ -43,8 +43,9 @@ fn gauge_peak(gauge: Series, from: Moment, to: Moment) -> Point? {
   (first, last) = try known_ends(gauge, from, to)
   var peak = first
   for i in gauge.count_before(from)..gauge.count_through(to) {
-    // No sample that has been passed is above the peak.
     invariant not peak.height.is_nan()
+
+    // No sample that has been passed is above the peak.
     invariant every j in 0..i {
       if from <= gauge.samples[j].at { gauge.samples[j].value <= peak.height }
     }
